@@ -1,0 +1,25 @@
+# Notes
+
+## Open questions
+SPEC.md is a short brief. These are the readings that were chosen, and the owner may want others.
+
+- **Is a clash illegal?** No. The spec has the server list clashes, so they have to be playable.
+  A note is legal if it's in your hand and fits in what's left of the bar, and a clash costs points.
+- **May a player rest while holding a legal note?** No. The spec only promises a rest to a player
+  with no legal note, and a free rest would let anyone step over any trap.
+- **What does owning a voice do,** when a note is judged against every note that overlaps it? Every
+  overlap scores, in any two voices, and it counts double if one of the two is yours.
+- **Who scores an overlap?** The player who writes the later of the two notes, once. What a clash
+  costs them is paid to the writer of the earlier note, which is what makes a trap worth setting.
+
+## Rules that must always hold
+1. My note is judged against every note that overlaps it, and no other, even where the tune loops
+   to its beginning.
+2. All voices sing exactly the same tune, each after its own delay.
+3. Notes fill each bar exactly, and none crosses a bar line.
+4. I'm never stuck: on my turn I can play a note, or else I can rest.
+5. Nobody plays out of turn or plays a card that they don't hold, and a refused move changes nothing.
+6. The sheet lists every chord and clash that the voices sing.
+7. Nobody else sees my cards.
+
+## Other rules
