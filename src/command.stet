@@ -1,0 +1,41 @@
+// What a player can type.
+
+const max_name_size = 12
+
+// Others see a name, so it can't hold anything that would pass for a message or upset a column.
+pub type Name = Text where is_name(it)
+
+fn is_name(word: Str) -> Bool {
+  1 <= word.size <= max_name_size and word.bytes.all(byte => byte.is_letter() or byte.is_digit())
+}
+
+pub type Command = join(room: Name, player: Name) | leave | help | quit
+
+// A line that's turned down, with the reason for the player who typed it.
+pub data Refusal { reason: Text }
+
+pub const help = """
+  Commands:
+    join ROOM NAME   sit down in a room, which opens if it's new
+    leave            leave the room
+    help             show this list
+    quit             hang up
+
+  """
+
+// Only a player's name keeps its capitals.
+pub fn parse(line: Str) -> Command fails Refusal {
+  lowered = line.lower_ascii()
+  match lowered.words().list() {
+    ["join", room, _] => :join(parse_name(room), parse_name(line.words().list()[2]))
+    ["join", ..] => fail Refusal { reason: "Name a room and yourself, as in: join attic ann" }
+    ["leave"] => :leave
+    ["help"] => :help
+    ["quit"] => :quit
+    else => fail Refusal { reason: "That isn't a command. Type help for a list." }
+  }
+}
+
+fn parse_name(word: Str) -> Name fails Refusal {
+  Name.of(word) else fail Refusal { reason: "A name is 1 to {max_name_size} letters or digits." }
+}

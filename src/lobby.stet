@@ -1,0 +1,98 @@
+// The state that all connections share: the rooms, and what each client has yet to be sent.
+import shared_state { SharedState, Table, Tx, Visitor }
+import tasks
+import ./command { Command, Name, Refusal }
+import ./room { ClientId, Message, Room }
+
+pub const max_outbox_size = 64 << 10  // A client that falls further behind is disconnected.
+pub const output_added = tasks.Notify.new()
+
+pub shared port Shared = SharedState<Lobby>
+
+// If `is_last` is set, the connection ends after this text.
+pub data Outbox { text: Text = "", is_last: Bool = false }
+
+data Client { outbox: Outbox = Outbox {}, room: Name? = none }
+
+// A room closes when its last client goes, so the listener's limit on clients bounds both tables.
+pub type Lobby {
+  clients: Table<ClientId, Client> = Table(),
+  rooms: Table<Name, Room> = Table(),
+  next_id: ClientId = 0,
+}
+
+fn Lobby.visit_tables(edit self, edit visitor: Visitor) {
+  @clients.visit(edit visitor)
+  @rooms.visit(edit visitor)
+}
+
+pub fn new() -> SharedState<Lobby> { shared_state.new(Lobby {}, Lobby.visit_tables) }
+
+pub fn Lobby.connect(edit self) -> ClientId {
+  id = @next_id
+  @next_id += 1
+  @clients.put(id, Client {})
+  id
+}
+
+// A cleanup calls this, so it has to be safe to repeat.
+pub fn Lobby.disconnect(edit self, edit tx: Tx, id: ClientId) {
+  if not @clients.has(id) { return }
+  if @clients.at(id).room is some(name) { @leave(edit tx, id, name) }
+  @clients.remove(id)
+}
+
+pub fn Lobby.run(edit self, edit tx: Tx, id: ClientId, request: Command) fails Refusal {
+  match request {
+    :join(room_name, player) => @join(edit tx, id, room_name, player)
+    :leave => {
+      name = @room_of(id)
+      @leave(edit tx, id, name)
+      @tell(edit tx, id, "You leave {name}.\n")
+    }
+    :help => @tell(edit tx, id, command.help)
+    :quit => @dismiss(edit tx, id, "Goodbye.\n")
+  }
+}
+
+fn Lobby.join(edit self, edit tx: Tx, id: ClientId, name: Name, player: Name) fails Refusal {
+  if @clients.at(id).room is not none { fail Refusal { reason: "Leave your room first." } }
+  messages = @rooms.get_or_insert(name, Room(name)).join(id, player)
+  @clients.at_to_edit(id).room = name
+  @deliver(edit tx, messages)
+}
+
+fn Lobby.leave(edit self, edit tx: Tx, id: ClientId, name: Name) {
+  @clients.at_to_edit(id).room = none
+  messages = @rooms.at_to_edit(name).leave(id)
+  if @rooms.at(name).is_deserted() { @rooms.remove(name) }
+  @deliver(edit tx, messages)
+}
+
+fn Lobby.room_of(self, id: ClientId) -> Name fails Refusal {
+  @clients.at(id).room else fail Refusal { reason: "Join a room first, as in: join attic ann" }
+}
+
+fn Lobby.deliver(edit self, edit tx: Tx, messages: [Message]) {
+  for message in messages { @tell(edit tx, message.to, message.text) }
+}
+
+pub fn Lobby.tell(edit self, edit tx: Tx, id: ClientId, text: Str) {
+  edit outbox = @clients.at_to_edit(id).outbox
+  if outbox.is_last { return }
+  outbox.is_last = outbox.text.size + text.size > max_outbox_size
+  outbox.text.add(if outbox.is_last { "You fell too far behind.\n" } else { text })
+  tx.wake_all(output_added.derive(id))
+}
+
+// Ends a client's connection, once it has been sent its last words.
+fn Lobby.dismiss(edit self, edit tx: Tx, id: ClientId, text: Str) {
+  @tell(edit tx, id, text)
+  @clients.at_to_edit(id).outbox.is_last = true
+}
+
+pub fn Lobby.has_output(self, id: ClientId) -> Bool { not @clients.at(id).outbox.text.is_empty() }
+
+pub fn Lobby.take_outbox(edit self, id: ClientId) -> Outbox {
+  replace(edit @clients.at_to_edit(id).outbox, Outbox {})
+}

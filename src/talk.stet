@@ -1,0 +1,75 @@
+// Handles one connection. All that a client is told goes through its outbox, so that its own
+// replies and the news of other players arrive in the order that they happened.
+import net
+import shared_state
+import tasks
+import server/listener
+import ./command { Refusal }
+import ./lobby { Shared }
+import ./room { ClientId }
+
+const max_line_size = 256
+
+pub const options: listener.Options = listener.Options {
+  idle_timeout: 1h,  // Players sit silent while the others think.
+  shutdown_timeout: 4s,
+  files_per_connection: 0,
+  // One outbox may fill while another is being sent.
+  memory_per_connection: 2 * lobby.max_outbox_size + (32 << 10),
+  limits: tasks.Limits { cpu: :per_slice(10s), memory: 4 << 20 },
+}
+
+const greeting = """
+  A ROUND AGAINST ITSELF
+  Type join ROOM NAME to sit down with your friends, or help.
+
+  """
+
+// However the connection ends, its Visit is dropped, and the player's seat is given up.
+unique type Visit { id: ClientId } cleanup disconnect(id)
+
+fn disconnect(id: ClientId) {
+  shared_state.change(Shared, (state, tx) => state.disconnect(edit tx, id))
+}
+
+pub fn handle_connection(edit connection: listener.Connection) {
+  visit = Visit { id: shared_state.change(Shared, (state, _) => state.connect()) }
+  connection.send(greeting)
+  loop {
+    outbox = shared_state.change(Shared, (state, _) => state.take_outbox(visit.id))
+    connection.send(outbox.text)
+    if outbox.is_last { return }
+
+    connection.mark_idle()
+    line = connection.read_line_or(
+      max_line_size,
+      lobby.output_added.derive(visit.id),
+      () => shared_state.read(Shared, state => state.has_output(visit.id)),
+    ) else continue
+
+    handle_line(visit.id, line.utf8_lossy())
+  }
+}
+
+// People mistype, so a bad line doesn't cost them their seat. A refusal drops the change's edits.
+fn handle_line(id: ClientId, line: Str) {
+  if line.is_blank() { return }
+  {
+    request = command.parse(line)
+    shared_state.change(Shared, (state, tx) => state.run(edit tx, id, request))
+  } catch Refusal(refusal) {
+    shared_state.change(Shared, (state, tx) => state.tell(edit tx, id, "! {refusal.reason}\n"))
+  }
+}
+
+pub fn send_goodbye(socket: net.Conn, reason: listener.EndReason) {
+  text = match reason {
+    :full => "The server is full. Try again later.\n"
+    :draining => "The server is shutting down.\n"
+    :idle => "You've been silent for too long. Goodbye.\n"
+    :too_long => "That line is too long. Goodbye.\n"
+    :stopped(_) | :closed | :aborted => return
+  }
+
+  _ = Net.write(socket, text)
+}
