@@ -1,0 +1,85 @@
+// Pitches, and how they sound together. A pitch has no octave, since each singer picks their own.
+
+pub table Pitch | letter: Str | semitones: u8 {
+  c             | "C"         | 0
+  d             | "D"         | 2
+  e             | "E"         | 4
+  f             | "F"         | 5
+  g             | "G"         | 7
+  a             | "A"         | 9
+  b             | "B"         | 11
+}
+
+// With no octaves, a sixth is a third upside down, and a fourth is a fifth.
+pub table Interval | points: Int {
+  third            | 2
+  fifth            | 1
+  unison           | 0
+  clash            | -2
+}
+
+pub fn interval(one: Pitch, other: Pitch) -> Interval {
+  match (Int(one.semitones) - other.semitones).abs() {
+    0 => :unison
+    3 | 4 | 8 | 9 => :third
+    5 | 7 => :fifth
+    else => :clash
+  }
+}
+
+// The rule as players are taught it, by letters and not by semitones.
+pub proof fn neighbors_and_the_tritone_clash(one: Pitch, other: Pitch) {
+  claim interval(one, other) == interval(other, one)
+  claim (interval(one, other) == :clash)
+    == ((Int(one) - Int(other)).abs() is 1 | 6 or (one, other) is (:b, :f) | (:f, :b))
+}
+
+// What several voices make on one beat.
+pub type Sound =
+  | too_few_voices
+  | unison(Pitch)
+  | pair(Pitch, Pitch)
+  | triad(root: Pitch, is_major: Bool)
+  | clashes(List<(Pitch, Pitch)>)
+
+// `sung` has a pitch for each voice that's singing.
+pub fn sound_of(sung: [Pitch]) -> Sound {
+  if sung.size < 2 { return :too_few_voices }
+  pitches = Pitch.all.filter(pitch => sung.has(pitch))
+  clashes = clashes_among(pitches)
+  if not clashes.is_empty() { return :clashes(clashes) }
+
+  match pitches {
+    [only] => :unison(only)
+    [low, high] => :pair(low, high)
+    else => {
+      // Any four letters include two neighbors, and three that don't clash are a triad.
+      root = pitches.first_where(pitch => pitches.has(pitch.up(2)) and pitches.has(pitch.up(4)))
+        else panic("pitches that don't clash make a triad")
+      :triad(root, (Int(root.up(2).semitones) - root.semitones).floor_mod(12) == 4)
+    }
+  }
+}
+
+fn clashes_among(pitches: [Pitch]) -> List<(Pitch, Pitch)> {
+  var clashes = List<(Pitch, Pitch)>()
+  for at, low in pitches {
+    for high in pitches[at + 1..] {
+      if interval(low, high) == :clash { clashes.push((low, high)) }
+    }
+  }
+
+  clashes
+}
+
+fn Pitch.up(self, steps: u8) -> Pitch { Pitch.all[(Int(self) + steps) % Pitch.all.size] }
+
+pub fn Sound.description(self) -> Text {
+  match self {
+    :too_few_voices => ""
+    :unison(pitch) => "unison {pitch.letter}"
+    :pair(low, high) => "{interval(low, high).name} {low.letter}-{high.letter}"
+    :triad(root, is_major) => "{root.letter} {if is_major { "major" } else { "minor" }}"
+    :clashes(pairs) => "CLASH " + pairs.map(((low, high)) => "{low.letter}-{high.letter}").join(" ")
+  }
+}
