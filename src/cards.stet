@@ -1,0 +1,31 @@
+// The note cards.
+import random
+import ./music { Pitch }
+import ./tune { Length }
+
+pub data Card { pitch: Pitch, length: Length }
+
+// A card is written as in ABC notation, so E2 is an E that lasts for two beats.
+pub fn Card.label(self) -> Text { "{@pitch.letter}{@length}" }
+
+pub fn parse_card(word: Str) -> Card? {
+  [letter, digit] = word.bytes else return none
+  Card {
+    pitch: try Pitch.all.first_where(pitch => pitch.letter.equals_no_case_ascii([letter])),
+    length: try Length.of(try digit.to_digit(10)),
+  }
+}
+
+// Each pitch has a card for each of these lengths.
+const lengths: List<Length> = [1, 1, 1, 1, 2, 2, 2, 2, 3, 3, 4]
+
+const full_deck: List<Card> =
+  Pitch.all.flat_map(pitch => lengths.map(length => Card { pitch, length }))
+
+pub type Deck = List<Card> where it.size == 77
+
+pub fn shuffled_deck(edit rng: random.Rng) -> Deck {
+  var deck = copy full_deck
+  rng.shuffle(edit deck)
+  deck
+}

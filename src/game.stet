@@ -1,0 +1,132 @@
+// Turns, hands and scores.
+import ./cards { Card, Deck }
+import ./judge { Ruling, gain, judge }
+import ./round { Round, VoiceCount }
+import ./tune { Note, Voice, beat_count }
+
+const hand_size = 5
+
+pub type Move = play(Card) | rest
+pub type Illegal = game_is_over | out_of_turn | not_in_hand | too_long | has_a_note
+
+// A move as it was made, or as it would be.
+pub data Outcome { note: Note, rulings: List<Ruling> }
+
+pub type Game {
+  pub readonly round: Round,
+  pub readonly turn: Voice,
+  pub readonly scores: List<Int>,
+  hands: List<List<Card>>,
+  deck: List<Card>,
+}
+  claim @turn < @round.voice_count
+  claim @scores.size == @round.voice_count and @hands.size == @round.voice_count
+  claim every hand in @hands { hand.size == hand_size }
+  // The deck can't run out, even if each beat that's left takes a card.
+  claim @deck.size >= beat_count - @round.tune.beats_written
+
+pub fn Game.new(voice_count: VoiceCount, deck: Deck, opener: Voice) -> Game {
+  require opener < voice_count
+
+  Game {
+    round: Round { voice_count },
+    turn: opener,
+    scores: List.filled(voice_count, 0),
+    hands: List.filled_by(voice_count, seat => copy deck[seat * hand_size..(seat + 1) * hand_size]),
+    deck: copy deck[voice_count * hand_size..],
+  }
+}
+
+pub fn Game.is_over(self) -> Bool { @round.tune.is_complete() }
+
+pub fn Game.hand(self, player: Voice) -> [Card] { @hands[player] }
+
+// Returns why a move isn't allowed, or none if it is.
+fn Game.objection(self, player: Voice, move: Move) -> Illegal? {
+  if @is_over() { return :game_is_over }
+  if player != @turn { return :out_of_turn }
+
+  match move {
+    :play(card) if not @hands[player].has(card) => :not_in_hand
+    :play(card) if not @round.tune.fits(card.length) => :too_long
+    :rest if @hands[player].any(card => @round.tune.fits(card.length)) => :has_a_note
+    :play(_) | :rest => none
+  }
+}
+
+// What the player whose turn it is may do.
+pub fn Game.legal_moves(self) -> List<Move> {
+  // Nobody is ever stuck.
+  claim result.is_empty() == @is_over()
+  claim every move in result { is_legal(self, @turn, move) }
+
+  if @is_over() { return [] }
+  fitting = @hands[@turn].filter(card => @round.tune.fits(card.length))
+  if fitting.is_empty() { [:rest] } else { fitting.map(card => Move.play(card)) }
+}
+
+spec fn is_legal(game: Game, player: Voice, move: Move) -> Bool {
+  left_in_bar = 4 - game.round.tune.beats_written % 4
+  game.round.tune.beats_written < 48 and player == game.turn and match move {
+    :play(card) => game.hands[player].has(card) and card.length <= left_in_bar
+    :rest => every card in game.hands[player] { card.length > left_in_bar }
+  }
+}
+
+// Says what a move would do, without making it.
+pub fn Game.preview(self, player: Voice, move: Move) -> Outcome fails Illegal {
+  claim succeeds == is_legal(self, player, move)
+
+  if @objection(player, move) is some(reason) { fail reason }
+  start = @round.tune.beats_written
+  note = match move {
+    :play(card) => Note { start, length: card.length, pitch: card.pitch, writer: player }
+    :rest => Note { start, length: 1, pitch: none, writer: player }
+  }
+
+  Outcome { note, rulings: judge(@round, note) }
+}
+
+pub fn Game.make(edit self, player: Voice, move: Move) -> Outcome fails Illegal {
+  claim succeeds == is_legal(old self, player, move)
+  claim if fails { identical(self, old self) }
+  claim if succeeds {
+    @round.tune.notes == old @round.tune.notes + [result.note]
+      and @round.tune.beats_written > old @round.tune.beats_written
+      and @turn == (player + 1) % @round.voice_count
+  }
+
+  claim if succeeds and move is :play(card) {
+    result.note.pitch == card.pitch and result.note.length == card.length
+  }
+
+  claim if succeeds and move is :rest { result.note.pitch is none }
+  claim if succeeds { result.rulings == judge(old @round, result.note) }
+  claim every other in 0..@hands.size {
+    if other != player { @hands[other] == (old @hands)[other] }
+  }
+
+  outcome = @preview(player, move)
+  if move is :play(card) {
+    at = @hands[player].find(card) else panic("a legal card is in its player's hand")
+    @hands[player][at] = @deck.pop() else panic("the deck outlasts the tune")
+  }
+
+  for someone in 0..@round.voice_count {
+    @scores[someone] += gain(outcome.rulings, player, someone)
+  }
+
+  @round.tune.add(outcome.note)
+  @turn = (player + 1) % @round.voice_count
+  outcome
+}
+
+// Those who have the highest score.
+pub fn Game.leaders(self) -> List<Voice> {
+  var leaders = List<Voice>()
+  for seat in 0..@round.voice_count {
+    if @scores[seat] == @scores.max() { leaders.push(seat) }
+  }
+
+  leaders
+}

@@ -1,0 +1,54 @@
+import random
+import ./fixtures { card, dealt, play }
+
+test "a card that's played is replaced, and the turn passes" {
+  var game = dealt(2, "E2 E2 G1 A1 B1  D2 F1 G3 A4 B4")
+  play(edit game, "E2")
+  expect game.hand(0).map(held => held.label()) == ["C4", "E2", "G1", "A1", "B1"]
+  expect game.turn == 1
+}
+
+test "each illegal move is refused for its own reason" {
+  var game = dealt(2, "E2 E2 G1 A1 B1  D2 F1 G3 A4 B4")
+  play(edit game, "E2")
+  expect game.make(0, :play(card("G1"))) fails :out_of_turn
+  expect game.make(1, :play(card("G1"))) fails :not_in_hand
+  expect game.make(1, :play(card("G3"))) fails :too_long
+  expect game.make(1, :rest) fails :has_a_note
+}
+
+test "players with no card that fits rest for a beat each" {
+  var game = dealt(2, "E2 E2 G2 A2 B2  D3 F3 G3 A4 B4")
+  play(edit game, "E2 rest rest")
+  expect game.round.tune.beats_written == 4
+  expect game.make(1, :rest) fails :has_a_note
+}
+
+test "a chord scores for its player, and a clash with one's own note pays nobody" {
+  var game = dealt(2, "B4 E4 E4 E4 E4  C2 D2 F2 G2 A2")
+  play(edit game, "B4 D2 rest rest E4")
+  expect game.scores == [8, 0]
+  play(edit game, "C4")
+  expect game.scores == [8, -8]
+}
+
+test "a trap that's sprung moves points from one player to another" {
+  var game = dealt(2, "B4 E2 E4 E4 E4  C2 D2 F2 G2 A2")
+  play(edit game, "B4 D2 E2 F2")
+  expect game.scores == [8, -8]
+  expect game.leaders() == [0]
+}
+
+test "a tie has several leaders" { expect dealt(3, "").leaders() == [0, 1, 2] }
+
+test "a game of any legal moves ends with twelve full bars" (voice_count: VoiceCount, seed: u32) {
+  var rng = random.new(seed)
+  var game = Game(voice_count, cards.shuffled_deck(edit rng), rng.below(voice_count))
+  while rng.choice(game.legal_moves()) is some(move) { _ = game.make(game.turn, move) }
+
+  for bar in 0..12 {
+    expect game.round.tune.notes.filter(note => note.bar() == bar).sum(note => note.length) == 4
+  }
+
+  expect game.make(game.turn, :rest) fails :game_is_over
+}
