@@ -1,4 +1,6 @@
 // What a player can type.
+import ./cards { Card, parse_card }
+import ./game { Move }
 
 const max_name_size = 12
 
@@ -9,7 +11,10 @@ fn is_name(word: Str) -> Bool {
   1 <= word.size <= max_name_size and word.bytes.all(byte => byte.is_letter() or byte.is_digit())
 }
 
-pub type Command = join(room: Name, player: Name) | leave | help | quit
+pub type Command = join(room: Name, player: Name) | act(Action) | leave | help | quit
+
+// What a player can do inside a room.
+pub type Action = start | make(Move) | hand | sheet
 
 // A line that's turned down, with the reason for the player who typed it.
 pub data Refusal { reason: Text }
@@ -17,6 +22,11 @@ pub data Refusal { reason: Text }
 pub const help = """
   Commands:
     join ROOM NAME   sit down in a room, which opens if it's new
+    start            deal the cards, once two to five players are in the room
+    play CARD        add a note to the tune, as in play E2, or just E2
+    rest             be silent for a beat, when none of your cards fits
+    hand             show your cards, and whose turn it is
+    sheet            show the voices in columns, with every chord and clash
     leave            leave the room
     help             show this list
     quit             hang up
@@ -29,6 +39,12 @@ pub fn parse(line: Str) -> Command fails Refusal {
   match lowered.words().list() {
     ["join", room, _] => :join(parse_name(room), parse_name(line.words().list()[2]))
     ["join", ..] => fail Refusal { reason: "Name a room and yourself, as in: join attic ann" }
+    ["start"] => :act(:start)
+    ["play", word] => :act(:make(:play(read_card(word))))
+    [word] if parse_card(word) is some(card) => :act(:make(:play(card)))
+    ["rest"] => :act(:make(:rest))
+    ["hand"] => :act(:hand)
+    ["sheet"] => :act(:sheet)
     ["leave"] => :leave
     ["help"] => :help
     ["quit"] => :quit
@@ -38,4 +54,8 @@ pub fn parse(line: Str) -> Command fails Refusal {
 
 fn parse_name(word: Str) -> Name fails Refusal {
   Name.of(word) else fail Refusal { reason: "A name is 1 to {max_name_size} letters or digits." }
+}
+
+fn read_card(word: Str) -> Card fails Refusal {
+  parse_card(word) else fail Refusal { reason: "A card is a letter and a length, such as E2." }
 }

@@ -3,6 +3,8 @@ expect parse("join attic abcdefghijkl") == :join("attic", "abcdefghijkl")
 expect parse("join attic abcdefghijklm") fails Refusal { .. }
 expect parse("join attic a\u{1b}b") fails Refusal { .. }
 expect parse("join attic") fails Refusal { .. }
+expect parse(each("play e2", "E2")) == :act(:make(:play(Card { pitch: :e, length: 2 })))
+expect parse(each("play", "play 2", "play e2 c1", "e5")) fails Refusal { .. }
 expect parse("leave now") fails Refusal { .. }
 
 test "any line is a command or is refused" (line: Text) {

@@ -45,6 +45,11 @@ pub fn Lobby.disconnect(edit self, edit tx: Tx, id: ClientId) {
 pub fn Lobby.run(edit self, edit tx: Tx, id: ClientId, request: Command) fails Refusal {
   match request {
     :join(room_name, player) => @join(edit tx, id, room_name, player)
+    :act(action) => {
+      name = @room_of(id)
+      messages = @rooms.at_to_edit(name).act(id, action)
+      @deliver(edit tx, messages)
+    }
     :leave => {
       name = @room_of(id)
       @leave(edit tx, id, name)

@@ -19,6 +19,40 @@ fn join(name: Str) -> Text {
   send(name, "join attic {name}\n")
 }
 
+// Starts a game, and returns what each player is told.
+fn start_game(names: [Text]) -> List<Text> {
+  for name in names { _ = join(name) }
+  for name in names { _ = receive(name) }
+  say(names, 0, "start")
+}
+
+// Has one player send a line, and returns what each player is told.
+fn say(names: [Text], speaker: Int, line: Str) -> List<Text> {
+  reply = send(names[speaker], "{line}\n")
+  List.filled_by(names.size, seat => if seat == speaker {
+    copy reply
+  } else {
+    receive(names[seat])
+  })
+}
+
+fn whose_turn(screens: [Text]) -> Int? {
+  screens.find_where(screen => screen.contains("Your turn"))
+}
+
+// The hands that a player has been shown.
+fn hands_in(screen: Str) -> List<Str> {
+  screen.lines().filter_map(line => line.strip_prefix("Your hand: "))
+}
+
+fn first_legal_move(screen: Str) -> Text {
+  card =
+    hands_in(screen)[0].words().first_where(word => not word.starts_with("(")) else return "rest"
+  "play {card}"
+}
+
+const pair: List<Text> = ["ann", "bob"]
+
 test "players in a room hear who comes and goes, and those in another don't" with scenarios {
   with_server(() => {
     expect receive("cy").starts_with("A ROUND AGAINST ITSELF\n")
@@ -90,5 +124,71 @@ test "a shutdown tells the players, and doesn't wait for them" with scenarios {
     expect since.exit_codes() == [0]
     expect checkpoint().at - since.at < 1000
     expect receive("ann") == "The server is shutting down.\n"
+  })
+}
+
+test "two to five players finish a game, agree on how it went, and can play again" with scenarios {
+  player_count = each(2..=5)
+  names = List.filled_by(player_count, seat => "p{seat}")
+  with_server(() => {
+    var screens = start_game(names)
+    while whose_turn(screens) is some(seat) {
+      expect screens.count(screen => screen.contains("It's p{seat}'s turn.")) == player_count - 1
+      screens = say(names, seat, first_legal_move(screens[seat]))
+      if whose_turn(screens) is some(next) { expect next == (seat + 1) % player_count }
+    }
+
+    expect screens[0].contains("The round is complete.")
+    expect screens.all(screen => screen == screens[0])
+    expect whose_turn(say(names, 1, "start")) is not none
+  })
+}
+
+test "a refused move is told only to its player, and changes nothing" with scenarios {
+  with_server(() => {
+    screens = start_game(pair)
+    seat = whose_turn(screens) else panic("nobody has the turn")
+    mover = pair[seat]
+    before = send(mover, "hand\nsheet\n")
+    missing = ["C4", "D4", "E4", "F4", "G4", "A4"].first_where(card => not before.contains(card))
+      else panic("a hand has five cards")
+
+    expect send(pair[1 - seat], "{first_legal_move(screens[1 - seat])}\n")
+      == "! It isn't your turn.\n"
+    expect send(mover, "{missing}\n") == "! That card isn't in your hand.\n"
+    expect send(mover, "rest\n") == "! You may only rest when none of your cards fits.\n"
+    expect send(mover, "start\n") == "! The game has already started.\n"
+    expect join("cy") == "! That room is in the middle of a game.\n"
+    expect receive(pair[1 - seat]) == ""
+    expect send(mover, "hand\nsheet\n") == before
+  })
+}
+
+test "a game needs two players" with scenarios {
+  with_server(() => {
+    _ = join("ann")
+    expect send("ann", "start\n") == "! A round needs at least two players.\n"
+    for line in ["rest\n", "hand\n", "sheet\n"] {
+      expect send("ann", line) == "! There's no game yet. Type start to deal.\n"
+    }
+  })
+}
+
+test "players who all type start at once get one deal" with scenarios {
+  names: List<Text> = ["ann", "bob", "cy"]
+  with_server(() => {
+    for name in names { _ = join(name) }
+    screens =
+      simulate(only: [], () => tasks.map(names, name => send(name, "start\n") + receive(name)))
+    expect screens.all(screen => screen.count("The cards are dealt") == 1)
+    expect screens.count(screen => screen.contains("! The game has already started.")) == 2
+  })
+}
+
+test "a game is off when a player goes" with scenarios {
+  with_server(() => {
+    _ = start_game(pair)
+    close("bob")
+    expect receive("ann") == "bob leaves. In attic: ann.\nThe game is off.\n"
   })
 }
