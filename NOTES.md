@@ -23,3 +23,8 @@ SPEC.md is a short brief. These are the readings that were chosen, and the owner
 7. Nobody else sees my cards.
 
 ## Other rules
+- A room's name ignores case. A player's name keeps its capitals, but two in one room can't differ
+  only by case.
+- The server plays for an absent player at once, with whichever card scores most on that turn. The
+  points are still that player's, and their seat is freed when the game ends.
+- A room closes, with any game in it, as soon as nobody in it is connected.

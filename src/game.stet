@@ -121,6 +121,17 @@ pub fn Game.make(edit self, player: Voice, move: Move) -> Outcome fails Illegal 
   outcome
 }
 
+// The move that scores most at once, for the player whose turn it is.
+pub fn Game.best_move(self) -> Move {
+  require not @is_over()
+  claim is_legal(self, @turn, result)
+
+  @legal_moves().max_by(move => {
+    outcome = @preview(@turn, move) catch _ { panic("a legal move isn't refused") }
+    gain(outcome.rulings, @turn, @turn)
+  }) else panic("there's always a legal move")
+}
+
 // Those who have the highest score.
 pub fn Game.leaders(self) -> List<Voice> {
   var leaders = List<Voice>()

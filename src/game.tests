@@ -39,6 +39,14 @@ test "a trap that's sprung moves points from one player to another" {
   expect game.leaders() == [0]
 }
 
+test "the best move is the legal one that scores most" {
+  var game = dealt(2, "C4 D2 G4 E3 C1  F4 G4 B4 D4 F4")
+  play(edit game, "C4 F4")
+  expect game.best_move() == :play(card("E3"))
+  play(edit game, "E3")
+  expect game.best_move() == :rest
+}
+
 test "a tie has several leaders" { expect dealt(3, "").leaders() == [0, 1, 2] }
 
 test "a game of any legal moves ends with twelve full bars" (voice_count: VoiceCount, seed: u32) {

@@ -185,10 +185,29 @@ test "players who all type start at once get one deal" with scenarios {
   })
 }
 
-test "a game is off when a player goes" with scenarios {
+test "the server plays for a player whose connection drops, and frees the seat at the end"
+    with scenarios {
+  goes_on_own_turn = each(true, false)
+  with_server(() => {
+    screens = start_game(pair)
+    opener = whose_turn(screens) else panic("nobody has the turn")
+    gone = if goes_on_own_turn { opener } else { 1 - opener }
+    stayer = pair[1 - gone]
+    close(pair[gone])
+    expect receive(stayer)
+      .starts_with("{pair[gone]} leaves, and the server will play their cards.\n")
+
+    var screen = send(stayer, "hand\n")
+    while screen.contains("Your turn") { screen = send(stayer, "{first_legal_move(screen)}\n") }
+    expect screen.contains("The round is complete.")
+    expect join("cy") == "cy joins. In attic: {stayer}, cy.\n"
+  })
+}
+
+test "a game ends when all of its players go at once" with scenarios {
   with_server(() => {
     _ = start_game(pair)
-    close("bob")
-    expect receive("ann") == "bob leaves. In attic: ann.\nThe game is off.\n"
+    _ = simulate(only: [], () => tasks.map(pair, name => send(name, "quit\n")))
+    expect join("cy") == "cy joins. In attic: cy.\n"
   })
 }

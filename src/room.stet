@@ -11,14 +11,15 @@ import ./tune { Voice, max_voices }
 pub type ClientId = Int
 pub data Message { to: ClientId, text: Text }
 
-data Member { name: Name, client: ClientId }
+// `client` is none for a player who has left in the middle of a game.
+data Member { name: Name, client: ClientId? }
 
 // A member's position is their voice. `game` is none between games.
 pub type Room { name: Name, members: List<Member> = [], game: Game? = none }
 
 pub fn Room.new(take name: Name) -> Room { Room { name } }
 
-pub fn Room.is_deserted(self) -> Bool { @members.is_empty() }
+pub fn Room.is_deserted(self) -> Bool { @members.all(member => member.client is none) }
 
 pub fn Room.join(edit self, client: ClientId, take name: Name) -> List<Message> fails Refusal {
   if @game is not none {
@@ -34,17 +35,25 @@ pub fn Room.join(edit self, client: ClientId, take name: Name) -> List<Message> 
   @to_everyone("{name} joins. {@roll_call()}")
 }
 
+// A voice can't drop out of a round, so during a game the seat is kept, and the server plays it.
 pub fn Room.leave(edit self, client: ClientId) -> List<Message> {
-  member = @members.remove(@seat_of(client))
-  ending = if @game.take() is none { "" } else { "The game is off.\n" }
-  @to_everyone("{member.name} leaves. {@roll_call()}{ending}")
+  seat = @seat_of(client)
+  name = @members[seat].name
+  if @game is none {
+    _ = @members.remove(seat)
+    return @to_everyone("{name} leaves. {@roll_call()}")
+  }
+
+  @members[seat].client = none
+  notice = @to_everyone("{name} leaves, and the server will play their cards.\n")
+  if @game?.turn == seat { notice + @carry_on() } else { notice }
 }
 
 pub fn Room.act(edit self, client: ClientId, action: Action) -> List<Message> fails Refusal {
   seat = @seat_of(client)
   reply = match action {
     :start => return @start()
-    :make(move) => return @make(seat, move)
+    :make(move) => return @make(seat, move) + @carry_on()
     :hand => commentary.view(@current_game(), @names(), seat)
     :sheet => {
       state = @current_game()
@@ -64,9 +73,10 @@ fn Room.start(edit self) -> List<Message> fails Refusal {
   state = Game(voice_count, cards.shuffled_deck(edit rng), rng.below(voice_count))
   opening = commentary.opening(state.round, @names())
   @game = state
-  @to_everyone(opening) + @views()
+  @to_everyone(opening) + @carry_on()
 }
 
+// Makes a move, and tells everyone how it was judged.
 fn Room.make(edit self, seat: Voice, move: Move) -> List<Message> fails Refusal {
   names = @names()
   edit state = @game else fail no_game()
@@ -74,24 +84,39 @@ fn Room.make(edit self, seat: Voice, move: Move) -> List<Message> fails Refusal 
     fail Refusal { reason: commentary.objection(reason) }
   }
 
-  report = commentary.report(outcome, names)
-  if state.is_over() {
-    finale = commentary.finale(state, names)
-    @game = none
-    return @to_everyone(report + finale)
-  }
+  has_scores = not outcome.rulings.is_empty() and not state.is_over()
+  scores = if has_scores { commentary.scores(state, names) } else { "" }
+  @to_everyone(commentary.report(outcome, names) + scores)
+}
 
-  scores = if outcome.rulings.is_empty() { "" } else { commentary.scores(state, names) }
-  @to_everyone(report + scores) + @views()
+// Plays for whoever is away, until it's the turn of someone who's here or the game is over.
+fn Room.carry_on(edit self) -> List<Message> {
+  var messages = List<Message>()
+  loop {
+    state = @game else panic("there's a game to carry on")
+    if state.is_over() { return messages + @finish(state) }
+    if @members[state.turn].client is not none { return messages + @views(state) }
+
+    messages += @make(state.turn, state.best_move()) catch _ { panic("the best move is legal") }
+  }
+}
+
+fn Room.finish(edit self, state: Game) -> List<Message> {
+  messages = @to_everyone(commentary.finale(state, @names()))
+  @game = none
+  @members.retain(member => member.client is not none)
+  messages
 }
 
 // Shows each player their own hand, and whose turn it is.
-fn Room.views(self) -> List<Message> {
-  state = @game else panic("only a game in progress has views")
-  List.filled_by(@members.size, seat => Message {
-    to: @members[seat].client,
-    text: commentary.view(state, @names(), seat),
-  })
+fn Room.views(self, state: Game) -> List<Message> {
+  var messages = List<Message>()
+  for seat, member in @members {
+    client = member.client else continue
+    messages.push(Message { to: client, text: commentary.view(state, @names(), seat) })
+  }
+
+  messages
 }
 
 fn Room.current_game(self) -> read Game fails Refusal { @game else fail no_game() }
@@ -109,5 +134,5 @@ fn Room.names(self) -> List<Text> { @members.map(member => "{member.name}") }
 fn Room.roll_call(self) -> Text { "In {@name}: {@names().join(", ")}.\n" }
 
 fn Room.to_everyone(self, text: Str) -> List<Message> {
-  @members.map(member => Message { to: member.client, text })
+  @members.filter_map(member => Message { to: try member.client, text })
 }
