@@ -28,3 +28,5 @@ SPEC.md is a short brief. These are the readings that were chosen, and the owner
 - The server plays for an absent player at once, with whichever card scores most on that turn. The
   points are still that player's, and their seat is freed when the game ends.
 - A room closes, with any game in it, as soon as nobody in it is connected.
+- A key works even if the seat still has a connection, which is then closed. It lasts as long as its
+  player stays in the room, but only lets them back in while a game is on.

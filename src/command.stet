@@ -11,7 +11,13 @@ fn is_name(word: Str) -> Bool {
   1 <= word.size <= max_name_size and word.bytes.all(byte => byte.is_letter() or byte.is_digit())
 }
 
-pub type Command = join(room: Name, player: Name) | act(Action) | leave | help | quit
+pub type Command =
+  | join(room: Name, player: Name)
+  | rejoin(room: Name, key: Text)
+  | act(Action)
+  | leave
+  | help
+  | quit
 
 // What a player can do inside a room.
 pub type Action = start | make(Move) | hand | sheet
@@ -28,6 +34,7 @@ pub const help = """
     hand             show your cards, and whose turn it is
     sheet            show the voices in columns, with every chord and clash
     leave            leave the room
+    rejoin ROOM KEY  take your seat back, with the key that came with your cards
     help             show this list
     quit             hang up
 
@@ -39,6 +46,7 @@ pub fn parse(line: Str) -> Command fails Refusal {
   match lowered.words().list() {
     ["join", room, _] => :join(parse_name(room), parse_name(line.words().list()[2]))
     ["join", ..] => fail Refusal { reason: "Name a room and yourself, as in: join attic ann" }
+    ["rejoin", room, key] => :rejoin(parse_name(room), key)
     ["start"] => :act(:start)
     ["play", word] => :act(:make(:play(read_card(word))))
     [word] if parse_card(word) is some(card) => :act(:make(:play(card)))

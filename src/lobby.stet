@@ -45,6 +45,7 @@ pub fn Lobby.disconnect(edit self, edit tx: Tx, id: ClientId) {
 pub fn Lobby.run(edit self, edit tx: Tx, id: ClientId, request: Command) fails Refusal {
   match request {
     :join(room_name, player) => @join(edit tx, id, room_name, player)
+    :rejoin(room_name, key) => @rejoin(edit tx, id, room_name, key)
     :act(action) => {
       name = @room_of(id)
       messages = @rooms.at_to_edit(name).act(id, action)
@@ -61,10 +62,28 @@ pub fn Lobby.run(edit self, edit tx: Tx, id: ClientId, request: Command) fails R
 }
 
 fn Lobby.join(edit self, edit tx: Tx, id: ClientId, name: Name, player: Name) fails Refusal {
-  if @clients.at(id).room is not none { fail Refusal { reason: "Leave your room first." } }
+  @enter(id, name)
   messages = @rooms.get_or_insert(name, Room(name)).join(id, player)
-  @clients.at_to_edit(id).room = name
   @deliver(edit tx, messages)
+}
+
+fn Lobby.rejoin(edit self, edit tx: Tx, id: ClientId, name: Name, key: Str) fails Refusal {
+  @enter(id, name)
+  edit found = @rooms.get_to_edit(name) else fail room.no_such_seat()
+  (messages, displaced) = found.rejoin(id, key)
+  if displaced is some(other) {
+    @clients.at_to_edit(other).room = none
+    @dismiss(edit tx, other, "Your seat has moved to another connection.\n")
+  }
+
+  @deliver(edit tx, messages)
+}
+
+// If the room then refuses the client, this is undone along with the rest of the change.
+fn Lobby.enter(edit self, id: ClientId, name: Name) fails Refusal {
+  edit client = @clients.at_to_edit(id)
+  if client.room is not none { fail Refusal { reason: "Leave your room first." } }
+  client.room = name
 }
 
 fn Lobby.leave(edit self, edit tx: Tx, id: ClientId, name: Name) {

@@ -211,3 +211,50 @@ test "a game ends when all of its players go at once" with scenarios {
     expect join("cy") == "cy joins. In attic: cy.\n"
   })
 }
+
+// The command that a player was given for coming back.
+fn rejoin_line(screen: Str) -> Text {
+  line = screen.lines().filter_map(line => line.cut_text("come back with: ").1)[0]
+  "{line}\n"
+}
+
+test "a player comes back to their own hand with their key, and nobody else does" with scenarios {
+  with_server(() => {
+    screens = start_game(pair)
+    seat = 1 - (whose_turn(screens) else panic("nobody has the turn"))
+    expect rejoin_line(screens[0]) != rejoin_line(screens[1])
+    close(pair[seat])
+
+    _ = receive("new")
+    for line in [
+      "rejoin attic {"0".repeat(32)}\n",
+      rejoin_line(screens[seat]).replace("attic", "cellar"),
+    ] {
+      expect send("new", line) == "! No game there has a seat with that key.\n"
+    }
+
+    screen = send("new", rejoin_line(screens[seat]))
+    expect screen.starts_with("{pair[seat]} is back.\nScores: ann 0, bob 0.\n")
+    expect hands_in(screen) == hands_in(screens[seat])
+
+    _ = send(pair[1 - seat], "{first_legal_move(screens[1 - seat])}\n")
+    expect receive("new").contains("Your turn")
+  })
+}
+
+test "when connections claim one seat at once, just one of them is left in it" with scenarios {
+  with_server(() => {
+    screens = start_game(pair)
+    claimants: List<Text> = ["x", "y", "z"]
+    heard =
+      simulate(only: [], () => tasks.map(claimants, name => send(name, rejoin_line(screens[0]))))
+
+    moved = "Your seat has moved to another connection.\n"
+    expect receive("ann") == moved
+    expect List
+        .filled_by(3, i => heard[i] + receive(claimants[i]))
+        .count(text => text.contains(moved))
+      == 2
+    expect receive("bob") == "ann is back.\n".repeat(3)
+  })
+}

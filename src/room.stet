@@ -1,5 +1,7 @@
 // One room and the players in it. Each change returns what the players should be told.
+import codec
 import random
+import sha256
 import ./cards
 import ./command { Action, Name, Refusal }
 import ./commentary
@@ -11,8 +13,8 @@ import ./tune { Voice, max_voices }
 pub type ClientId = Int
 pub data Message { to: ClientId, text: Text }
 
-// `client` is none for a player who has left in the middle of a game.
-data Member { name: Name, client: ClientId? }
+// `client` is none for a player who has left in the middle of a game. `key` lets them back in.
+data Member { name: Name, client: ClientId?, key: Text }
 
 // A member's position is their voice. `game` is none between games.
 pub type Room { name: Name, members: List<Member> = [], game: Game? = none }
@@ -31,7 +33,7 @@ pub fn Room.join(edit self, client: ClientId, take name: Name) -> List<Message> 
     fail Refusal { reason: "Someone in that room has that name." }
   }
 
-  @members.push(Member { name, client })
+  @members.push(Member { name, client, key: codec.hex(Random.bytes(16)) })
   @to_everyone("{name} joins. {@roll_call()}")
 }
 
@@ -47,6 +49,24 @@ pub fn Room.leave(edit self, client: ClientId) -> List<Message> {
   @members[seat].client = none
   notice = @to_everyone("{name} leaves, and the server will play their cards.\n")
   if @game?.turn == seat { notice + @carry_on() } else { notice }
+}
+
+// Gives a seat in the current game to whoever has its key. The server may not yet have noticed that
+// the player's old connection is dead, so this also returns any client that held the seat.
+pub fn Room.rejoin(edit self, client: ClientId, key: Str) -> (List<Message>, ClientId?)
+    fails Refusal {
+  state = @game else fail no_such_seat()
+  seat =
+    @members.find_where(member => sha256.constant_time_eq(member.key, key)) else fail no_such_seat()
+
+  displaced = replace(edit @members[seat].client, client)
+  news = @to_everyone("{@members[seat].name} is back.\n")
+  view = commentary.scores(state, @names()) + commentary.view(state, @names(), seat)
+  (news + [Message { to: client, text: view }], displaced)
+}
+
+pub fn no_such_seat() -> Refusal {
+  Refusal { reason: "No game there has a seat with that key." }
 }
 
 pub fn Room.act(edit self, client: ClientId, action: Action) -> List<Message> fails Refusal {
@@ -73,7 +93,12 @@ fn Room.start(edit self) -> List<Message> fails Refusal {
   state = Game(voice_count, cards.shuffled_deck(edit rng), rng.below(voice_count))
   opening = commentary.opening(state.round, @names())
   @game = state
-  @to_everyone(opening) + @carry_on()
+  keys = @members.filter_map(member => Message {
+    to: try member.client,
+    text: "If you're cut off, come back with: rejoin {@name} {member.key}\n",
+  })
+
+  @to_everyone(opening) + keys + @carry_on()
 }
 
 // Makes a move, and tells everyone how it was judged.
