@@ -17,10 +17,11 @@ pub type Command =
   | act(Action)
   | leave
   | help
+  | rules
   | quit
 
 // What a player can do inside a room.
-pub type Action = start | make(Move) | hand | sheet
+pub type Action = start | make(Move) | preview(Card) | hand | sheet
 
 // A line that's turned down, with the reason for the player who typed it.
 pub data Refusal { reason: Text }
@@ -30,11 +31,13 @@ pub const help = """
     join ROOM NAME   sit down in a room, which opens if it's new
     start            deal the cards, once two to five players are in the room
     play CARD        add a note to the tune, as in play E2, or just E2
+    try CARD         see what a card would score, without playing it
     rest             be silent for a beat, when none of your cards fits
     hand             show your cards, and whose turn it is
     sheet            show the voices in columns, with every chord and clash
     leave            leave the room
     rejoin ROOM KEY  take your seat back, with the key that came with your cards
+    rules            explain the game
     help             show this list
     quit             hang up
 
@@ -50,11 +53,13 @@ pub fn parse(line: Str) -> Command fails Refusal {
     ["start"] => :act(:start)
     ["play", word] => :act(:make(:play(read_card(word))))
     [word] if parse_card(word) is some(card) => :act(:make(:play(card)))
+    ["try", word] => :act(:preview(read_card(word)))
     ["rest"] => :act(:make(:rest))
     ["hand"] => :act(:hand)
     ["sheet"] => :act(:sheet)
     ["leave"] => :leave
     ["help"] => :help
+    ["rules"] => :rules
     ["quit"] => :quit
     else => fail Refusal { reason: "That isn't a command. Type help for a list." }
   }

@@ -6,6 +6,7 @@ expect parse("join attic") fails Refusal { .. }
 expect parse(each("play e2", "E2")) == :act(:make(:play(Card { pitch: :e, length: 2 })))
 expect parse(each("play", "play 2", "play e2 c1", "e5")) fails Refusal { .. }
 expect parse("rejoin Attic 0A1B") == :rejoin("attic", "0a1b")
+expect parse("try g4") == :act(:preview(Card { pitch: :g, length: 4 }))
 expect parse("leave now") fails Refusal { .. }
 
 test "any line is a command or is refused" (line: Text) {

@@ -7,6 +7,28 @@ import ./round { Round }
 import ./sheet
 import ./tune { Beat, Note, Voice, beats_per_bar }
 
+pub const rules = """
+  Together you write one tune, of 12 bars with 4 beats each, which loops. Each of you owns a voice
+  that sings that same tune after its own delay, so the tune has to harmonize with itself.
+
+  On your turn, play one of your five cards and draw another. E2 is an E that lasts two beats. A
+  note has to fit in what's left of the bar. If none of yours does, you rest for a beat.
+
+  Your note scores against each written note that it overlaps, for each beat that they share:
+    +2  third    two letters apart: C-E D-F E-G F-A G-B A-C B-D (a sixth is the same)
+    +1  fifth    C-G D-A E-B F-C G-D A-E (a fourth is the same)
+     0  unison   the same letter
+    -2  clash    neighbors, including B-C and G-A, and also F-B
+  That counts once for each pair of voices that sings the two notes together, and twice if one of
+  the pair is yours. The last bars also meet the first ones, where the tune loops.
+
+  Each note is a trap too: what another player later loses by clashing with it is paid to you.
+  When the last bar is full, the highest score wins.
+
+  In the music, | or - holds the note before, z is a rest, and a dot is yet to be written.
+
+  """
+
 pub fn opening(round: Round, names: [Text]) -> Text {
   var text = "\nThe cards are dealt, for a tune of {tune.bar_count} bars that loops.\n"
   for voice in 0..round.voice_count {
@@ -49,6 +71,10 @@ pub fn report(outcome: Outcome, names: [Text]) -> Text {
   }
 
   "\n{names[note.writer]} plays {judgment(outcome, names)}"
+}
+
+pub fn preview(outcome: Outcome, names: [Text]) -> Text {
+  "You would play {judgment(outcome, names)}"
 }
 
 fn judgment(outcome: Outcome, names: [Text]) -> Text {

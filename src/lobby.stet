@@ -2,6 +2,7 @@
 import shared_state { SharedState, Table, Tx, Visitor }
 import tasks
 import ./command { Command, Name, Refusal }
+import ./commentary
 import ./room { ClientId, Message, Room }
 
 pub const max_outbox_size = 64 << 10  // A client that falls further behind is disconnected.
@@ -57,6 +58,7 @@ pub fn Lobby.run(edit self, edit tx: Tx, id: ClientId, request: Command) fails R
       @tell(edit tx, id, "You leave {name}.\n")
     }
     :help => @tell(edit tx, id, command.help)
+    :rules => @tell(edit tx, id, commentary.rules)
     :quit => @dismiss(edit tx, id, "Goodbye.\n")
   }
 }

@@ -77,6 +77,7 @@ test "a refused line is explained, and the connection stays open" with scenarios
     expect send("ANN", "leave\n") == "! Join a room first, as in: join attic ann\n"
     expect send("ann", "join cellar ann\n") == "! Leave your room first.\n"
     expect send("ann", "\nsing\n") == "! That isn't a command. Type help for a list.\n"
+    expect send("ann", "rules\n").starts_with("Together you write one tune")
     expect send("ann", "help\n").starts_with("Commands:\n")
 
     reply = write_bytes("ann", "quit\nhelp\n", 1s)
@@ -168,7 +169,7 @@ test "a game needs two players" with scenarios {
   with_server(() => {
     _ = join("ann")
     expect send("ann", "start\n") == "! A round needs at least two players.\n"
-    for line in ["rest\n", "hand\n", "sheet\n"] {
+    for line in ["rest\n", "try e2\n", "hand\n", "sheet\n"] {
       expect send("ann", line) == "! There's no game yet. Type start to deal.\n"
     }
   })

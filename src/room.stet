@@ -5,7 +5,7 @@ import sha256
 import ./cards
 import ./command { Action, Name, Refusal }
 import ./commentary
-import ./game { Game, Move }
+import ./game { Game, Illegal, Move }
 import ./round { VoiceCount }
 import ./sheet
 import ./tune { Voice, max_voices }
@@ -74,6 +74,13 @@ pub fn Room.act(edit self, client: ClientId, action: Action) -> List<Message> fa
   reply = match action {
     :start => return @start()
     :make(move) => return @make(seat, move) + @carry_on()
+    :preview(card) => {
+      outcome = @current_game().preview(seat, :play(card)) catch Illegal(reason) {
+        fail refused(reason)
+      }
+
+      commentary.preview(outcome, @names())
+    }
     :hand => commentary.view(@current_game(), @names(), seat)
     :sheet => {
       state = @current_game()
@@ -105,9 +112,7 @@ fn Room.start(edit self) -> List<Message> fails Refusal {
 fn Room.make(edit self, seat: Voice, move: Move) -> List<Message> fails Refusal {
   names = @names()
   edit state = @game else fail no_game()
-  outcome = state.make(seat, move) catch reason {
-    fail Refusal { reason: commentary.objection(reason) }
-  }
+  outcome = state.make(seat, move) catch reason { fail refused(reason) }
 
   has_scores = not outcome.rulings.is_empty() and not state.is_over()
   scores = if has_scores { commentary.scores(state, names) } else { "" }
@@ -145,6 +150,8 @@ fn Room.views(self, state: Game) -> List<Message> {
 }
 
 fn Room.current_game(self) -> read Game fails Refusal { @game else fail no_game() }
+
+fn refused(reason: Illegal) -> Refusal { Refusal { reason: commentary.objection(reason) } }
 
 fn no_game() -> Refusal {
   Refusal { reason: "There's no game yet. Type start to deal." }

@@ -28,3 +28,18 @@ test "what a player is told doesn't depend on the cards that another holds" {
     expect told(one.act(client, action), 0) == told(other.act(client, action), 0)
   }
 }
+
+test "trying a card shows its player what playing it then does, and tells nobody else" {
+  var attic = room_with(dealt(2, "C4 D2 G3 A4 A4  G4 G4 F4 F4 F4"))
+  _ = attic.act(0, :make(:play(card("C4"))))
+  expect attic.act(0, :preview(card("D2"))) fails Refusal { reason: "It isn't your turn." }
+  _ = attic.act(1, :make(:play(card("G4"))))
+  expect attic.act(0, :preview(card("E1"))) fails Refusal {
+    reason: "That card isn't in your hand.",
+  }
+
+  judgment = "D2 at bar 3, beat 1, for -8.\n  CLASH  with C4 at bar 1, beat 1  2 beats x2  -8\n"
+  expect attic.act(0, :preview(card("D2")))
+    == [Message { to: 0, text: "You would play {judgment}" }]
+  expect told(attic.act(0, :make(:play(card("D2")))), 1).starts_with("\np0 plays {judgment}")
+}

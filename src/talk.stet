@@ -21,7 +21,7 @@ pub const options: listener.Options = listener.Options {
 
 const greeting = """
   A ROUND AGAINST ITSELF
-  Type join ROOM NAME to sit down with your friends, or help.
+  Type join ROOM NAME to sit down with your friends, or rules, or help.
 
   """
 
