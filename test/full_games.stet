@@ -1,0 +1,61 @@
+// Plays many five-player games at once against the built server, over real sockets and with the
+// longest names. It's run with the program's path in PROGRAM, and a free port in PORT.
+import exec
+import net
+import settings
+import tasks
+import server/listener
+
+const room_count = 100
+const seats = 5
+
+fn main() {
+  program = Env.get("PROGRAM") else panic("PROGRAM isn't set")
+  port = settings.port("PORT") else panic("PORT isn't set")
+  command = exec.any_program(program, ["--listen", "127.0.0.1:{port}"])
+  :started(server) = exec.start(command, exec.Start { output: :pipe, error: :inherit })
+    else panic("the server didn't start")
+  if Exec.stream(server, :output)?.next() is none { panic("the server didn't start") }
+
+  finales = tasks.map_index(room_count * seats, player => play(port, player))
+  for room in finales.chunks(seats) {
+    if room.any(finale => finale != room[0]) { panic("players disagree on how their game ended") }
+    bars = room[0].lines().count(line => line.starts_with("-----"))
+    if bars != 12 { panic("a finished sheet has {bars} bars") }
+  }
+
+  if Set.of(finales).size != room_count { panic("two rooms had the same game") }
+  if exec.stop(server, :term, 10s) is not :exited(0) { panic("the server didn't stop cleanly") }
+}
+
+// Plays the first card that fits on each turn, and returns what's printed at the end of the game.
+fn play(port: net.Port, player: Int) -> Text {
+  socket = net.connect("127.0.0.1", port)
+  var connection = listener.wrap_outgoing(socket.id(), 60s)
+  name = "player{player.zero_pad(6)}"
+  connection.send("join room{(player / seats).zero_pad(8)} {name}\n")
+
+  var hand = ""
+  loop {
+    line = connection.read_line(256).utf8_lossy()
+    if line.starts_with("!") { panic("{name} was refused: {line}") }
+    if line == "The round is complete." { break }
+    if line.starts_with("{name} joins.") and line.count(",") == seats - 1 {
+      connection.send("start\n")
+    }
+
+    if line.strip_prefix("Your hand: ") is some(cards) { hand = cards }
+    if line.starts_with("Nothing fits") { connection.send("rest\n") }
+    if line.starts_with("Play a card") {
+      card = hand.words().first_where(word => not word.starts_with("(")) else panic("no card fits")
+      connection.send("play {card}\n")
+    }
+  }
+
+  var finale = ""
+  while not finale.ends_with("play again.\n") {
+    finale.add("{connection.read_line(256).utf8_lossy()}\n")
+  }
+
+  finale
+}
