@@ -49,11 +49,6 @@ pub fn Round.duets(self, bar: Bar, other_bar: Bar) -> List<Duet> {
 
   var duets = List<Duet>()
   for first in 0..@voice_count {
-    invariant every duet: Duet {
-      duets.count(each => each == duet)
-        == if duet.first < first and @pairs_bars(duet, bar, other_bar) { 1 } else { 0 }
-    }
-
     for second in 0..@voice_count {
       invariant every duet: Duet {
         duets.count(each => each == duet)
