@@ -30,3 +30,12 @@ SPEC.md is a short brief. These are the readings that were chosen, and the owner
 - A room closes, with any game in it, as soon as nobody in it is connected.
 - A key works even if the seat still has a connection, which is then closed. It lasts as long as its
   player stays in the room, but only lets them back in while a game is on.
+- Who plays first is drawn at random, and turns then go in the order that players joined. Players
+  who tie share the win.
+- The deck has 77 cards. Each of the seven pitches of C major has four of one beat, four of two, two
+  of three and one of four. Pitches have no octave.
+- The sheet shows the second time around, when every voice has entered, and leaves out bars in which
+  no voice has anything written. A beat with a clash lists its clashing pairs in place of a chord.
+- Turns have no time limit. A connection is closed after an hour without input, on a line of over
+  256 bytes, or when more than 64 KB of output is waiting for it.
+- Names are 1 to 12 ASCII letters or digits. A refusal begins with `!`, and keeps the connection open.

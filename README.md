@@ -2,3 +2,79 @@
 
 A card game for two to five players, who extend one melody that has to harmonize with its own
 delayed copies. It's a TCP server that players reach with a plain line-by-line client.
+
+## Running it
+
+    stet build
+    tmp/main --listen 127.0.0.1:9000
+
+Each player connects, as with `nc 127.0.0.1 9000`, and types `join attic NAME` with a name of their
+own. When everyone is in the room, any of them types `start`. Games are kept in memory, so they end
+if the server stops. Connections aren't encrypted, and anyone who knows a room's name may join it
+between games.
+
+| Command | What it does |
+|-|-|
+| `join ROOM NAME` | Sits down in a room, which opens if it's new |
+| `start` | Deals the cards |
+| `play E2`, or just `E2` | Adds a note to the tune |
+| `try E2` | On your turn, shows what a card would score |
+| `rest` | Is silent for a beat, when none of your cards fits |
+| `hand` | Shows your cards, and whose turn it is |
+| `sheet` | Shows the voices in columns, with every chord and clash |
+| `leave`, `quit` | Leaves the room, or hangs up. During a game, the server then plays your cards |
+| `rejoin ROOM KEY` | Takes your seat back, with the key that came with your cards |
+| `rules`, `help` | Explains the game, or lists the commands |
+
+## The game
+The tune has 12 bars of 4 beats, and loops. Players own the voices in the order that they joined,
+which enter after 0, 2, 4, 6 and 8 bars, or after 0, 2 and 5 with three players.
+
+On your turn, play one of your five cards and draw another. `E2` is an E that lasts for two beats. A
+note has to fit in what's left of the bar, and if none of yours does, you rest for a beat. Your note
+scores against each written note that it overlaps, for each beat that they share:
+
+| Interval | Pitches | Points |
+|-|-|-:|
+| third, or sixth | C-E, D-F, E-G, F-A, G-B, A-C, B-D | +2 |
+| fifth, or fourth | C-G, D-A, E-B, F-C, G-D, A-E | +1 |
+| unison | the same letter | 0 |
+| clash | neighbors, including B-C and G-A, and also F-B | -2 |
+
+That counts once for each pair of voices that sings the two notes together, and twice if one of the
+pair is yours. Each note is a trap too: what another player later loses by clashing with it is paid
+to you. When the last bar is full, the highest score wins.
+
+    ann plays B1 at bar 4, beat 4, for +2.
+      CLASH  with A1 at bar 1, beat 4  1 beat x1  -2  paid to cyrus's trap
+      third  with G1 at bar 2, beat 4  1 beat x2  +4
+
+On the sheet, `|` holds the note above, `z` is a rest, and a dot is yet to be written:
+
+           ann     bob     cyrus   together
+    delay  0 bars  2 bars  5 bars
+    -----  bar 2   bar 12  bar 9
+        1  D       F       A       D minor
+        2  |       |       |       D minor
+        3  E       G       |       CLASH G-A
+        4  G       |       B       third G-B
+
+## What's proved, and what's tested
+These are proved of the game's rules, for every game:
+- A note is judged against every written note that another voice sings during it, and no other,
+  including where the tune loops.
+- Every voice sings the same tune, exactly its delay after the first.
+- No note crosses a bar line, and each beat that's been written has exactly one note or rest.
+- Until the tune is complete, the player whose turn it is has a legal move. Each move lengthens the
+  tune, and the deck never runs out.
+- A move is accepted just when it's that player's turn, and they hold the card and it fits, or they
+  rest with no card that fits. A refused move changes nothing.
+- Another player's move never changes your hand or lowers your score.
+- The pitches that clash are those in the table above.
+
+These are only tested:
+- The number of points, against a model that writes out every voice beat by beat.
+- The printed sheet, the names of chords, and that every chord and clash is listed.
+- That nobody else is shown your cards, and that a connection acts only for its own seat.
+- Rooms, keys and dropped connections, including players who act at the same time, and a hundred
+  five-player games at once on the built server.
