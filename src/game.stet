@@ -101,10 +101,12 @@ pub fn Game.make(edit self, player: Voice, move: Move) -> Outcome fails Illegal 
   }
 
   claim if succeeds and move is :rest { result.note.pitch is none }
+
   // Another player's move never costs me points.
   claim every other in 0..@scores.size {
     if other != player { @scores[other] >= (old @scores)[other] }
   }
+
   claim if succeeds { result.rulings == judge(old @round, result.note) }
   claim every other in 0..@hands.size {
     if other != player { @hands[other] == (old @hands)[other] }
