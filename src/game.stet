@@ -27,6 +27,12 @@ pub type Game {
 
 pub fn Game.new(voice_count: VoiceCount, deck: Deck, opener: Voice) -> Game {
   require opener < voice_count
+  claim result.round.voice_count == voice_count and result.round.tune.beats_written == 0
+  claim result.turn == opener and every score in result.scores { score == 0 }
+
+  // Each card of the deck goes to one place.
+  claim every seat in 0..voice_count { result.hands[seat] == deck[5 * seat..5 * seat + 5] }
+  claim result.deck == deck[5 * voice_count..]
 
   Game {
     round: Round { voice_count },
@@ -58,7 +64,7 @@ fn Game.objection(self, player: Voice, move: Move) -> Illegal? {
 pub fn Game.legal_moves(self) -> List<Move> {
   // Nobody is ever stuck.
   claim result.is_empty() == @is_over()
-  claim every move in result { is_legal(self, @turn, move) }
+  claim every move: Move { result.has(move) == is_legal(self, @turn, move) }
 
   if @is_over() { return [] }
   fitting = @hands[@turn].filter(card => @round.tune.fits(card.length))
@@ -100,7 +106,19 @@ pub fn Game.make(edit self, player: Voice, move: Move) -> Outcome fails Illegal 
     result.note.pitch == card.pitch and result.note.length == card.length
   }
 
-  claim if succeeds and move is :rest { result.note.pitch is none }
+  claim if succeeds and move is :rest { result.note.pitch is none and result.note.length == 1 }
+  claim if succeeds { result.note.writer == player }
+
+  // The card that's played leaves the hand, the deck's top card comes in, and the others stay.
+  claim if succeeds and move is :play(card) {
+    any at in 0..hand_size {
+      (old @hands)[player][at] == card
+        and old @deck == @deck + [@hands[player][at]]
+        and @hands[player] == (old @hands)[player].with_item_at(at, @hands[player][at])
+    }
+  }
+
+  claim if move is :rest { @hands == old @hands and @deck == old @deck }
 
   // Another player's move never costs me points.
   claim every other in 0..@scores.size {

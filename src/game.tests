@@ -8,6 +8,13 @@ test "a card that's played is replaced, and the turn passes" {
   expect game.turn == 1
 }
 
+test "the card that's played is the one that leaves, wherever it is in the hand" {
+  var game = dealt(2, "D1 E1 F1 G1 A1  D2 F1 G3 A4 B4")
+  played = each("D1", "E1", "F1", "G1", "A1")
+  play(edit game, played)
+  expect game.hand(0).map(held => held.label()).join(" ") == "D1 E1 F1 G1 A1".replace(played, "C4")
+}
+
 test "each illegal move is refused for its own reason" {
   var game = dealt(2, "E2 E2 G1 A1 B1  D2 F1 G3 A4 B4")
   play(edit game, "E2")
@@ -48,6 +55,18 @@ test "the best move is the legal one that scores most" {
 }
 
 test "a tie has several leaders" { expect dealt(3, "").leaders() == [0, 1, 2] }
+
+test "no card is lost or doubled in a game" (voice_count: VoiceCount, seed: u32) {
+  var rng = random.new(seed), played = List<Card>()
+  deck = cards.shuffled_deck(edit rng)
+  var game = Game(voice_count, deck, 0)
+  while rng.choice(game.legal_moves()) is some(move) {
+    _ = game.make(game.turn, move)
+    if move is :play(laid) { played.push(laid) }
+    everywhere = played + game.deck + game.hands.flat_map(hand => copy hand)
+    expect everywhere.map(one => one.label()).sorted() == deck.map(one => one.label()).sorted()
+  }
+}
 
 test "a game of any legal moves ends with twelve full bars" (voice_count: VoiceCount, seed: u32) {
   var rng = random.new(seed)
