@@ -1,6 +1,6 @@
 // Turns, hands and scores.
 import ./cards { Card, Deck }
-import ./judge { Ruling, gain, judge }
+import ./judge { Ruling, earnings, gain, judge, notes_score_as_they_sound }
 import ./round { Round, VoiceCount }
 import ./tune { Note, Voice, beat_count }
 
@@ -120,6 +120,14 @@ pub fn Game.make(edit self, player: Voice, move: Move) -> Outcome fails Illegal 
 
   claim if move is :rest { @hands == old @hands and @deck == old @deck }
 
+  // Each score moves by just what the rulings say, and that's what the voices sound like.
+  claim if succeeds {
+    every someone in 0..@scores.size {
+      @scores[someone] == (old @scores)[someone] + gain(result.rulings, player, someone)
+        and @scores[someone] == (old @scores)[someone] + earnings(old @round, result.note, someone)
+    }
+  }
+
   // Another player's move never costs me points.
   claim every other in 0..@scores.size {
     if other != player { @scores[other] >= (old @scores)[other] }
@@ -137,6 +145,7 @@ pub fn Game.make(edit self, player: Voice, move: Move) -> Outcome fails Illegal 
   }
 
   for someone in 0..@round.voice_count {
+    proof notes_score_as_they_sound(@round, outcome.note, someone)
     @scores[someone] += gain(outcome.rulings, player, someone)
   }
 

@@ -34,6 +34,21 @@ pub proof fn neighbors_and_the_tritone_clash(one: Pitch, other: Pitch) {
     == ((Int(one) - Int(other)).abs() is 1 | 6 or (one, other) is (:b, :f) | (:f, :b))
 }
 
+// What two pitches score on a beat, by how many letters apart they are.
+pub spec fn points_between(one: Pitch, other: Pitch) -> Int {
+  if (one, other) is (:b, :f) | (:f, :b) { return -2 }
+  match (Int(one) - Int(other)).abs() {
+    0 => 0
+    2 | 5 => 2
+    3 | 4 => 1
+    else => -2
+  }
+}
+
+pub proof fn intervals_score_as_taught(one: Pitch, other: Pitch) {
+  claim interval(one, other).points == points_between(one, other)
+}
+
 // What several voices make on one beat.
 pub type Sound =
   | too_few_voices

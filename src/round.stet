@@ -35,7 +35,7 @@ pub proof fn voices_keep_apart(round: Round, one: Voice, other: Voice, time: Bea
   claim round.place(one, time) / 4 != round.place(other, time) / 4
 }
 
-fn Round.pairs_bars(self, duet: Duet, bar: Bar, other_bar: Bar) -> Bool {
+pub fn Round.pairs_bars(self, duet: Duet, bar: Bar, other_bar: Bar) -> Bool {
   duet.first != duet.second
     and max(duet.first, duet.second) < @voice_count
     and (bar + @delay(duet.first)) % bar_count == (other_bar + @delay(duet.second)) % bar_count
@@ -106,4 +106,47 @@ pub proof fn no_overlap_is_made_up(round: Round, note: Note, other: Note) {
   spec duet = round.duets(note.bar(), other.bar())[0]
   spec beat = note.bar() * 4 + max(note.start % 4, other.start % 4)
   prove are_heard_together(round, duet, note, other, (beat + 4 * round.delay(duet.first)) % 48)
+}
+
+// Each ordered pair of voices, whether or not a round has that many.
+pub spec fn all_duets() -> List<Duet> { range_list(0, 25).map(at => numbered_duet(at)) }
+
+spec fn numbered_duet(at: Int) -> Duet {
+  Duet { first: at.floor_div(5).floor_mod(5), second: at.floor_mod(5) }
+}
+
+pub proof fn each_duet_is_listed_once(duet: Duet) {
+  claim all_duets().count(each => each == duet) == 1
+
+  spec number = 5 * duet.first + duet.second
+  prove every at in 0..25 { (numbered_duet(at) == duet) == (number <= at < number + 1) }
+  count_between(25, number, number + 1)
+}
+
+// On how many beats of the loop the duet's first voice sings a note while its second sings the
+// other.
+pub spec fn beats_heard(round: Round, duet: Duet, note: Note, other: Note) -> Int {
+  range_list(0, 48).count(time => are_heard_together(round, duet, note, other, time.floor_mod(48)))
+}
+
+pub spec fn is_in_one_bar(note: Note) -> Bool { note.start % 4 + note.length <= 4 }
+
+pub proof fn overlaps_last_their_shared_beats(round: Round, duet: Duet, note: Note, other: Note) {
+  require is_in_one_bar(note), is_in_one_bar(other)
+  claim beats_heard(round, duet, note, other)
+    == if round.pairs_bars(duet, note.bar(), other.bar()) { shared_beats(note, other) } else { 0 }
+
+  spec from = (note.bar() + round.delay(duet.first)) % 12 * 4 + max(note.start % 4, other.start % 4)
+  spec length = if round.pairs_bars(duet, note.bar(), other.bar()) {
+    shared_beats(note, other)
+  } else {
+    0
+  }
+
+  count_between(48, from, from + length)
+}
+
+proof fn count_between(size: Int, from: Int, to: Int) {
+  require 0 <= from <= to, 0 <= size
+  claim range_list(0, size).count(at => from <= at < to) == min(to, size) - min(from, size)
 }
