@@ -158,15 +158,28 @@ pub fn Game.make(edit self, player: Voice, move: Move) -> Outcome fails Illegal 
 pub fn Game.best_move(self) -> Move {
   require not @is_over()
   claim is_legal(self, @turn, result)
+  claim every move: Move {
+    if is_legal(self, @turn, move) { @worth(move) <= @worth(result) }
+  }
 
-  @legal_moves().max_by(move => {
-    outcome = @preview(@turn, move) catch _ { panic("a legal move isn't refused") }
-    gain(outcome.rulings, @turn, @turn)
-  }) else panic("there's always a legal move")
+  @legal_moves().max_by(move => @worth(move)) else panic("there's always a legal move")
+}
+
+// What a legal move would score for the player whose turn it is.
+fn Game.worth(self, move: Move) -> Int {
+  claim @preview(@turn, move) returns outcome and result == earnings(@round, outcome.note, @turn)
+
+  outcome = @preview(@turn, move) catch _ { panic("a legal move isn't refused") }
+  proof notes_score_as_they_sound(@round, outcome.note, @turn)
+  gain(outcome.rulings, @turn, @turn)
 }
 
 // Those who have the highest score.
 pub fn Game.leaders(self) -> List<Voice> {
+  claim every seat: Voice {
+    result.has(seat) == (seat < @scores.size and every score in @scores { score <= @scores[seat] })
+  }
+
   var leaders = List<Voice>()
   for seat in 0..@round.voice_count {
     if @scores[seat] == @scores.max() { leaders.push(seat) }

@@ -121,6 +121,8 @@ fn Room.make(edit self, seat: Voice, move: Move) -> List<Message> fails Refusal 
 
 // Plays for whoever is away, until it's the turn of someone who's here or the game is over.
 fn Room.carry_on(edit self) -> List<Message> {
+  claim before Game.make(state, _, move) { not state.is_over() and move == state.best_move() }
+
   var messages = List<Message>()
   loop {
     state = @game else panic("there's a game to carry on")

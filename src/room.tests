@@ -1,3 +1,4 @@
+import ./cards { Card }
 import ./fixtures { card, dealt }
 
 // The client ids are the seats.
@@ -42,4 +43,56 @@ test "trying a card shows its player what playing it then does, and tells nobody
   expect attic.act(0, :preview(card("D2")))
     == [Message { to: 0, text: "You would play {judgment}" }]
   expect told(attic.act(0, :make(:play(card("D2")))), 1).starts_with("\np0 plays {judgment}")
+}
+
+test "the server plays an absent player's best card, whether they go on their turn or before it" {
+  // Against the C in bar 1, the E scores most. It's neither the first card, the last nor the
+  // longest.
+  var attic = room_with(dealt(2, "C4 D4 G4 E3 B4  F4 G4 B4 D4 F4"))
+  goes_on_own_turn = each(true, false)
+  _ = attic.act(0, :make(:play(card("C4"))))
+  var messages = List<Message>()
+  if not goes_on_own_turn { messages += attic.leave(0) }
+  messages += attic.act(1, :make(:play(card("F4"))))
+  if goes_on_own_turn { messages += attic.leave(0) }
+
+  expect told(messages, 1).contains("\np0 plays E3 at bar 3, beat 1, for +12.\n")
+  expect attic.game?.scores == [12, 0]
+}
+
+test "no card in an absent player's hand would have scored more than the one that's played" (
+  voice_count: VoiceCount,
+  seed: u32,
+) {
+  var rng = random.new(seed)
+  var expected = Game(voice_count, cards.shuffled_deck(edit rng), 0)
+  var attic = room_with(expected)
+  for seat in 1..voice_count { _ = attic.leave(seat) }
+
+  // Each time that the one player who's left moves, replay the server's moves on another copy.
+  loop {
+    move = rng.choice(expected.legal_moves()) else panic("the game is over")
+    _ = attic.act(0, :make(move))
+    _ = expected.make(0, move)
+    state = attic.game else return
+    for note in state.round.tune.notes[expected.round.tune.notes.size..] {
+      best = expected.legal_moves().map(legal => expected.score_after(legal)).max()
+      played: Move = if note.pitch is some(pitch) {
+        :play(Card { pitch, length: note.length })
+      } else {
+        :rest
+      }
+
+      expect expected.score_after(played) == best
+      _ = expected.make(note.writer, played)
+    }
+
+    expect state.turn == 0 and state.scores == expected.scores
+  }
+}
+
+fn Game.score_after(self, move: Move) -> Int {
+  var trial = copy self
+  _ = trial.make(@turn, move)
+  trial.scores[@turn]
 }
