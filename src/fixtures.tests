@@ -1,4 +1,4 @@
-// Games with known cards, for the tests of several modules.
+// Games with known cards, and other helpers for the tests of several modules.
 import ./cards { Card, parse_card }
 import ./game { Game }
 import ./round { VoiceCount }
@@ -16,5 +16,28 @@ pub fn dealt(voice_count: VoiceCount, labels: Str) -> Game {
 pub fn play(edit state: Game, moves: Str) {
   for word in moves.words() {
     _ = state.make(state.turn, if word == "rest" { :rest } else { :play(card(word)) })
+  }
+}
+
+// What the sheet should say when voices sing these letters. It uses none of music.stet.
+pub fn chord_name(singing: [Str]) -> Text {
+  if singing.size < 2 { return "" }
+  clashes = ["C-D", "C-B", "D-E", "E-F", "F-G", "F-B", "G-A", "A-B"].filter(
+    pair => singing.has(pair[..1]) and singing.has(pair[2..])
+  )
+  if not clashes.is_empty() { return "CLASH {clashes.join(" ")}" }
+
+  letters = ["C", "D", "E", "F", "G", "A", "B"].filter(letter => singing.has(letter)).join("-")
+  match letters {
+    "C" | "D" | "E" | "F" | "G" | "A" | "B" => "unison {letters}"
+    "C-E" | "D-F" | "E-G" | "F-A" | "G-B" | "C-A" | "D-B" => "third {letters}"
+    "C-G" | "D-A" | "E-B" | "C-F" | "D-G" | "E-A" => "fifth {letters}"
+    "C-E-G" => "C major"
+    "D-F-A" => "D minor"
+    "E-G-B" => "E minor"
+    "C-F-A" => "F major"
+    "D-G-B" => "G major"
+    "C-E-A" => "A minor"
+    else => panic("{letters} has no name")
   }
 }

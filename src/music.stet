@@ -57,12 +57,54 @@ pub type Sound =
   | triad(root: Pitch, is_major: Bool)
   | clashes(List<(Pitch, Pitch)>)
 
+// Whether a sound says just what's sung: every clash if there is one, and otherwise every pitch.
+pub spec fn Sound.is_true_of(self, sung: [Pitch]) -> Bool {
+  if sung.size < 2 { return self is :too_few_voices }
+  match self {
+    :too_few_voices => false
+    :unison(only) => every pitch: Pitch { sung.has(pitch) == (pitch == only) }
+    :pair(low, high) => has_no_clash(sung)
+      and low != high
+      and every pitch: Pitch { sung.has(pitch) == (pitch == low or pitch == high) }
+    :triad(root, is_major) => has_no_clash(sung)
+      and is_major == (root is :c | :f | :g)
+      and every pitch: Pitch {
+        sung.has(pitch) == ((Int(pitch) - Int(root)).floor_mod(7) is 0 | 2 | 4)
+      }
+    :clashes(pairs) => not has_no_clash(sung) and every low: Pitch {
+      every high: Pitch { pairs.has((low, high)) == is_clash_in(sung, low, high) }
+    }
+  }
+}
+
+spec fn has_no_clash(sung: [Pitch]) -> Bool {
+  every low: Pitch {
+    every high: Pitch { not is_clash_in(sung, low, high) }
+  }
+}
+
+spec fn is_clash_in(sung: [Pitch], low: Pitch, high: Pitch) -> Bool {
+  Int(low) < Int(high) and sung.has(low) and sung.has(high) and points_between(low, high) < 0
+}
+
 // `sung` has a pitch for each voice that's singing.
 pub fn sound_of(sung: [Pitch]) -> Sound {
+  claim result.is_true_of(sung)
+
   if sung.size < 2 { return :too_few_voices }
   pitches = Pitch.all.filter(pitch => sung.has(pitch))
   clashes = clashes_among(pitches)
-  if not clashes.is_empty() { return :clashes(clashes) }
+  prove every pitch: Pitch { pitches.has(pitch) == sung.has(pitch) }
+  prove every low: Pitch {
+    every high: Pitch { clashes.has((low, high)) == is_clash_in(sung, low, high) }
+  }
+
+  if not clashes.is_empty() {
+    prove is_clash_in(sung, clashes[0].0, clashes[0].1)
+    return :clashes(clashes)
+  }
+
+  prove has_no_clash(sung)
 
   match pitches {
     [only] => :unison(only)
@@ -71,20 +113,32 @@ pub fn sound_of(sung: [Pitch]) -> Sound {
       // Any four letters include two neighbors, and three that don't clash are a triad.
       root = pitches.first_where(pitch => pitches.has(pitch.up(2)) and pitches.has(pitch.up(4)))
         else panic("pitches that don't clash make a triad")
+      prove every pitch: Pitch {
+        sung.has(pitch) == ((Int(pitch) - Int(root)).floor_mod(7) is 0 | 2 | 4)
+      } by {
+        a_triad_has_no_room(sung, root, pitch)
+      }
+
       :triad(root, (Int(root.up(2).semitones) - root.semitones).floor_mod(12) == 4)
     }
   }
 }
 
 fn clashes_among(pitches: [Pitch]) -> List<(Pitch, Pitch)> {
-  var clashes = List<(Pitch, Pitch)>()
-  for at, low in pitches {
-    for high in pitches[at + 1..] {
-      if interval(low, high) == :clash { clashes.push((low, high)) }
-    }
+  claim every low: Pitch {
+    every high: Pitch { result.has((low, high)) == is_clash_in(pitches, low, high) }
   }
 
-  clashes
+  pitches
+    .flat_map(low => pitches.map(high => (low, high)))
+    .filter(((low, high)) => Int(low) < Int(high) and interval(low, high) == :clash)
+}
+
+// Every other letter is a neighbor of one of the three.
+proof fn a_triad_has_no_room(sung: [Pitch], root: Pitch, pitch: Pitch) {
+  require has_no_clash(sung)
+  require sung.has(root), sung.has(root.up(2)), sung.has(root.up(4))
+  claim sung.has(pitch) == ((Int(pitch) - Int(root)).floor_mod(7) is 0 | 2 | 4)
 }
 
 fn Pitch.up(self, steps: u8) -> Pitch { Pitch.all[(Int(self) + steps) % Pitch.all.size] }

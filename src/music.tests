@@ -1,3 +1,5 @@
+import ./fixtures { chord_name }
+
 fn describe(letters: Str) -> Text {
   sung = letters.words().map(word => Pitch.from_name(word) else panic("not a pitch"))
   sound_of(sung).description()
@@ -28,12 +30,5 @@ expect describe("b c d c f") == "CLASH C-D C-B F-B"
 test "every set of pitches is named, with each of its clashes" {
   set = each(1..128)
   sung = Pitch.all.filter(pitch => ((set >> Int(pitch)) & 1) == 1)
-  description = sound_of(sung + sung).description()
-  expect not description.is_empty()
-
-  listed = description.strip_prefix("CLASH ") else ""
-  expected = ["C-D", "C-B", "D-E", "E-F", "F-G", "F-B", "G-A", "A-B"].filter(
-    pair => pair.split('-').all(letter => sung.any(pitch => pitch.letter == letter))
-  )
-  expect listed == expected.join(" ")
+  expect sound_of(sung + sung).description() == chord_name((sung + sung).map(pitch => pitch.letter))
 }

@@ -1,35 +1,70 @@
 // Prints the music. It's given the round and not the game, so it can't show anyone's cards.
 import unicode
 import ./judge { weight }
-import ./music { sound_of }
+import ./music { Pitch, Sound, sound_of }
 import ./round { Round }
-import ./tune { Bar, Beat, Tune, Voice, bar_count, beats_per_bar }
+import ./tune { Bar, Beat, Tune, Voice, bar_count, beat_count, beats_per_bar }
 
 // The voices in columns, with a row for each beat and the chord or clashes that it makes. This is
 // the second time around, which has all that's heard the first time, and where the tune loops too.
 pub fn voices(round: Round, names: [Text]) -> Text {
+  unicode.format_table(voice_rows(round, names), [:right])
+}
+
+fn voice_rows(round: Round, names: [Text]) -> List<List<Text>> {
+  // A beat is only left out if no voice has anything written on it.
+  claim every time in 0..beat_count { is_blank(round, time) or result.has(beat_row(round, time)) }
+
   var rows: List<List<Text>> = [
     labeled("", names) + ["together"],
     labeled("delay", List.filled_by(round.voice_count, voice => "{round.delay(voice)} bars")),
   ]
   for bar in 0..bar_count {
+    invariant every time in 0..bar * beats_per_bar {
+      is_blank(round, time) or rows.has(beat_row(round, time))
+    }
+
     first = bar * beats_per_bar
     places = List.filled_by(round.voice_count, voice => round.place(voice, first))
     if places.all(place => place >= round.tune.beats_written) { continue }
 
     rows.push(labeled("-----", places.map(place => "bar {place / beats_per_bar + 1}")))
-    for time in first..first + beats_per_bar { rows.push(beat_row(round, time)) }
+    for time in first..first + beats_per_bar {
+      invariant every earlier in 0..time {
+        is_blank(round, earlier) or rows.has(beat_row(round, earlier))
+      }
+
+      rows.push(beat_row(round, time))
+    }
   }
 
-  unicode.format_table(rows, [:right])
+  rows
+}
+
+spec fn is_blank(round: Round, time: Beat) -> Bool {
+  every voice in 0..round.voice_count { round.sung_by(voice, time) is none }
 }
 
 fn beat_row(round: Round, time: Beat) -> List<Text> {
+  claim result.size == round.voice_count + 2
+  claim result.last() == sound_at(round, time).description()
+
   cells =
     List.filled_by(round.voice_count, voice => cell(round.tune, round.place(voice, time), "|"))
+  labeled("{time % beats_per_bar + 1}", cells) + [sound_at(round, time).description()]
+}
+
+fn sound_at(round: Round, time: Beat) -> Sound {
+  claim result.is_true_of(pitches_at(round, time))
+
   sung = List.filled_by(round.voice_count, voice => round.sung_by(voice, time))
-  sound = sound_of(sung.filter_map(note => try (try note).pitch))
-  labeled("{time % beats_per_bar + 1}", cells) + [sound.description()]
+  prove sung.filter_map(note => try (try note).pitch) == pitches_at(round, time)
+  sound_of(sung.filter_map(note => try (try note).pitch))
+}
+
+spec fn pitches_at(round: Round, time: Beat) -> List<Pitch> {
+  range_list(0, round.voice_count)
+    .filter_map(voice => try (try round.sung_by(voice.floor_mod(5), time)).pitch)
 }
 
 // The bar that's being written, above the bars that are sung with it and what each counts for.

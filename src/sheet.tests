@@ -1,6 +1,6 @@
 import random
 import ./cards
-import ./fixtures { dealt, play }
+import ./fixtures { chord_name, dealt, play }
 import ./game { Game }
 import ./round { VoiceCount }
 
@@ -57,36 +57,47 @@ test "the current bar is shown above those that it meets" {
 
 expect melody(opening().tune) == "C2 D2 | G3 z | E2 "
 
-// Reads the printed columns as singers would, and uses none of the code that printed them.
-test "a finished sheet has one tune in every column, and misses no chord or clash" (
+test "after every move, the sheet has one tune in every column, and names every chord and clash" (
   voice_count: VoiceCount,
   seed: u32,
 ) {
   var rng = random.new(seed)
   var state = Game(voice_count, cards.shuffled_deck(edit rng), 0)
-  while rng.choice(state.legal_moves()) is some(move) { _ = state.make(state.turn, move) }
-
-  printed = voices(state.round, List.filled_by(voice_count, voice => "p{voice}"))
-  rows =
-    printed.lines()[2..].filter(line => not line.starts_with("-")).map(line => line.words().list())
-  expect rows.size == 48
-
-  written =
-    state.round.tune.notes.map(note => (note.pitch?.letter else "z").repeat(note.length)).join("")
-  delays = if voice_count == 3 { [0, 8, 20, 0, 0] } else { [0, 8, 16, 24, 32] }
-  var singing = List.filled(voice_count, "")
-  for time, row in rows {
-    for voice in 0..voice_count {
-      if row[1 + voice] != "|" { singing[voice] = row[1 + voice] }
-      at = (time + 48 - delays[voice]) % 48
-      expect singing[voice] == written[at..at + 1]
-    }
-
-    remark = row[1 + voice_count..]
-    expect remark.is_empty() == (singing.count(letter => letter != "z") < 2)
-    for pair in ["C-D", "C-B", "D-E", "E-F", "F-G", "F-B", "G-A", "A-B"] {
-      is_sung = singing.has(pair[..1]) and singing.has(pair[2..])
-      expect (remark.has("CLASH") and remark.has(pair)) == is_sung
-    }
+  read_sheet(state.round)
+  while rng.choice(state.legal_moves()) is some(move) {
+    _ = state.make(state.turn, move)
+    read_sheet(state.round)
   }
+}
+
+// Reads the printed columns as singers would, and uses none of the code that printed them.
+fn read_sheet(sung: Round) {
+  printed = voices(sung, List.filled_by(sung.voice_count, voice => "p{voice}"))
+  delays =
+    (if sung.voice_count == 3 { [0, 8, 20, 0, 0] } else { [0, 8, 16, 24, 32] })[..sung.voice_count]
+  letters = sung.tune.notes
+    .map(note => (note.pitch?.letter else "z").repeat(note.length))
+    .join("")
+    .pad_end(48, '.')
+  marks = sung.tune.notes
+    .map(note => (note.pitch?.letter else "z").pad_end(note.length, '|'))
+    .join("")
+    .pad_end(48, '.')
+
+  var expected = List<Text>()
+  for time in 0..48 {
+    places = delays.map(delay => (time + 48 - delay) % 48)
+    if places.all(at => letters[at - at % 4] == '.') { continue }
+
+    if time % 4 == 0 {
+      expected.push("----- " + places.map(at => "bar {at / 4 + 1}").join(" "))
+    }
+
+    cells = places.map(at => marks[at..at + 1]).join(" ")
+    singing =
+      places.map(at => letters[at..at + 1]).filter(letter => letter != "." and letter != "z")
+    expected.push("{time % 4 + 1} {cells} {chord_name(singing)}".trim())
+  }
+
+  expect printed.lines()[2..].map(line => line.words().list().join(" ")) == expected
 }

@@ -81,9 +81,4 @@ proof fn duets_add_up(round: Round, player: Voice, bar: Bar, other_bar: Bar) {
 
   prove is_permutation(round.duets(bar, other_bar), heard)
   permutation_sum(round.duets(bar, other_bar), heard, duet => stake(duet, player))
-  filter_sum(
-    all_duets(),
-    duet => round.pairs_bars(duet, bar, other_bar),
-    duet => stake(duet, player),
-  )
 }
