@@ -5,6 +5,15 @@ test "a card's label reads back as the card" (card: Card) {
   expect parse_card(card.label()) == card
 }
 
+test "a shuffle is as likely to put the four-beat C in any place" {
+  var rng = random.new(1), counts = [0; 77]
+  for _ in 0..7700 {
+    counts[shuffled_deck(edit rng).find(Card { pitch: :c, length: 4 }) else panic("it's lost")] += 1
+  }
+
+  expect counts.all(count => 50 <= count <= 150)
+}
+
 test "a shuffle keeps every card" (seed: u32) {
   var rng = random.new(seed)
   deck = shuffled_deck(edit rng)

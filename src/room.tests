@@ -96,3 +96,47 @@ fn Game.score_after(self, move: Move) -> Int {
   _ = trial.make(@turn, move)
   trial.scores[@turn]
 }
+
+fn started(voice_count: VoiceCount) -> Room {
+  var attic = Room("attic")
+  for seat in 0..voice_count { _ = attic.join(seat, "p{seat}") }
+  _ = attic.act(0, :start)
+  attic
+}
+
+test "each game has its own deal and keys, and any seat is as likely to open" {
+  voice_count: VoiceCount = each(2..=5)
+  rooms = List.filled_by(200 * voice_count, _ => started(voice_count))
+  games = rooms.filter_map(attic => attic.game)
+
+  deals = games.map(state => (state.hand(0) + state.hand(1)).map(held => held.label()).join(" "))
+  expect Set.of(deals).size == rooms.size
+  keys = rooms.flat_map(attic => attic.members.map(member => member.key))
+  expect Set.of(keys).size == rooms.size * voice_count
+
+  // Each count is 200 on average, and these bounds are over five standard deviations from that.
+  for seat in 0..voice_count {
+    expect 130 <= games.count(state => state.turn == seat) <= 270
+  }
+}
+
+test "a room's next game has a new deal and a new draw for who opens" {
+  var attic = started(2), hands = Set<Text>(), openers = Set<Voice>()
+  for _ in 0..30 {
+    state = attic.game else panic("the game didn't start")
+    hands.add((state.hand(0) + state.hand(1)).map(held => held.label()).join(" "))
+    openers.add(state.turn)
+    while attic.game is some(now) { _ = attic.act(now.turn, :make(now.legal_moves()[0])) }
+    _ = attic.act(0, :start)
+  }
+
+  expect hands.size == 30 and openers.size == 2
+}
+
+test "a key is sixteen unpredictable bytes" {
+  var attic = Room("attic")
+  Random.bytes.answer_next(List.filled_by(16, at => u8(17 * at)))
+  _ = attic.join(0, "ann")
+  expect Random.bytes.calls[0].args.n == 16
+  expect attic.members[0].key == "00112233445566778899aabbccddeeff"
+}
