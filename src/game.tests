@@ -79,3 +79,20 @@ test "a game of any legal moves ends with twelve full bars" (voice_count: VoiceC
 
   expect game.make(game.turn, :rest) fails :game_is_over
 }
+
+// Swaps every hand but one for the cards that `hand_of` gives, and changes the deck below its top
+// `kept` cards.
+pub fn disguise(
+  edit state: Game,
+  shown: Voice?,
+  hand_of: fn(Voice) -> List<Card>,
+  kept: Size,
+  edit rng: random.Rng,
+) {
+  for seat in 0..state.hands.size {
+    if seat != shown { state.hands[seat] = hand_of(seat) }
+  }
+
+  others = cards.shuffled_deck(edit rng)
+  for at in 0..state.deck.size - kept { state.deck[at] = others[at] }
+}

@@ -1,3 +1,8 @@
+import clock { FakeRandom }
+import random
+import ./cards
+import ./room { clients_in, disguise, disguised_key, key_of, keys_in, next_move }
+
 test "a room closes with its last client, and a second disconnect does nothing" {
   var state = Lobby {}, tx = Tx.for_test()
   ann = state.connect()
@@ -19,4 +24,134 @@ test "a client that reads nothing is dropped before its outbox passes the limit"
   outbox = state.take_outbox(ann)
   expect outbox.is_last
   expect outbox.text[max_outbox_size..] == "You fell too far behind.\n"
+}
+
+// A client sends a command, or drops their connection if there's none.
+data Step { client: ClientId, request: Command?, seed: u64 }
+
+const client_count = 7
+
+// A room that isn't there is taken as an empty one.
+fn Lobby.room_named(self, name: Name?) -> Room {
+  if name is some(known) and @rooms.get(known) is some(found) { found } else { Room("empty") }
+}
+
+fn Lobby.room_with(self, id: ClientId) -> Room { @room_named(@clients.get(id)?.room) }
+
+// About half of these are legal moves, so that games get finished.
+fn Lobby.any_step(self, edit rng: random.Rng) -> Step {
+  client = rng.choice(@clients.keys()) else panic("there are no clients")
+  seed = rng.next()
+  if rng.below(2) == 0 and next_move(@room_with(client), edit rng) is some((mover, move)) {
+    return Step { client: mover, request: :act(:make(move)), seed }
+  }
+
+  name: Name = if rng.below(4) == 0 { "cellar" } else { "attic" }
+  key = rng.choice(keys_in(@room_named("attic")) + keys_in(@room_named("cellar"))) else "0"
+  card = cards.shuffled_deck(edit rng)[0]
+  request: Command? = match rng.below(24) {
+    0 => none
+    1 => :quit
+    2 | 3 => :leave
+    4 => :act(:start)
+    5..=8 => :rejoin(name, key)
+    9 | 10 => :act(:hand)
+    11 => :act(:sheet)
+    12 | 13 => :act(:preview(card))
+    14 | 15 => :act(:make(:play(card)))
+    16 => :act(:make(:rest))
+    else => :join(name, "p{client}")
+  }
+
+  Step { client, request, seed }
+}
+
+// Takes a step as talk.stet would, and returns what each client is sent.
+fn Lobby.take_step(edit self, step: Step) -> Map<ClientId, Text> {
+  var tx = Tx.for_test(), draft = copy self
+  {
+    with Random = FakeRandom { seed: step.seed } {
+      if step.request is some(request) {
+        draft.run(edit tx, step.client, request)
+      } else {
+        draft.dismiss(edit tx, step.client, "")
+      }
+    }
+
+    self = draft
+  } catch Refusal(refusal) {
+    @tell(edit tx, step.client, "! {refusal.reason}\n")
+  }
+
+  // A connection that has ended is replaced by a new one.
+  for id in @clients.keys() {
+    if @clients.at(id).outbox.is_last {
+      @disconnect(edit tx, id)
+      _ = @connect()
+    }
+  }
+
+  Map.of(@clients.keys(), id => (id, @take_outbox(id).text))
+}
+
+fn busy_lobby() -> Lobby {
+  var state = Lobby {}
+  for _ in 0..client_count { _ = state.connect() }
+  state
+}
+
+test "each client is in one room at most, and hears nothing from the others" (seed: u32) {
+  var state = busy_lobby(), rng = random.new(seed)
+  for _ in 0..300 {
+    step = state.any_step(edit rng)
+    before = clients_in(state.room_with(step.client))
+    heard = state.take_step(step)
+    after = clients_in(state.room_with(step.client))
+    for id, text in heard {
+      expect text.is_empty() or id == step.client or before.has(id) or after.has(id)
+    }
+
+    for name in state.rooms.keys() {
+      seated = clients_in(state.rooms.at(name)).sorted()
+      expect not seated.is_empty()
+      expect seated == state.clients.keys_where((_, client) => client.room == name).sorted()
+    }
+  }
+}
+
+// Each step is taken again in a twin of the lobby, where all that one client mustn't know is
+// different.
+test "nothing that a client is sent depends on the deck, or on another player's cards or key" (
+  seed: u32,
+) {
+  var state = busy_lobby(), rng = random.new(seed)
+  for _ in 0..300 {
+    step = state.any_step(edit rng)
+    before = copy state
+    heard = state.take_step(step)
+    was_refused = (heard.get(step.client) else "").starts_with("!")
+    for viewer, text in heard {
+      if not before.clients.has(viewer) { continue }
+      if was_refused and viewer != step.client {
+        expect text == ""
+        continue
+      }
+
+      own_key =
+        key_of(before.room_with(viewer), viewer) else key_of(state.room_with(viewer), viewer)
+      draws = viewer == step.client and step.request is some(:act(:make(_)))
+      var twin = copy before, twin_step = copy step
+      for name in twin.rooms.keys() {
+        disguise(edit twin.rooms.at_to_edit(name), own_key, draws, text, edit rng)
+      }
+
+      // A new key is different too. The deal has a test of its own, in room.tests.
+      if step.request is not some(:act(:start)) { twin_step.seed = rng.next() }
+      if step.request is some(:rejoin(name, key)) {
+        twin_step.request = :rejoin(name, disguised_key(key, own_key))
+      }
+
+      expect twin.take_step(twin_step).get(viewer) == text
+    }
+  }
 }

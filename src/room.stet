@@ -97,7 +97,11 @@ fn Room.start(edit self) -> List<Message> fails Refusal {
     else fail Refusal { reason: "A round needs at least two players." }
 
   var rng = random.new(Random.below(Int.max_value()))
-  state = Game(voice_count, cards.shuffled_deck(edit rng), rng.below(voice_count))
+  @begin(Game(voice_count, cards.shuffled_deck(edit rng), rng.below(voice_count)))
+}
+
+// Announces a game that has just been dealt, and gives each player their key.
+fn Room.begin(edit self, take state: Game) -> List<Message> {
   opening = commentary.opening(state.round, @names())
   @game = state
   keys = @members.filter_map(member => Message {

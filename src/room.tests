@@ -1,4 +1,5 @@
 import ./cards { Card }
+import ./game
 import ./fixtures { card, dealt }
 
 // The client ids are the seats.
@@ -28,6 +29,21 @@ test "what a player is told doesn't depend on the cards that another holds" {
   for (client, action) in steps {
     expect told(one.act(client, action), 0) == told(other.act(client, action), 0)
   }
+}
+
+test "what a player is told at the deal doesn't depend on another's cards or key" (
+  voice_count: VoiceCount,
+  seed: u32,
+) {
+  var rng = random.new(seed), one = Room("attic")
+  for seat in 0..voice_count { _ = one.join(seat, "p{seat}") }
+  state = Game(voice_count, cards.shuffled_deck(edit rng), rng.below(voice_count))
+  viewer = rng.below(voice_count)
+
+  var other = Room { ..one, game: state }
+  disguise(edit other, key_of(one, viewer), false, "", edit rng)
+  other_state = other.game.take() else panic("there's a game")
+  expect told(one.begin(state), viewer) == told(other.begin(other_state), viewer)
 }
 
 test "trying a card shows its player what playing it then does, and tells nobody else" {
@@ -139,4 +155,51 @@ test "a key is sixteen unpredictable bytes" {
   _ = attic.join(0, "ann")
   expect Random.bytes.calls[0].args.n == 16
   expect attic.members[0].key == "00112233445566778899aabbccddeeff"
+}
+
+// The rest of this file is shared with the random sessions in lobby.tests.
+
+pub fn keys_in(attic: Room) -> List<Text> { attic.members.map(member => member.key) }
+
+pub fn clients_in(attic: Room) -> List<ClientId> {
+  attic.members.filter_map(member => member.client)
+}
+
+pub fn key_of(attic: Room, client: ClientId) -> Text? {
+  attic.members.first_where(member => member.client == client)?.key
+}
+
+// The client whose turn it is, and a move that they may make.
+pub fn next_move(attic: Room, edit rng: random.Rng) -> (ClientId, Move)? {
+  state = try attic.game
+  client =
+    attic.members[state.turn].client else panic("the room is waiting for someone who has left")
+  (client, try rng.choice(state.legal_moves()))
+}
+
+// Changes every key but `own_key`, and every card but those of that key's seat. Other players are
+// given cards that lead to the moves that `heard` reports.
+pub fn disguise(edit attic: Room, own_key: Text?, draws: Bool, heard: Str, edit rng: random.Rng) {
+  shown = attic.members.find_where(member => member.key == own_key).map(seat => Voice(seat))
+  for edit member in attic.members { member.key = disguised_key(member.key, own_key) }
+
+  spare = cards.shuffled_deck(edit rng)
+  hands = List.filled_by(attic.members.size, seat => {
+    name = attic.members[seat].name
+    if heard.cut_text("\n{name} plays ").1 is some(rest) { return List.filled(5, card(rest[..2])) }
+    others = copy spare[5 * seat..5 * seat + 5]
+    if heard.contains("\n{name} rests ") {
+      others.map(held => Card { ..held, length: 4 })
+    } else {
+      others
+    }
+  })
+
+  if edit attic.game is some(state) {
+    game.disguise(edit state, shown, seat => hands[seat], if draws { 1 } else { 0 }, edit rng)
+  }
+}
+
+pub fn disguised_key(key: Str, own_key: Text?) -> Text {
+  if key == own_key { key } else { codec.hex(sha256.sha256(key)[..16]) }
 }
