@@ -47,6 +47,17 @@ pub fn Game.is_over(self) -> Bool { @round.tune.is_complete() }
 
 pub fn Game.hand(self, player: Voice) -> [Card] { @hands[player] }
 
+// Whether two games differ only in the hands and the deck.
+pub spec fn Game.has_same_table(self, other: Game) -> Bool {
+  identical(@round, other.round) and @turn == other.turn and @scores == other.scores
+}
+
+pub spec fn Game.has_same_hand(self, other: Game, seat: Int) -> Bool {
+  @hands.get(seat) == other.hands.get(seat)
+}
+
+pub spec fn Game.has_same_top_card(self, other: Game) -> Bool { @deck.last() == other.deck.last() }
+
 // Returns why a move isn't allowed, or none if it is.
 fn Game.objection(self, player: Voice, move: Move) -> Illegal? {
   if @is_over() { return :game_is_over }
@@ -96,6 +107,7 @@ pub fn Game.preview(self, player: Voice, move: Move) -> Outcome fails Illegal {
 pub fn Game.make(edit self, player: Voice, move: Move) -> Outcome fails Illegal {
   claim succeeds == is_legal(old self, player, move)
   claim if fails { identical(self, old self) }
+  claim if fails Illegal(reason) { reason == @objection(player, move) }
   claim if succeeds {
     @round.tune.notes == old @round.tune.notes + [result.note]
       and @round.tune.beats_written > old @round.tune.beats_written
@@ -107,15 +119,19 @@ pub fn Game.make(edit self, player: Voice, move: Move) -> Outcome fails Illegal 
   }
 
   claim if succeeds and move is :rest { result.note.pitch is none and result.note.length == 1 }
-  claim if succeeds { result.note.writer == player }
+  claim if succeeds {
+    result.note.writer == player
+      and result.note.start == old @round.tune.beats_written
+      and result.note.end() == @round.tune.beats_written
+      and @round.voice_count == old @round.voice_count
+  }
 
   // The card that's played leaves the hand, the deck's top card comes in, and the others stay.
   claim if succeeds and move is :play(card) {
-    any at in 0..hand_size {
-      (old @hands)[player][at] == card
-        and old @deck == @deck + [@hands[player][at]]
-        and @hands[player] == (old @hands)[player].with_item_at(at, @hands[player][at])
-    }
+    (old @hands)[player].find(card) is some(at)
+      and (old @deck).last() is some(drawn)
+      and old @deck == @deck + [drawn]
+      and @hands[player] == (old @hands)[player].with_item_at(at, drawn)
   }
 
   claim if move is :rest { @hands == old @hands and @deck == old @deck }

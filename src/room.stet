@@ -1,4 +1,6 @@
 // One room and the players in it. Each change returns what the players should be told.
+part privacy, proofs/privacy
+
 import codec
 import random
 import sha256
@@ -18,6 +20,12 @@ data Member { name: Name, client: ClientId?, key: Text }
 
 // A member's position is their voice. `game` is none between games.
 pub type Room { name: Name, members: List<Member> = [], game: Game? = none }
+  claim @members.size <= max_voices
+  claim if @game is some(state) { state.round.voice_count == @members.size }
+  // Only a game keeps a seat for someone who has left.
+  claim if @game is none {
+    every member in @members { member.client is not none }
+  }
 
 pub fn Room.new(take name: Name) -> Room { Room { name } }
 
@@ -70,6 +78,11 @@ pub fn no_such_seat() -> Refusal {
 }
 
 pub fn Room.act(edit self, client: ClientId, action: Action) -> List<Message> fails Refusal {
+  // A question is answered to nobody but the client who asked it.
+  claim if succeeds and action is :preview(_) | :hand | :sheet {
+    every message in result { message.to == client }
+  }
+
   seat = @seat_of(client)
   reply = match action {
     :start => return @start()
@@ -102,14 +115,26 @@ fn Room.start(edit self) -> List<Message> fails Refusal {
 
 // Announces a game that has just been dealt, and gives each player their key.
 fn Room.begin(edit self, take state: Game) -> List<Message> {
+  require state.round.voice_count == @members.size
+  claim if old @game is none and not state.is_over() {
+    identical(self, Room { ..old self, game: state })
+      and @views(state) returns _
+      and result
+        == @to_everyone(commentary.opening(state.round, @names())) + @key_messages() + @views(state)
+  }
+
   opening = commentary.opening(state.round, @names())
   @game = state
-  keys = @members.filter_map(member => Message {
+  @to_everyone(opening) + @key_messages() + @carry_on()
+}
+
+fn Room.key_messages(self) -> List<Message> {
+  claim result.map(message => message.to) == @members.filter_map(member => member.client)
+
+  @members.filter_map(member => Message {
     to: try member.client,
     text: "If you're cut off, come back with: rejoin {@name} {member.key}\n",
   })
-
-  @to_everyone(opening) + keys + @carry_on()
 }
 
 // Makes a move, and tells everyone how it was judged.
@@ -123,18 +148,37 @@ fn Room.make(edit self, seat: Voice, move: Move) -> List<Message> fails Refusal 
   @to_everyone(commentary.report(outcome, names) + scores)
 }
 
-// Plays for whoever is away, until it's the turn of someone who's here or the game is over.
+// Plays for whoever is away, and then prompts the next player or ends the game.
 fn Room.carry_on(edit self) -> List<Message> {
+  claim if not (old self).awaits_the_absent() and old @game is some(state) {
+    if state.is_over() {
+      result == (old self).to_everyone(commentary.finale(state, (old self).names()))
+    } else {
+      identical(self, old self) and @views(state) returns _ and result == @views(state)
+    }
+  }
+
+  moves = @play_for_the_absent()
+  state = @game else panic("there's a game to carry on")
+  moves + if state.is_over() { @finish(state) } else { @views(state) }
+}
+
+fn Room.play_for_the_absent(edit self) -> List<Message> {
   claim before Game.make(state, _, move) { not state.is_over() and move == state.best_move() }
+  claim not @awaits_the_absent()
+  claim if not (old self).awaits_the_absent() { result.is_empty() and identical(self, old self) }
 
   var messages = List<Message>()
-  loop {
+  while @awaits_the_absent() {
     state = @game else panic("there's a game to carry on")
-    if state.is_over() { return messages + @finish(state) }
-    if @members[state.turn].client is not none { return messages + @views(state) }
-
     messages += @make(state.turn, state.best_move()) catch _ { panic("the best move is legal") }
   }
+
+  messages
+}
+
+fn Room.awaits_the_absent(self) -> Bool {
+  @game is some(state) and not state.is_over() and @members[state.turn].client is none
 }
 
 fn Room.finish(edit self, state: Game) -> List<Message> {
@@ -146,6 +190,13 @@ fn Room.finish(edit self, state: Game) -> List<Message> {
 
 // Shows each player their own hand, and whose turn it is.
 fn Room.views(self, state: Game) -> List<Message> {
+  claim result.map(message => message.to) == @members.filter_map(member => member.client)
+  claim every message in result {
+    any seat, member in @members {
+      member.client == message.to and message.text == commentary.view(state, @names(), seat)
+    }
+  }
+
   var messages = List<Message>()
   for seat, member in @members {
     client = member.client else continue

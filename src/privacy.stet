@@ -1,0 +1,250 @@
+// Proves that what a client is told doesn't depend on the deck, or on anyone else's cards or key.
+// Each public function takes one step in two rooms that differ only in those, and claims that the
+// viewer is sent the same by both. Nothing calls them.
+//
+// A move is covered in parts: its refusal, its announcement and the prompts that follow. The code
+// that joins those, and the loop that plays for the absent, are only tested, in lobby.tests.
+part of room
+
+// The rooms have the same people, tune, turn and scores, and the viewer has the same cards and key
+// in both. The viewer has one seat at most, and may have none.
+spec fn look_alike(one: Room, other: Room, viewer: ClientId) -> Bool {
+  have_same_people(one, other, viewer)
+    and if one.game is some(first) {
+      other.game is some(second) and games_look_alike(first, second, one, viewer)
+    } else {
+      other.game is none
+    }
+}
+
+spec fn have_same_people(one: Room, other: Room, viewer: ClientId) -> Bool {
+  one.name == other.name
+    and one.members.size == other.members.size
+    and every seat, member in one.members {
+      member.name == other.members[seat].name
+        and member.client == other.members[seat].client
+        and (member.client != viewer or member.key == other.members[seat].key)
+    }
+    and every seat, member in one.members {
+      member.client != viewer
+        or every later in seat + 1..one.members.size { one.members[later].client != viewer }
+    }
+}
+
+spec fn games_look_alike(one: Game, other: Game, room: Room, viewer: ClientId) -> Bool {
+  one.has_same_table(other) and every seat, member in room.members {
+    member.client != viewer or one.has_same_hand(other, seat)
+  }
+}
+
+spec fn sound_alike(one: [Message], other: [Message], viewer: ClientId) -> Bool {
+  one.size == other.size and every at, message in one {
+    message.to == other[at].to and (message.to != viewer or message.text == other[at].text)
+  }
+}
+
+spec fn draw_alike(one: Room, other: Room) -> Bool {
+  if one.game is some(first) and other.game is some(second) { first.has_same_top_card(second) }
+}
+
+type Reply = accepted(List<Message>) | refused(Refusal)
+
+inline fn reply_to(command: fn() -> List<Message> fails Refusal) -> Reply {
+  :accepted(command() catch refusal { return :refused(refusal) })
+}
+
+// A refusal is only sent to the client who asked.
+spec fn replies_sound_alike(one: Reply, other: Reply, asker: ClientId, viewer: ClientId) -> Bool {
+  if one is :accepted(first) and other is :accepted(second) {
+    sound_alike(first, second, viewer)
+  } else {
+    asker != viewer or one == other
+  }
+}
+
+// `Room.act` claims that nobody else is sent the answer.
+pub fn questions_keep_secrets(
+  edit one: Room,
+  edit other: Room,
+  viewer: ClientId,
+  action: Action,
+) -> ProofOnly<Bool> fails nothing {
+  proved require look_alike(one, other, viewer), action is :preview(_) | :hand | :sheet
+  claim result
+
+  first = reply_to(() => one.act(viewer, action))
+  second = reply_to(() => other.act(viewer, action))
+  proof_only(first == second)
+}
+
+// Whether a player's move is refused, and why, doesn't depend on anyone else's cards.
+pub fn refusals_keep_secrets(
+  edit one: Room,
+  edit other: Room,
+  viewer: ClientId,
+  seat: Voice,
+  move: Move,
+) -> ProofOnly<Bool> fails nothing {
+  proved require look_alike(one, other, viewer), one.members.get(seat)?.client == viewer
+  claim result
+
+  first = reply_to(() => one.make(seat, move))
+  second = reply_to(() => other.make(seat, move))
+  proof_only(first is :accepted(_) and second is :accepted(_) or first == second)
+}
+
+// This covers the server's moves too. It says nothing of the card that's played, which is public,
+// but the card that's drawn may differ unless it's the viewer who draws.
+pub fn announcements_keep_secrets(
+  edit one: Room,
+  edit other: Room,
+  viewer: ClientId,
+  seat: Voice,
+  move: Move,
+) -> ProofOnly<Bool> fails nothing {
+  proved require look_alike(one, other, viewer)
+  proved require one.members.get(seat)?.client != viewer or draw_alike(one, other)
+  claim result
+
+  first = one.make(seat, move) catch _ { return proof_only(true) }
+  second = other.make(seat, move) catch _ { return proof_only(true) }
+  prove have_same_people(one, other, viewer)
+  prove one.game is some(a) and other.game is some(b) and a.has_same_table(b)
+  prove look_alike(one, other, viewer)
+
+  proof_only(first == second and look_alike(one, other, viewer))
+}
+
+// The prompts after a move, or the end of the game.
+pub fn carrying_on_keeps_secrets(
+  edit one: Room,
+  edit other: Room,
+  viewer: ClientId,
+) -> ProofOnly<Bool> fails nothing {
+  proved require look_alike(one, other, viewer), not one.awaits_the_absent()
+  claim result
+
+  proof prompts_are_alike(one, other, viewer)
+  first = one.carry_on()
+  second = other.carry_on()
+  proof_only(sound_alike(first, second, viewer))
+}
+
+// When players leave on their own turn, the server's move does depend on their cards.
+pub fn leaving_keeps_secrets(
+  edit one: Room,
+  edit other: Room,
+  viewer: ClientId,
+  client: ClientId,
+) -> ProofOnly<Bool> fails nothing {
+  proved require look_alike(one, other, viewer)
+  proved require if one.game is some(state) { one.members[state.turn].client != client }
+  claim result
+
+  prove other.seat_of(client) == one.seat_of(client)
+  first = one.leave(client)
+  second = other.leave(client)
+  proof names_are_alike(one, other, viewer)
+  prove every text: Text { one.to_everyone(text) == other.to_everyone(text) }
+  prove if one.game is none { first == second }
+  prove if one.game is not none { first == second }
+  proof_only(first == second)
+}
+
+// The two keys open the same seat, or none. A viewer who has the key may see that seat's cards.
+pub fn rejoining_keeps_secrets(
+  edit one: Room,
+  edit other: Room,
+  viewer: ClientId,
+  client: ClientId,
+  key: Str,
+  other_key: Str,
+) -> ProofOnly<Bool> fails nothing {
+  proved require look_alike(one, other, viewer)
+  proved require every seat, member in one.members {
+    (member.key == key) == (other.members[seat].key == other_key)
+  }
+
+  proved require if client == viewer and one.game is some(first) and other.game is some(second) {
+    every seat, member in one.members { member.key != key or first.has_same_hand(second, seat) }
+  }
+
+  proved require every member in one.members { member.client != client }
+  proved require client != viewer or key == other_key
+  claim result
+
+  spec seat = one.members.find_where(member => member.key == key)
+  prove other.members.find_where(member => member.key == other_key) == seat
+  first = reply_to(() => one.rejoin(client, key).0)
+  second = reply_to(() => other.rejoin(client, other_key).0)
+  prove (first is :accepted(_)) == (second is :accepted(_))
+  prove have_same_people(one, other, viewer)
+  proof names_are_alike(one, other, viewer)
+  if first is :accepted(x)
+      and second is :accepted(y)
+      and one.game is some(a)
+      and other.game is some(b) {
+    proof scores_are_alike(a, b, one.names())
+    prove seat is some(at)
+      and one.members[at].client == client
+      and other.members[at].client == client
+    spec at = seat else 0
+    prove if client == viewer {
+      commentary.view(a, one.names(), at) == commentary.view(b, one.names(), at)
+    }
+
+    prove x.size == y.size
+    prove x[..x.size - 1] == y[..y.size - 1]
+  }
+
+  proof_only(replies_sound_alike(first, second, client, viewer))
+}
+
+pub fn joining_keeps_secrets(
+  edit one: Room,
+  edit other: Room,
+  viewer: ClientId,
+  client: ClientId,
+  name: Name,
+) -> ProofOnly<Bool> fails nothing {
+  proved require look_alike(one, other, viewer)
+  claim result
+
+  first = reply_to(() => one.join(client, name))
+  second = reply_to(() => other.join(client, name))
+  proof_only(first == second)
+}
+
+pub fn dealing_keeps_secrets(
+  edit one: Room,
+  edit other: Room,
+  viewer: ClientId,
+  deal: Game,
+  other_deal: Game,
+) -> ProofOnly<Bool> fails nothing {
+  proved require look_alike(one, other, viewer), games_look_alike(deal, other_deal, one, viewer)
+  proved require one.game is none, deal.round.voice_count == one.members.size, not deal.is_over()
+  claim result
+
+  spec opening = commentary.opening(deal.round, one.names())
+  first = one.begin(deal)
+  second = other.begin(other_deal)
+  proof keys_are_alike(one, other, viewer)
+  proof prompts_are_alike(one, other, viewer)
+  prove sound_alike(one.views(deal), other.views(other_deal), viewer)
+  proof joined_sound_alike(
+    one.to_everyone(opening),
+    other.to_everyone(opening),
+    one.key_messages(),
+    other.key_messages(),
+    viewer,
+  )
+  proof joined_sound_alike(
+    one.to_everyone(opening) + one.key_messages(),
+    other.to_everyone(opening) + other.key_messages(),
+    one.views(deal),
+    other.views(other_deal),
+    viewer,
+  )
+  proof_only(sound_alike(first, second, viewer))
+}

@@ -1,0 +1,81 @@
+// Lemmas for privacy.stet, each about one kind of message.
+part of room
+
+proof fn scores_are_alike(one: Game, other: Game, names: [Text]) {
+  require one.has_same_table(other)
+  claim commentary.scores(one, names) == commentary.scores(other, names)
+}
+
+proof fn finale_is_alike(one: Game, other: Game, names: [Text]) {
+  require one.has_same_table(other)
+  claim commentary.finale(one, names) == commentary.finale(other, names)
+}
+
+proof fn names_are_alike(one: Room, other: Room, viewer: ClientId) {
+  about have_same_people(one, other, viewer)
+
+  require have_same_people(one, other, viewer)
+
+  claim one.names() == other.names()
+}
+
+proof fn news_is_alike(one: Room, other: Room, viewer: ClientId, text: Str) {
+  about have_same_people(one, other, viewer), one.to_everyone(text)
+
+  require have_same_people(one, other, viewer)
+
+  claim one.to_everyone(text) == other.to_everyone(text)
+}
+
+proof fn views_are_alike(one: Room, other: Room, viewer: ClientId, a: Game, b: Game) {
+  require have_same_people(one, other, viewer), games_look_alike(a, b, one, viewer)
+  require one.views(a) returns _, other.views(b) returns _
+  claim sound_alike(one.views(a), other.views(b), viewer)
+
+  prove one.members.filter_map(member => member.client)
+    == other.members.filter_map(member => member.client)
+}
+
+proof fn prompts_are_alike(one: Room, other: Room, viewer: ClientId) {
+  require look_alike(one, other, viewer)
+  claim if one.game is some(first) and other.game is some(second) {
+    if first.is_over() {
+      if commentary.finale(first, one.names()) returns text
+          and commentary.finale(second, other.names()) returns other_text {
+        one.to_everyone(text) == other.to_everyone(other_text)
+      }
+    } else {
+      if one.views(first) returns messages and other.views(second) returns other_messages {
+        sound_alike(messages, other_messages, viewer)
+      }
+    }
+  }
+
+  if one.game is some(first) and other.game is some(second) {
+    finale_is_alike(first, second, one.names())
+    if one.views(first) returns _ and other.views(second) returns _ {
+      views_are_alike(one, other, viewer, first, second)
+    }
+  }
+}
+
+proof fn keys_are_alike(one: Room, other: Room, viewer: ClientId) {
+  require have_same_people(one, other, viewer)
+  claim sound_alike(one.key_messages(), other.key_messages(), viewer)
+
+  prove one.members.filter_map(member => member.client)
+    == other.members.filter_map(member => member.client)
+  prove one.key_messages().map(message => message.to)
+    == other.key_messages().map(message => message.to)
+}
+
+proof fn joined_sound_alike(
+  a: [Message],
+  b: [Message],
+  c: [Message],
+  d: [Message],
+  viewer: ClientId,
+) {
+  require sound_alike(a, b, viewer), sound_alike(c, d, viewer)
+  claim sound_alike(a + c, b + d, viewer)
+}
