@@ -259,3 +259,41 @@ test "when connections claim one seat at once, just one of them is left in it" w
     expect receive("bob") == "ann is back.\n".repeat(3)
   })
 }
+
+test "a key lasts into the next game, but not between games or after its seat is freed"
+    with scenarios {
+  names: List<Text> = ["ann", "bob", "cy"]
+  no_seat = "! No game there has a seat with that key.\n"
+  with_server(() => {
+    keys = start_game(names).map(screen => rejoin_line(screen))
+    _ = say(names, 2, "leave")
+    var screens = pair.map(name => send(name, "hand\n"))
+    while whose_turn(screens) is some(seat) {
+      screens = say(pair, seat, first_legal_move(screens[seat]))
+    }
+
+    for key in keys { expect send("cy", key) == no_seat }
+    _ = say(pair, 0, "start")
+    expect send("cy", keys[2]) == no_seat
+    expect send("cy", keys[1]).starts_with("bob is back.\n")
+  })
+}
+
+test "a card that's sent from an old and a new connection at once is played once" with scenarios {
+  with_server(() => {
+    screens = start_game(pair)
+    seat = whose_turn(screens) else panic("nobody has the turn")
+    move = "{first_legal_move(screens[seat])}\n"
+    _ = simulate(
+      only: [],
+      () => tasks.all(
+        () => send(pair[seat], move),
+        () => send("new", rejoin_line(screens[seat]) + move),
+      ),
+    )
+
+    heard = receive(pair[1 - seat])
+    expect heard.count(" plays ") == 1 and heard.contains("\n{pair[seat]} plays ")
+    expect send("new", "hand\n").ends_with("It's {pair[1 - seat]}'s turn.\n")
+  })
+}

@@ -47,6 +47,11 @@ pub fn Room.join(edit self, client: ClientId, take name: Name) -> List<Message> 
 
 // A voice can't drop out of a round, so during a game the seat is kept, and the server plays it.
 pub fn Room.leave(edit self, client: ClientId) -> List<Message> {
+  claim before Room.make(room, seat, _) { room.members[seat].client is none }
+
+  // The game never waits for someone who has left.
+  claim if not (old self).awaits_the_absent() { not @awaits_the_absent() }
+
   seat = @seat_of(client)
   name = @members[seat].name
   if @game is none {
@@ -63,6 +68,12 @@ pub fn Room.leave(edit self, client: ClientId) -> List<Message> {
 // the player's old connection is dead, so this also returns any client that held the seat.
 pub fn Room.rejoin(edit self, client: ClientId, key: Str) -> (List<Message>, ClientId?)
     fails Refusal {
+  claim succeeds == (old @game is not none and (old @members).any(member => member.key == key))
+
+  // No seat changes hands but the one that has this key.
+  claim @members.size == old @members.size
+    and every seat, member in old @members { member.key == key or @members[seat] == member }
+
   state = @game else fail no_such_seat()
   seat =
     @members.find_where(member => sha256.constant_time_eq(member.key, key)) else fail no_such_seat()
@@ -78,6 +89,14 @@ pub fn no_such_seat() -> Refusal {
 }
 
 pub fn Room.act(edit self, client: ClientId, action: Action) -> List<Message> fails Refusal {
+  // A client only moves for their own seat, and the server only for one that's empty.
+  claim before Room.make(room, seat, move) {
+    room.members[seat].client is none
+      or (room.members[seat].client == client and action == :make(move))
+  }
+
+  claim if succeeds and not (old self).awaits_the_absent() { not @awaits_the_absent() }
+
   // A question is answered to nobody but the client who asked it.
   claim if succeeds and action is :preview(_) | :hand | :sheet {
     every message in result { message.to == client }
@@ -150,6 +169,7 @@ fn Room.make(edit self, seat: Voice, move: Move) -> List<Message> fails Refusal 
 
 // Plays for whoever is away, and then prompts the next player or ends the game.
 fn Room.carry_on(edit self) -> List<Message> {
+  claim not @awaits_the_absent()
   claim if not (old self).awaits_the_absent() and old @game is some(state) {
     if state.is_over() {
       result == (old self).to_everyone(commentary.finale(state, (old self).names()))

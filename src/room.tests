@@ -61,6 +61,18 @@ test "trying a card shows its player what playing it then does, and tells nobody
   expect told(attic.act(0, :make(:play(card("D2")))), 1).starts_with("\np0 plays {judgment}")
 }
 
+test "a note that's too long for the bar is refused, and the sheet is that of the game" {
+  var attic = room_with(dealt(2, "C3 D2 G3 A4 A4  G2 G1 F4 F4 F4"))
+  _ = attic.act(0, :make(:play(card("C3"))))
+  expect attic.act(1, :make(:play(card("G2")))) fails Refusal {
+    reason: "That note would cross the bar line.",
+  }
+
+  state = attic.game else panic("there's a game")
+  expect told(attic.act(1, :sheet), 1)
+    == sheet.voices(state.round, ["p0", "p1"]) + "Scores: p0 0, p1 0.\n"
+}
+
 test "the server plays an absent player's best card, whether they go on their turn or before it" {
   // Against the C in bar 1, the E scores most. It's neither the first card, the last nor the
   // longest.
