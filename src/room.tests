@@ -1,3 +1,4 @@
+import clock { FakeRandom }
 import ./cards { Card }
 import ./game
 import ./fixtures { card, dealt }
@@ -37,13 +38,13 @@ test "what a player is told at the deal doesn't depend on another's cards or key
 ) {
   var rng = random.new(seed), one = Room("attic")
   for seat in 0..voice_count { _ = one.join(seat, "p{seat}") }
-  state = Game(voice_count, cards.shuffled_deck(edit rng), rng.below(voice_count))
+  messages = with Random = FakeRandom { seed } { one.act(0, :start) }
   viewer = rng.below(voice_count)
 
-  var other = Room { ..one, game: state }
+  var other = copy one
   disguise(edit other, key_of(one, viewer), false, "", edit rng)
   other_state = other.game.take() else panic("there's a game")
-  expect told(one.begin(state), viewer) == told(other.begin(other_state), viewer)
+  expect told(messages, viewer) == told(other.begin(other_state), viewer)
 }
 
 test "trying a card shows its player what playing it then does, and tells nobody else" {
