@@ -20,7 +20,9 @@ SPEC.md is a short brief. These are the readings that were chosen, and the owner
 4. I'm never stuck: on my turn I can play a note, or else I can rest.
 5. Nobody plays out of turn or plays a card that they don't hold, and a refused move changes nothing.
 6. The sheet lists every chord and clash that the voices sing.
-7. Nobody else sees my cards.
+7. Nobody else sees my cards, or the key to my seat.
+8. The card that I play is the one that leaves my hand.
+9. Each score moves by just what the rulings on a note say.
 
 ## Other rules
 - A room's name ignores case. A player's name keeps its capitals, but two in one room can't differ

@@ -63,18 +63,45 @@ On the sheet, `|` holds the note above, `z` is a rest, and a dot is yet to be wr
 These are proved of the game's rules, for every game:
 - A note is judged against every written note that another voice sings during it, and no other,
   including where the tune loops.
+- Each ruling has the right interval, beats and weight, and a move changes each score by just what
+  its rulings say. That's the same as applying the table above to every pair of voices on every beat
+  of the loop, traps included. The winners are those with the highest score.
 - Every voice sings the same tune, exactly its delay after the first.
 - No note crosses a bar line, and each beat that's been written has exactly one note or rest.
 - Until the tune is complete, the player whose turn it is has a legal move. Each move lengthens the
   tune, and the deck never runs out.
 - A move is accepted just when it's that player's turn, and they hold the card and it fits, or they
   rest with no card that fits. A refused move changes nothing.
+- Each card of the deck is dealt to one place. The card that you play leaves your hand, the deck's
+  top card takes its place, and your other cards stay. A rest keeps them all.
 - Another player's move never changes your hand or lowers your score.
 - The pitches that clash are those in the table above.
+- The sheet has a row for each beat on which any voice has something written, during a game and
+  after it. That row has every clashing pair that's sung and no other, or else the unison, interval
+  or chord that's sung. The wording, the order of the rows and the voices' columns are only tested.
+
+These are proved of a room:
+- A player's command makes no move but the one that they asked for, in their own seat. The server
+  only plays for an empty seat, with a move that scores as much as any legal one, and a game never
+  waits for a player who has left.
+- During a game, a seat's key is accepted and any other is refused. No other seat changes hands.
+- What you're told doesn't depend on the deck, or on another player's cards or key. src/privacy.stet
+  proves that of joining, announcing the deal, `hand`, `try`, `sheet`, refusing or announcing a move,
+  prompting the next player, ending the game, rejoining, and leaving on another's turn. Moves are
+  public, so a rest shows that none of a player's cards fitted, and the server's choice shows that
+  none scored more. The proof says nothing of timing.
+
+The proofs are about calls that return, and don't rule out a panic, which would end one connection.
+Guards check at run time that indexes and sums are in range, and that a name is 1 to 12 letters or
+digits.
 
 These are only tested:
-- The number of points, against a model that writes out every voice beat by beat.
-- The printed sheet, the names of chords, and that every chord and clash is listed.
-- That nobody else is shown your cards, and that a connection acts only for its own seat.
-- Rooms, keys and dropped connections, including players who act at the same time, and a hundred
-  five-player games at once on the built server.
+- That secrets are kept by whole commands, including the deal, the server's runs of moves, leaving
+  on your own turn, and delivery to the right client. Random sessions take each step again with
+  other cards and keys, and compare what each client is sent.
+- That the deal, the opener and the keys are drawn at random. Each shuffle comes from a 63-bit seed
+  and a generator that isn't cryptographic, so a player who searched all seeds could learn the deck.
+- The voices' delays, the cards in the deck, and the text of each message. The printed sheet is read
+  back after every move of random games.
+- Reading commands, keeping each client in one room and one seat, and dropped connections, including
+  players who act at the same time, and a hundred five-player games at once on the built server.
