@@ -72,8 +72,13 @@ pub fn questions_keep_secrets(
   proved require look_alike(one, other, viewer), action is :preview(_) | :hand | :sheet
   claim result
 
+  // These steps keep the search short.
+  prove other.seat_of(viewer) == one.seat_of(viewer) and other.names() == one.names()
   first = reply_to(() => one.act(viewer, action))
   second = reply_to(() => other.act(viewer, action))
+
+  // Each question is a case of its own.
+  prove first == second by { cases action }
   proof_only(first == second)
 }
 
@@ -146,7 +151,6 @@ pub fn leaving_keeps_secrets(
   second = other.leave(client)
   proof names_are_alike(one, other, viewer)
   prove every text: Text { one.to_everyone(text) == other.to_everyone(text) }
-  prove if one.game is none { first == second }
   prove if one.game is not none { first == second }
   proof_only(first == second)
 }
@@ -177,8 +181,6 @@ pub fn rejoining_keeps_secrets(
   prove other.members.find_where(member => member.key == other_key) == seat
   first = reply_to(() => one.rejoin(client, key).0)
   second = reply_to(() => other.rejoin(client, other_key).0)
-  prove (first is :accepted(_)) == (second is :accepted(_))
-  prove have_same_people(one, other, viewer)
   proof names_are_alike(one, other, viewer)
   if first is :accepted(x)
       and second is :accepted(y)
@@ -231,14 +233,6 @@ pub fn dealing_keeps_secrets(
   second = other.begin(other_deal)
   proof keys_are_alike(one, other, viewer)
   proof prompts_are_alike(one, other, viewer)
-  prove sound_alike(one.views(deal), other.views(other_deal), viewer)
-  proof joined_sound_alike(
-    one.to_everyone(opening),
-    other.to_everyone(opening),
-    one.key_messages(),
-    other.key_messages(),
-    viewer,
-  )
   proof joined_sound_alike(
     one.to_everyone(opening) + one.key_messages(),
     other.to_everyone(opening) + other.key_messages(),
