@@ -89,6 +89,8 @@ pub fn no_such_seat() -> Refusal {
 }
 
 pub fn Room.act(edit self, client: ClientId, action: Action) -> List<Message> fails Refusal {
+  claim never uses Game.make except [Room.make]
+
   // A client only moves for their own seat, and the server only for one that's empty.
   claim before Room.make(room, seat, move) {
     room.members[seat].client is none
@@ -158,6 +160,8 @@ fn Room.key_messages(self) -> List<Message> {
 
 // Makes a move, and tells everyone how it was judged.
 fn Room.make(edit self, seat: Voice, move: Move) -> List<Message> fails Refusal {
+  claim before Game.make(_, player, made) { player == seat and made == move }
+
   names = @names()
   edit state = @game else fail no_game()
   outcome = state.make(seat, move) catch reason { fail refused(reason) }
