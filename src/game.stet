@@ -93,6 +93,7 @@ spec fn is_legal(game: Game, player: Voice, move: Move) -> Bool {
 // Says what a move would do, without making it.
 pub fn Game.preview(self, player: Voice, move: Move) -> Outcome fails Illegal {
   claim succeeds == is_legal(self, player, move)
+  claim if fails Illegal(reason) { reason == @objection(player, move) }
 
   if @objection(player, move) is some(reason) { fail reason }
   start = @round.tune.beats_written

@@ -72,13 +72,23 @@ pub fn questions_keep_secrets(
   proved require look_alike(one, other, viewer), action is :preview(_) | :hand | :sheet
   claim result
 
-  // These steps keep the search short.
-  prove other.seat_of(viewer) == one.seat_of(viewer) and other.names() == one.names()
+  seat = one.seat_of(viewer)
+
+  // The viewer has the same seat in both rooms.
+  prove other.seat_of(viewer) == seat
+  if one.game is some(a) and other.game is some(b) {
+    // This lemma and the next keep the search short.
+    proof view_is_alike(a, b, one.names(), seat)
+
+    // The sheet ends with the scores.
+    proof scores_are_alike(a, b, one.names())
+  }
+
   first = reply_to(() => one.act(viewer, action))
   second = reply_to(() => other.act(viewer, action))
 
-  // Each question is a case of its own.
-  prove first == second by { cases action }
+  // Trying a card takes the longest, so it's a step of its own.
+  prove if action is :preview(_) { first == second }
   proof_only(first == second)
 }
 
@@ -178,6 +188,8 @@ pub fn rejoining_keeps_secrets(
   claim result
 
   spec seat = one.members.find_where(member => member.key == key)
+
+  // Both keys open the same seat.
   prove other.members.find_where(member => member.key == other_key) == seat
   first = reply_to(() => one.rejoin(client, key).0)
   second = reply_to(() => other.rejoin(client, other_key).0)
@@ -196,6 +208,8 @@ pub fn rejoining_keeps_secrets(
     }
 
     prove x.size == y.size
+
+    // All but the last message is the news that the player is back.
     prove x[..x.size - 1] == y[..y.size - 1]
   }
 

@@ -1,6 +1,11 @@
 // Lemmas for privacy.stet, each about one kind of message.
 part of room
 
+proof fn view_is_alike(one: Game, other: Game, names: [Text], seat: Voice) {
+  require one.has_same_table(other), one.has_same_hand(other, seat)
+  claim commentary.view(one, names, seat) == commentary.view(other, names, seat)
+}
+
 proof fn scores_are_alike(one: Game, other: Game, names: [Text]) {
   require one.has_same_table(other)
   claim commentary.scores(one, names) == commentary.scores(other, names)
