@@ -297,3 +297,15 @@ test "a card that's sent from an old and a new connection at once is played once
     expect send("new", "hand\n").ends_with("It's {pair[1 - seat]}'s turn.\n")
   })
 }
+
+test "a game survives two connections that each send its last player's key twice" with scenarios {
+  with_server(() => {
+    key = rejoin_line(start_game(pair)[0])
+    _ = send("bob", "quit\n")
+    claimants: List<Text> = ["x", "y"]
+    for name in claimants { _ = receive(name) }
+    _ = simulate(only: [], () => tasks.map(claimants, name => send(name, key + key)))
+
+    expect claimants.count(name => send(name, "hand\n").contains("Your hand: ")) == 1
+  })
+}
