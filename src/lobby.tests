@@ -68,6 +68,11 @@ fn Lobby.any_step(self, edit rng: random.Rng) -> Step {
 
 // Takes a step as talk.stet would, and returns what each client is sent.
 fn Lobby.take_step(edit self, step: Step) -> Map<ClientId, Text> {
+  @handle(step)
+  @send_outboxes()
+}
+
+fn Lobby.handle(edit self, step: Step) {
   var tx = Tx.for_test(), draft = copy self
   {
     with Random = FakeRandom { seed: step.seed } {
@@ -82,8 +87,11 @@ fn Lobby.take_step(edit self, step: Step) -> Map<ClientId, Text> {
   } catch Refusal(refusal) {
     @tell(edit tx, step.client, "! {refusal.reason}\n")
   }
+}
 
-  // A connection that has ended is replaced by a new one.
+// A connection that has ended is replaced by a new one.
+fn Lobby.send_outboxes(edit self) -> Map<ClientId, Text> {
+  var tx = Tx.for_test()
   for id in @clients.keys() {
     if @clients.at(id).outbox.is_last {
       @disconnect(edit tx, id)
@@ -116,6 +124,24 @@ test "each client is in one room at most, and hears nothing from the others" (se
       expect not seated.is_empty()
       expect seated == state.clients.keys_where((_, client) => client.room == name).sorted()
     }
+  }
+}
+
+// Lines can be handled while outboxes wait, so a client may act after its last words are queued.
+test "a command that gets no answer changes nothing" (seed: u32) {
+  var state = busy_lobby(), rng = random.new(seed)
+  for _ in 0..300 {
+    step = state.any_step(edit rng)
+    before = copy state
+    state.handle(step)
+    is_answered = state.clients.at(step.client).outbox != before.clients.at(step.client).outbox
+    if not is_answered {
+      expect state.rooms.keys() == before.rooms.keys()
+      for name in state.rooms.keys() { expect state.rooms.at(name) == before.rooms.at(name) }
+      for id in state.clients.keys() { expect state.clients.at(id) == before.clients.at(id) }
+    }
+
+    if rng.below(4) == 0 { _ = state.send_outboxes() }
   }
 }
 
