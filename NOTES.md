@@ -40,4 +40,5 @@ SPEC.md is a short brief. These are the readings that were chosen, and the owner
   no voice has anything written. A beat with a clash lists its clashing pairs in place of a chord.
 - Turns have no time limit. A connection is closed after an hour without input, on a line of over
   256 bytes, or when more than 64 KB of output is waiting for it.
+- Once the server has decided to close a connection, it ignores that connection's commands.
 - Names are 1 to 12 ASCII letters or digits. A refusal begins with `!`, and keeps the connection open.

@@ -44,6 +44,9 @@ pub fn Lobby.disconnect(edit self, edit tx: Tx, id: ClientId) {
 }
 
 pub fn Lobby.run(edit self, edit tx: Tx, id: ClientId, request: Command) fails Refusal {
+  // A client can be dismissed while its line is being read, and would never see the answer.
+  if @clients.at(id).outbox.is_last { return }
+
   match request {
     :join(room_name, player) => @join(edit tx, id, room_name, player)
     :rejoin(room_name, key) => @rejoin(edit tx, id, room_name, key)
