@@ -162,6 +162,21 @@ test "a room's next game has a new deal and a new draw for who opens" {
   expect hands.size == 30 and openers.size == 2
 }
 
+// The cards can be ordered in nearly 2^305 ways that a player could tell apart. A deal that's made
+// from fewer random bits could be worked out from the cards that have been seen.
+test "a deal draws enough unpredictable bits for any order of the deck" {
+  var attic = Room("attic")
+  for seat in 0..2 { _ = attic.join(seat, "p{seat}") }
+  before = random_bits_drawn()
+  _ = attic.act(0, :start)
+  expect random_bits_drawn() - before >= 305.0
+}
+
+fn random_bits_drawn() -> F64 {
+  Random.below.calls.sum(call => F64(call.args.n).log2())
+    + Random.bytes.calls.sum(call => F64(8 * call.args.n))
+}
+
 test "a key is sixteen unpredictable bytes" {
   var attic = Room("attic")
   Random.bytes.answer_next(List.filled_by(16, at => u8(17 * at)))
