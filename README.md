@@ -99,8 +99,8 @@ These are only tested:
 - That secrets are kept by whole commands, including the deal, the server's runs of moves, leaving
   on your own turn, and delivery to the right client. Random sessions take each step again with
   other cards and keys, and compare what each client is sent.
-- That the deal, the opener and the keys are drawn at random. Each shuffle comes from a 63-bit seed
-  and a generator that isn't cryptographic, so a player who searched all seeds could learn the deck.
+- That the deal, the opener and the keys are drawn at random, and that a deal draws enough
+  unpredictable bits for any order of the deck.
 - The voices' delays, the cards in the deck, and the text of each message. The printed sheet is read
   back after every move of random games.
 - Reading commands, keeping each client in one room and one seat, and dropped connections, including

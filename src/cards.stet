@@ -1,5 +1,4 @@
 // The note cards.
-import random
 import ./music { Pitch }
 import ./tune { Length }
 
@@ -24,8 +23,9 @@ const full_deck: List<Card> =
 
 pub type Deck = List<Card> where it.size == 77
 
-pub fn shuffled_deck(edit rng: random.Rng) -> Deck {
+// A Fisher-Yates shuffle. `below(n)` draws a number from 0 to n - 1.
+pub fn shuffled_deck(below: fn(Int) -> Int) -> Deck {
   var deck = copy full_deck
-  rng.shuffle(edit deck)
+  for last in reverse 1..deck.size { deck.swap(last, below(last + 1)) }
   deck
 }

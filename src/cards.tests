@@ -1,3 +1,6 @@
+import random
+import ./fixtures { seeded_deck }
+
 expect parse_card("e2") == Card { pitch: :e, length: 2 }
 expect parse_card(each("", "e", "e0", "e5", "h1", "e22", "2e", "é")) is none
 
@@ -8,7 +11,7 @@ test "a card's label reads back as the card" (card: Card) {
 test "a shuffle is as likely to put the four-beat C in any place" {
   var rng = random.new(1), counts = [0; 77]
   for _ in 0..7700 {
-    counts[shuffled_deck(edit rng).find(Card { pitch: :c, length: 4 }) else panic("it's lost")] += 1
+    counts[seeded_deck(edit rng).find(Card { pitch: :c, length: 4 }) else panic("it's lost")] += 1
   }
 
   expect counts.all(count => 50 <= count <= 150)
@@ -16,7 +19,7 @@ test "a shuffle is as likely to put the four-beat C in any place" {
 
 test "a shuffle keeps every card" (seed: u32) {
   var rng = random.new(seed)
-  deck = shuffled_deck(edit rng)
+  deck = seeded_deck(edit rng)
   expect deck != full_deck
   for pitch in Pitch.all {
     counts =

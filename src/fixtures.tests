@@ -1,9 +1,12 @@
 // Games with known cards, and other helpers for the tests of several modules.
-import ./cards { Card, parse_card }
+import random
+import ./cards { Card, Deck, parse_card, shuffled_deck }
 import ./game { Game }
 import ./round { VoiceCount }
 
 pub fn card(label: Str) -> Card { parse_card(label) else panic("not a card") }
+
+pub fn seeded_deck(edit rng: random.Rng) -> Deck { shuffled_deck(n => rng.below(n)) }
 
 // Deals the given cards, five to each player in turn. Every other card is a C4.
 pub fn dealt(voice_count: VoiceCount, labels: Str) -> Game {

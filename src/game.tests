@@ -1,5 +1,5 @@
 import random
-import ./fixtures { card, dealt, play }
+import ./fixtures { card, dealt, play, seeded_deck }
 
 test "a card that's played is replaced, and the turn passes" {
   var game = dealt(2, "E2 E2 G1 A1 B1  D2 F1 G3 A4 B4")
@@ -58,7 +58,7 @@ test "a tie has several leaders" { expect dealt(3, "").leaders() == [0, 1, 2] }
 
 test "no card is lost or doubled in a game" (voice_count: VoiceCount, seed: u32) {
   var rng = random.new(seed), played = List<Card>()
-  deck = cards.shuffled_deck(edit rng)
+  deck = seeded_deck(edit rng)
   var game = Game(voice_count, deck, 0)
   while rng.choice(game.legal_moves()) is some(move) {
     _ = game.make(game.turn, move)
@@ -70,7 +70,7 @@ test "no card is lost or doubled in a game" (voice_count: VoiceCount, seed: u32)
 
 test "a game of any legal moves ends with twelve full bars" (voice_count: VoiceCount, seed: u32) {
   var rng = random.new(seed)
-  var game = Game(voice_count, cards.shuffled_deck(edit rng), rng.below(voice_count))
+  var game = Game(voice_count, seeded_deck(edit rng), rng.below(voice_count))
   while rng.choice(game.legal_moves()) is some(move) { _ = game.make(game.turn, move) }
 
   for bar in 0..12 {
@@ -93,6 +93,6 @@ pub fn disguise(
     if seat != shown { state.hands[seat] = hand_of(seat) }
   }
 
-  others = cards.shuffled_deck(edit rng)
+  others = seeded_deck(edit rng)
   for at in 0..state.deck.size - kept { state.deck[at] = others[at] }
 }

@@ -1,6 +1,6 @@
 import clock { FakeRandom }
 import random
-import ./cards
+import ./fixtures { seeded_deck }
 import ./room { clients_in, disguise, disguised_key, key_of, keys_in, next_move }
 
 test "a room closes with its last client, and a second disconnect does nothing" {
@@ -48,7 +48,7 @@ fn Lobby.any_step(self, edit rng: random.Rng) -> Step {
 
   name: Name = if rng.below(4) == 0 { "cellar" } else { "attic" }
   key = rng.choice(keys_in(@room_named("attic")) + keys_in(@room_named("cellar"))) else "0"
-  card = cards.shuffled_deck(edit rng)[0]
+  card = seeded_deck(edit rng)[0]
   request: Command? = match rng.below(24) {
     0 => none
     1 => :quit

@@ -2,7 +2,6 @@
 part privacy, proofs/privacy
 
 import codec
-import random
 import sha256
 import ./cards
 import ./command { Action, Name, Refusal }
@@ -130,8 +129,9 @@ fn Room.start(edit self) -> List<Message> fails Refusal {
   voice_count = VoiceCount.of(@members.size)
     else fail Refusal { reason: "A round needs at least two players." }
 
-  var rng = random.new(Random.below(Int.max_value()))
-  @begin(Game(voice_count, cards.shuffled_deck(edit rng), rng.below(voice_count)))
+  // The cards are secret, so they can't come from a seeded generator.
+  deck = cards.shuffled_deck(n => Random.below(n))
+  @begin(Game(voice_count, deck, Random.below(voice_count)))
 }
 
 // Announces a game that has just been dealt, and gives each player their key.

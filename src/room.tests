@@ -1,7 +1,8 @@
 import clock { FakeRandom }
+import random
 import ./cards { Card }
 import ./game
-import ./fixtures { card, dealt }
+import ./fixtures { card, dealt, seeded_deck }
 
 // The client ids are the seats.
 fn room_with(take state: Game) -> Room {
@@ -94,7 +95,7 @@ test "no card in an absent player's hand would have scored more than the one tha
   seed: u32,
 ) {
   var rng = random.new(seed)
-  var expected = Game(voice_count, cards.shuffled_deck(edit rng), 0)
+  var expected = Game(voice_count, seeded_deck(edit rng), 0)
   var attic = room_with(expected)
   for seat in 1..voice_count { _ = attic.leave(seat) }
 
@@ -211,7 +212,7 @@ pub fn disguise(edit attic: Room, own_key: Text?, draws: Bool, heard: Str, edit 
   shown = attic.members.find_where(member => member.key == own_key).map(seat => Voice(seat))
   for edit member in attic.members { member.key = disguised_key(member.key, own_key) }
 
-  spare = cards.shuffled_deck(edit rng)
+  spare = seeded_deck(edit rng)
   hands = List.filled_by(attic.members.size, seat => {
     name = attic.members[seat].name
     if heard.cut_text("\n{name} plays ").1 is some(rest) { return List.filled(5, card(rest[..2])) }

@@ -1,6 +1,5 @@
 import random
-import ./cards
-import ./fixtures { chord_name, dealt, play }
+import ./fixtures { chord_name, dealt, play, seeded_deck }
 import ./game { Game }
 import ./round { VoiceCount }
 
@@ -62,7 +61,7 @@ test "after every move, the sheet has one tune in every column, and names every 
   seed: u32,
 ) {
   var rng = random.new(seed)
-  var state = Game(voice_count, cards.shuffled_deck(edit rng), 0)
+  var state = Game(voice_count, seeded_deck(edit rng), 0)
   read_sheet(state.round)
   while rng.choice(state.legal_moves()) is some(move) {
     _ = state.make(state.turn, move)
