@@ -51,6 +51,13 @@ pub fn Room.leave(edit self, client: ClientId) -> List<Message> {
   // The game never waits for someone who has left.
   claim if not (old self).awaits_the_absent() { not @awaits_the_absent() }
 
+  // While the game goes on, the client's own seat is empty, and nobody else has lost theirs.
+  claim if @game is not none {
+    (old @members).find_where(member => member.client == client) is some(own)
+      and @members
+        == (old @members).with_item_at(own, Member { ..(old @members)[own], client: none })
+  }
+
   seat = @seat_of(client)
   name = @members[seat].name
   if @game is none {
@@ -72,6 +79,16 @@ pub fn Room.rejoin(edit self, client: ClientId, key: Str) -> (List<Message>, Cli
   // No seat changes hands but the one that has this key.
   claim @members.size == old @members.size
     and every seat, member in old @members { member.key == key or @members[seat] == member }
+
+  // The client gets that seat, and the game and the key stay as they were.
+  claim identical(@game, old @game)
+  claim if succeeds {
+    any seat, member in old @members {
+      member.key == key
+        and @members[seat] == Member { ..member, client }
+        and result.1 == member.client
+    }
+  }
 
   state = @game else fail no_such_seat()
   seat =
@@ -95,6 +112,9 @@ pub fn Room.act(edit self, client: ClientId, action: Action) -> List<Message> fa
     room.members[seat].client is none
       or (room.members[seat].client == client and action == :make(move))
   }
+
+  // A move that's accepted has been made.
+  claim if succeeds and action is :make(asked) { Room.make(move: asked) returned _ }
 
   claim if succeeds and not (old self).awaits_the_absent() { not @awaits_the_absent() }
 
@@ -161,6 +181,7 @@ fn Room.key_messages(self) -> List<Message> {
 // Makes a move, and tells everyone how it was judged.
 fn Room.make(edit self, seat: Voice, move: Move) -> List<Message> fails Refusal {
   claim before Game.make(_, player, made) { player == seat and made == move }
+  claim if succeeds { Game.make returned _ }
 
   names = @names()
   edit state = @game else fail no_game()
