@@ -76,15 +76,17 @@ These are proved of the game's rules, for every game:
   top card takes its place, and your other cards stay. A rest keeps them all.
 - Another player's move never changes your hand or lowers your score.
 - The pitches that clash are those in the table above.
-- The sheet has a row for each beat on which any voice has something written, during a game and
-  after it. That row has every clashing pair that's sung and no other, or else the unison, interval
-  or chord that's sung. The wording, the order of the rows and the voices' columns are only tested.
+- For each beat on which any voice has something written, the sheet finds every clashing pair that's
+  sung and no other, or else the unison, interval or chord. That it prints all of them, with a row
+  for each beat and a column for each voice, is only tested.
 
 These are proved of a room:
-- A player's command makes no move but the one that they asked for, in their own seat. The server
-  only plays for an empty seat, with a move that scores as much as any legal one, and a game never
-  waits for a player who has left.
-- During a game, a seat's key is accepted and any other is refused. No other seat changes hands.
+- A move that's accepted is made, and a player's command makes no other move for them. Nobody moves
+  in another player's seat.
+- Leaving a game empties your own seat and no other. The server only plays for an empty seat, with
+  a move that scores as much as any legal one, and a game never waits for a player who has left.
+- During a game, a seat's key gives you that seat, and any other key is refused. The game and the
+  other seats stay as they were.
 - What you're told doesn't depend on the deck, or on another player's cards or key. src/privacy.stet
   proves that of joining, announcing the deal, `hand`, `try`, `sheet`, refusing or announcing a move,
   prompting the next player, ending the game, rejoining, and leaving on another's turn. Moves are
@@ -101,7 +103,8 @@ These are only tested:
   other cards and keys, and compare what each client is sent.
 - That the deal, the opener and the keys are drawn at random, and that a deal draws enough
   unpredictable bits for any order of the deck.
-- The voices' delays, the cards in the deck, and the text of each message. The printed sheet is read
-  back after every move of random games.
+- The voices' delays, the cards in the deck, and the text of each message, including the scores and
+  winners that it shows. The printed sheet is read back after every move of random games.
+- That a command never changes anything without being answered, even as its connection is closing.
 - Reading commands, keeping each client in one room and one seat, and dropped connections, including
   players who act at the same time, and a hundred five-player games at once on the built server.
