@@ -11,6 +11,18 @@ SPEC.md is a short brief. These are the readings that were chosen, and the owner
   overlap scores, in any two voices, and it counts double if one of the two is yours.
 - **Who scores an overlap?** The player who writes the later of the two notes, once. What a clash
   costs them is paid to the writer of the earlier note, which is what makes a trap worth setting.
+- **Should a game outlive its last connection?** It doesn't. If players share a network and it drops
+  them all at once, the game is gone and their keys are refused. It could be kept for a few minutes.
+- **Should a turn have a time limit?** It has none. A player who sends a blank line each hour holds
+  up the game for good, while those who wait in silence are disconnected after an hour. The server
+  could play for a slow player, and spare those who are waiting.
+- **Should a room be private?** It isn't. Between games, a stranger who knows its name can sit down
+  and start the game, and can't be removed. By joining and leaving thousands of times, they can also
+  get a player whose client has stopped reading disconnected. A room could have a password.
+- **Should every seat have the same chance?** Seats go by order of joining, and aren't quite even.
+  In 8,000 games of each size where everyone played their best-scoring card, three seats won 36%,
+  34% and 30%, and four won 23%, 27%, 27% and 23%. With two or five, each was within about a point
+  of even. Voices could be drawn at random.
 
 ## Rules that must always hold
 1. My note is judged against every note that overlaps it, and no other, even where the tune loops
