@@ -309,3 +309,69 @@ test "a game survives two connections that each send its last player's key twice
     expect claimants.count(name => send(name, "hand\n").contains("Your hand: ")) == 1
   })
 }
+
+// `deal` is all that the player was told at the deal.
+data Player { name: Text, deal: Text }
+
+// Starts a game for ann and bob, and returns the one who opens and then the other.
+fn start_pair() -> (Player, Player) {
+  screens = start_game(pair)
+  seat = whose_turn(screens) else panic("nobody has the turn")
+  (
+    Player { name: pair[seat], deal: screens[seat] },
+    Player { name: pair[1 - seat], deal: screens[1 - seat] },
+  )
+}
+
+// Drops a player's connection, and lets a second pass.
+fn cut_off(player: Player) {
+  close(player.name)
+  wait(1s)
+}
+
+// Sends a player's key on a new connection, which has their name.
+fn rejoin(player: Player) -> Text {
+  _ = receive(player.name)
+  send(player.name, rejoin_line(player.deal))
+}
+
+test "a game is kept as it stands when everyone is cut off" with scenarios {
+  with_server(() => {
+    (first, second) = start_pair()
+    cut_off(second)
+    cut_off(first)
+    expect join("cy") == "! That room is in the middle of a game.\n"
+
+    screen = rejoin(first)
+    expect screen.starts_with(
+      "{first.name} is back.\nScores: ann 0, bob 0.\n\nYour turn, at bar 1, beat 1.\n"
+    )
+    expect hands_in(screen) == hands_in(first.deal)
+  })
+}
+
+test "any key resumes a kept game, and the server then plays for whoever is away" with scenarios {
+  with_server(() => {
+    (first, second) = start_pair()
+    cut_off(second)
+    cut_off(first)
+
+    screen = rejoin(second)
+    expect screen.starts_with(
+      "{second.name} is back.\nScores: ann 0, bob 0.\nYour hand: {hands_in(second.deal)[0]}\n"
+        + "It's {first.name}'s turn.\n\n{first.name} plays "
+    )
+    expect screen.count(" plays ") == 1 and screen.contains(" at bar 1, beat 1, against no note")
+    expect screen.count("Your turn") == 1
+    expect rejoin(first).starts_with("{first.name} is back.\n")
+  })
+}
+
+test "a game is kept for a player who was cut off, even if the last one quits" with scenarios {
+  with_server(() => {
+    (first, second) = start_pair()
+    cut_off(second)
+    _ = send(first.name, "quit\n")
+    expect rejoin(second).starts_with("{second.name} is back.\n")
+  })
+}
