@@ -1,7 +1,7 @@
 import clock { FakeRandom }
 import random
 import ./fixtures { seeded_deck }
-import ./room { clients_in, disguise, disguised_key, key_of, keys_in, next_move }
+import ./room { clients_in, disguise, disguised_key, game_in, key_of, keys_in, next_move }
 
 test "a room closes with its last client, and a second disconnect does nothing" {
   var state = Lobby {}, tx = Tx.for_test()
@@ -28,8 +28,6 @@ test "a client that reads nothing is dropped before its outbox passes the limit"
 
 // A client sends a command, or drops their connection if there's none.
 data Step { client: ClientId, request: Command?, seed: u64 }
-
-const client_count = 7
 
 // A room that isn't there is taken as an empty one.
 fn Lobby.room_named(self, name: Name?) -> Room {
@@ -102,7 +100,7 @@ fn Lobby.send_outboxes(edit self) -> Map<ClientId, Text> {
   Map.of(@clients.keys(), id => (id, @take_outbox(id).text))
 }
 
-fn busy_lobby() -> Lobby {
+fn busy_lobby(client_count: Int = 7) -> Lobby {
   var state = Lobby {}
   for _ in 0..client_count { _ = state.connect() }
   state
@@ -125,6 +123,46 @@ test "each client is in one room at most, and hears nothing from the others" (se
       expect seated == state.clients.keys_where((_, client) => client.room == name).sorted()
     }
   }
+}
+
+// With so few clients, a room often empties in the middle of a game.
+test "a game lasts until it's finished or given up, and stands still while nobody is connected" (
+  seed: u32,
+) {
+  var state = busy_lobby(3), rng = random.new(seed)
+  var cut_off = Set<Text>()  // the keys of those who last went without saying so
+  for _ in 0..300 {
+    step = state.any_step(edit rng)
+    before = copy state
+    heard = state.take_step(step)
+    if key_of(before.room_with(step.client), step.client) is some(key) {
+      if step.request is none { cut_off.add(key) }
+      if step.request is some(:leave | :quit) { cut_off.swap_remove(key) }
+    }
+
+    for name in before.rooms.keys() {
+      earlier = before.rooms.at(name)
+      later = state.room_named(name)
+      if game_in(earlier) is none { continue }
+
+      if clients_in(later).first() is some(client) {
+        expect game_in(later) is not none or heard[client].contains("The round is complete.")
+      } else if keys_in(earlier).any(key => cut_off.has(key)) {
+        expect game_in(later) == game_in(earlier)
+        for key in keys_in(earlier) { expect state.key_works(name, key) }
+      } else {
+        expect not state.rooms.has(name)
+      }
+    }
+  }
+}
+
+// Whether a new connection that sent this key would get its seat.
+fn Lobby.key_works(self, name: Name, key: Str) -> Bool {
+  var trial = copy self
+  client = trial.connect()
+  _ = trial.take_step(Step { client, request: :rejoin(name, key), seed: 0 })
+  key_of(trial.room_named(name), client) == key
 }
 
 // Lines can be handled while outboxes wait, so a client may act after its last words are queued.

@@ -117,7 +117,7 @@ pub fn announcements_keep_secrets(
   seat: Voice,
   move: Move,
 ) -> ProofOnly<Bool> fails nothing {
-  proved require look_alike(one, other, viewer)
+  proved require look_alike(one, other, viewer), not one.is_deserted()
   proved require one.members.get(seat)?.client != viewer or draw_alike(one, other)
   claim result
 

@@ -180,6 +180,9 @@ fn Room.key_messages(self) -> List<Message> {
 
 // Makes a move, and tells everyone how it was judged.
 fn Room.make(edit self, seat: Voice, move: Move) -> List<Message> fails Refusal {
+  // No move is made while nobody is connected.
+  proved require not @is_deserted()
+
   claim before Game.make(_, player, made) { player == seat and made == move }
   claim if succeeds { Game.make returned _ }
 

@@ -188,6 +188,8 @@ test "a key is sixteen unpredictable bytes" {
 
 // The rest of this file is shared with the random sessions in lobby.tests.
 
+pub fn game_in(attic: Room) -> Game? { attic.game }
+
 pub fn keys_in(attic: Room) -> List<Text> { attic.members.map(member => member.key) }
 
 pub fn clients_in(attic: Room) -> List<ClientId> {
