@@ -11,8 +11,6 @@ SPEC.md is a short brief. These are the readings that were chosen, and the owner
   overlap scores, in any two voices, and it counts double if one of the two is yours.
 - **Who scores an overlap?** The player who writes the later of the two notes, once. What a clash
   costs them is paid to the writer of the earlier note, which is what makes a trap worth setting.
-- **Should a game outlive its last connection?** It doesn't. If players share a network and it drops
-  them all at once, the game is gone and their keys are refused. It could be kept for a few minutes.
 - **Should a turn have a time limit?** It has none. A player who sends a blank line each hour holds
   up the game for good, while those who wait in silence are disconnected after an hour. The server
   could play for a slow player, and spare those who are waiting.
@@ -35,15 +33,18 @@ SPEC.md is a short brief. These are the readings that were chosen, and the owner
 7. Nobody else sees my cards, or the key to my seat.
 8. The card that I play is the one that leaves my hand.
 9. Each score moves by just what the rulings on a note say.
+10. If I'm cut off, my key gives me my seat while the game is on or kept, and no move is made while
+    nobody is connected.
 
 ## Other rules
 - A room's name ignores case. A player's name keeps its capitals, but two in one room can't differ
   only by case.
 - The server plays for an absent player at once, with whichever card scores most on that turn. The
   points are still that player's, and their seat is freed when the game ends.
-- A room closes, with any game in it, as soon as nobody in it is connected.
+- A player who goes in any way but `leave` or `quit` is cut off, even if it was the server that
+  closed their connection.
 - A key works even if the seat still has a connection, which is then closed. It lasts as long as its
-  player stays in the room, but only lets them back in while a game is on.
+  player stays in the room, but only lets them back in while a game is on or kept.
 - Who plays first is drawn at random, and turns then go in the order that players joined. Players
   who tie share the win.
 - The deck has 77 cards. Each of the seven pitches of C major has four of one beat, four of two, two

@@ -26,6 +26,11 @@ between games.
 | `rejoin ROOM KEY` | Takes your seat back, with the key that came with your cards |
 | `rules`, `help` | Explains the game, or lists the commands |
 
+### If everyone is cut off
+When the last connected player goes, the game is kept as it stands, and nobody may `join` its room.
+Any seat's key resumes it, and the server then plays for whoever is still away. But if every player
+last went by `leave` or `quit`, the room closes at once, and so does an empty room between games.
+
 ## The game
 The tune has 12 bars of 4 beats, and loops. Players own the voices in the order that they joined,
 which enter after 0, 2, 4, 6 and 8 bars, or after 0, 2 and 5 with three players.

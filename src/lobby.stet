@@ -3,7 +3,7 @@ import shared_state { SharedState, Table, Tx, Visitor }
 import tasks
 import ./command { Command, Name, Refusal }
 import ./commentary
-import ./room { ClientId, Message, Room }
+import ./room { ClientId, Departure, Message, Room }
 
 pub const max_outbox_size = 64 << 10  // A client that falls further behind is disconnected.
 pub const output_added = tasks.Notify.new()
@@ -15,7 +15,7 @@ pub data Outbox { text: Text = "", is_last: Bool = false }
 
 data Client { outbox: Outbox = Outbox {}, room: Name? = none }
 
-// A room closes when its last client goes, so the listener's limit on clients bounds both tables.
+// A room with no clients stays open only to keep a game.
 pub type Lobby {
   clients: Table<ClientId, Client> = Table(),
   rooms: Table<Name, Room> = Table(),
@@ -39,7 +39,7 @@ pub fn Lobby.connect(edit self) -> ClientId {
 // A cleanup calls this, so it has to be safe to repeat.
 pub fn Lobby.disconnect(edit self, edit tx: Tx, id: ClientId) {
   if not @clients.has(id) { return }
-  if @clients.at(id).room is some(name) { @leave(edit tx, id, name) }
+  if @clients.at(id).room is some(name) { @leave(edit tx, id, name, :cut_off) }
   @clients.remove(id)
 }
 
@@ -57,12 +57,15 @@ pub fn Lobby.run(edit self, edit tx: Tx, id: ClientId, request: Command) fails R
     }
     :leave => {
       name = @room_of(id)
-      @leave(edit tx, id, name)
+      @leave(edit tx, id, name, :by_choice)
       @tell(edit tx, id, "You leave {name}.\n")
     }
     :help => @tell(edit tx, id, command.help)
     :rules => @tell(edit tx, id, commentary.rules)
-    :quit => @dismiss(edit tx, id, "Goodbye.\n")
+    :quit => {
+      if @clients.at(id).room is some(name) { @leave(edit tx, id, name, :by_choice) }
+      @dismiss(edit tx, id, "Goodbye.\n")
+    }
   }
 }
 
@@ -91,10 +94,10 @@ fn Lobby.enter(edit self, id: ClientId, name: Name) fails Refusal {
   client.room = name
 }
 
-fn Lobby.leave(edit self, edit tx: Tx, id: ClientId, name: Name) {
+fn Lobby.leave(edit self, edit tx: Tx, id: ClientId, name: Name, departure: Departure) {
   @clients.at_to_edit(id).room = none
-  messages = @rooms.at_to_edit(name).leave(id)
-  if @rooms.at(name).is_deserted() { @rooms.remove(name) }
+  messages = @rooms.at_to_edit(name).leave(id, departure)
+  if @rooms.at(name).is_abandoned() { @rooms.remove(name) }
   @deliver(edit tx, messages)
 }
 

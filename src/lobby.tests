@@ -119,7 +119,7 @@ test "each client is in one room at most, and hears nothing from the others" (se
 
     for name in state.rooms.keys() {
       seated = clients_in(state.rooms.at(name)).sorted()
-      expect not seated.is_empty()
+      expect not seated.is_empty() or game_in(state.rooms.at(name)) is not none
       expect seated == state.clients.keys_where((_, client) => client.room == name).sorted()
     }
   }

@@ -205,7 +205,7 @@ test "the server plays for a player whose connection drops, and frees the seat a
   })
 }
 
-test "a game ends when all of its players go at once" with scenarios {
+test "a game ends when all of its players quit at once" with scenarios {
   with_server(() => {
     _ = start_game(pair)
     _ = simulate(only: [], () => tasks.map(pair, name => send(name, "quit\n")))
@@ -373,5 +373,47 @@ test "a game is kept for a player who was cut off, even if the last one quits" w
     cut_off(second)
     _ = send(first.name, "quit\n")
     expect rejoin(second).starts_with("{second.name} is back.\n")
+  })
+}
+
+test "a room closes at once if every player last went by leave or quit" with scenarios {
+  was_once_cut_off = each(false, true)
+  with_server(() => {
+    (first, second) = start_pair()
+    if was_once_cut_off {
+      cut_off(second)
+      _ = rejoin(second)
+    }
+
+    _ = send(second.name, "leave\n")
+    _ = send(first.name, "quit\n")
+    expect join("cy") == "cy joins. In attic: cy.\n"
+  })
+}
+
+test "a game is kept for a player who quit, came back and was then cut off" with scenarios {
+  with_server(() => {
+    (first, second) = start_pair()
+    _ = send(second.name, "quit\n")
+    close(second.name)
+    _ = rejoin(second)
+    _ = send(first.name, "leave\n")
+    cut_off(second)
+    expect rejoin(first).starts_with("{first.name} is back.\n")
+  })
+}
+
+test "players who drop at once, and then rejoin at once, all get their seats" with scenarios {
+  names: List<Text> = ["ann", "bob", "cy"]
+  with_server(() => {
+    screens = start_game(names)
+    _ = simulate(only: [], () => tasks.map(names, name => close(name)))
+    wait(1s)
+    _ = simulate(
+      only: [],
+      () => tasks.map_index(3, seat => send(names[seat], rejoin_line(screens[seat]))),
+    )
+
+    expect names.all(name => send(name, "hand\n").contains("Your hand: "))
   })
 }

@@ -151,14 +151,15 @@ pub fn leaving_keeps_secrets(
   edit other: Room,
   viewer: ClientId,
   client: ClientId,
+  departure: Departure,
 ) -> ProofOnly<Bool> fails nothing {
   proved require look_alike(one, other, viewer)
   proved require if one.game is some(state) { one.members[state.turn].client != client }
   claim result
 
   prove other.seat_of(client) == one.seat_of(client)
-  first = one.leave(client)
-  second = other.leave(client)
+  first = one.leave(client, departure)
+  second = other.leave(client, departure)
   proof names_are_alike(one, other, viewer)
   prove every text: Text { one.to_everyone(text) == other.to_everyone(text) }
   prove if one.game is not none { first == second }
@@ -166,6 +167,7 @@ pub fn leaving_keeps_secrets(
 }
 
 // The two keys open the same seat, or none. A viewer who has the key may see that seat's cards.
+// When a kept game resumes on another's turn, the server's move does depend on their cards.
 pub fn rejoining_keeps_secrets(
   edit one: Room,
   edit other: Room,
@@ -185,6 +187,10 @@ pub fn rejoining_keeps_secrets(
 
   proved require every member in one.members { member.client != client }
   proved require client != viewer or key == other_key
+  proved require if one.is_deserted() and one.game is some(state) {
+    every seat, member in one.members { member.key != key or seat == state.turn }
+  }
+
   claim result
 
   spec seat = one.members.find_where(member => member.key == key)

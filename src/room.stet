@@ -14,8 +14,11 @@ import ./tune { Voice, max_voices }
 pub type ClientId = Int
 pub data Message { to: ClientId, text: Text }
 
+// A player goes by choice if they type leave or quit, and is cut off if they go in any other way.
+pub type Departure = by_choice | cut_off
+
 // `client` is none for a player who has left in the middle of a game. `key` lets them back in.
-data Member { name: Name, client: ClientId?, key: Text }
+data Member { name: Name, client: ClientId?, key: Text, last_departure: Departure? = none }
 
 // A member's position is their voice. `game` is none between games.
 pub type Room { name: Name, members: List<Member> = [], game: Game? = none }
@@ -29,6 +32,11 @@ pub type Room { name: Name, members: List<Member> = [], game: Game? = none }
 pub fn Room.new(take name: Name) -> Room { Room { name } }
 
 pub fn Room.is_deserted(self) -> Bool { @members.all(member => member.client is none) }
+
+// Nobody is connected, and nobody is expected back.
+pub fn Room.is_abandoned(self) -> Bool {
+  @is_deserted() and @members.all(member => member.last_departure == :by_choice)
+}
 
 pub fn Room.join(edit self, client: ClientId, take name: Name) -> List<Message> fails Refusal {
   if @game is not none {
@@ -44,8 +52,9 @@ pub fn Room.join(edit self, client: ClientId, take name: Name) -> List<Message> 
   @to_everyone("{name} joins. {@roll_call()}")
 }
 
-// A voice can't drop out of a round, so during a game the seat is kept, and the server plays it.
-pub fn Room.leave(edit self, client: ClientId) -> List<Message> {
+// A voice can't drop out of a round, so during a game the seat is kept, and the server plays it
+// for as long as anyone else is connected.
+pub fn Room.leave(edit self, client: ClientId, departure: Departure) -> List<Message> {
   claim before Room.make(room, seat, _) { room.members[seat].client is none }
 
   // The game never waits for someone who has left.
@@ -54,8 +63,11 @@ pub fn Room.leave(edit self, client: ClientId) -> List<Message> {
   // While the game goes on, the client's own seat is empty, and nobody else has lost theirs.
   claim if @game is not none {
     (old @members).find_where(member => member.client == client) is some(own)
-      and @members
-        == (old @members).with_item_at(own, Member { ..(old @members)[own], client: none })
+      and @members == (old @members).with_item_at(own, Member {
+        ..(old @members)[own],
+        client: none,
+        last_departure: departure,
+      })
   }
 
   seat = @seat_of(client)
@@ -66,6 +78,9 @@ pub fn Room.leave(edit self, client: ClientId) -> List<Message> {
   }
 
   @members[seat].client = none
+  @members[seat].last_departure = departure
+  if @is_deserted() { return [] }
+
   notice = @to_everyone("{name} leaves, and the server will play their cards.\n")
   if @game?.turn == seat { notice + @carry_on() } else { notice }
 }
@@ -76,13 +91,17 @@ pub fn Room.rejoin(edit self, client: ClientId, key: Str) -> (List<Message>, Cli
     fails Refusal {
   claim succeeds == (old @game is not none and (old @members).any(member => member.key == key))
 
-  // No seat changes hands but the one that has this key.
-  claim @members.size == old @members.size
-    and every seat, member in old @members { member.key == key or @members[seat] == member }
+  // The game stays as it was, unless it was being kept.
+  claim if fails or not (old self).is_deserted() { identical(@game, old @game) }
 
-  // The client gets that seat, and the game and the key stay as they were.
-  claim identical(@game, old @game)
-  claim if succeeds {
+  // Until the game ends, no seat changes hands but the one that has this key.
+  claim if fails or @game is not none {
+    @members.size == old @members.size
+      and every seat, member in old @members { member.key == key or @members[seat] == member }
+  }
+
+  // The client gets that seat, and the key stays as it was.
+  claim if succeeds and @game is not none {
     any seat, member in old @members {
       member.key == key
         and @members[seat] == Member { ..member, client }
@@ -94,10 +113,12 @@ pub fn Room.rejoin(edit self, client: ClientId, key: Str) -> (List<Message>, Cli
   seat =
     @members.find_where(member => sha256.constant_time_eq(member.key, key)) else fail no_such_seat()
 
+  was_kept = @is_deserted()
   displaced = replace(edit @members[seat].client, client)
   news = @to_everyone("{@members[seat].name} is back.\n")
   view = commentary.scores(state, @names()) + commentary.view(state, @names(), seat)
-  (news + [Message { to: client, text: view }], displaced)
+  answer = news + [Message { to: client, text: view }]
+  (if was_kept and state.turn != seat { answer + @carry_on() } else { answer }, displaced)
 }
 
 pub fn no_such_seat() -> Refusal {
@@ -225,8 +246,12 @@ fn Room.play_for_the_absent(edit self) -> List<Message> {
   messages
 }
 
+// Whether anyone who's connected is waiting for a player who isn't.
 fn Room.awaits_the_absent(self) -> Bool {
-  @game is some(state) and not state.is_over() and @members[state.turn].client is none
+  @game is some(state)
+    and not state.is_over()
+    and @members[state.turn].client is none
+    and not @is_deserted()
 }
 
 fn Room.finish(edit self, state: Game) -> List<Message> {

@@ -2,7 +2,7 @@ import clock { FakeRandom }
 import random
 import ./cards { Card }
 import ./game
-import ./fixtures { card, dealt, seeded_deck }
+import ./fixtures { card, dealt, play, seeded_deck }
 
 // The client ids are the seats.
 fn room_with(take state: Game) -> Room {
@@ -82,9 +82,9 @@ test "the server plays an absent player's best card, whether they go on their tu
   goes_on_own_turn = each(true, false)
   _ = attic.act(0, :make(:play(card("C4"))))
   var messages = List<Message>()
-  if not goes_on_own_turn { messages += attic.leave(0) }
+  if not goes_on_own_turn { messages += attic.leave(0, :cut_off) }
   messages += attic.act(1, :make(:play(card("F4"))))
-  if goes_on_own_turn { messages += attic.leave(0) }
+  if goes_on_own_turn { messages += attic.leave(0, :cut_off) }
 
   expect told(messages, 1).contains("\np0 plays E3 at bar 3, beat 1, for +12.\n")
   expect attic.game?.scores == [12, 0]
@@ -97,7 +97,7 @@ test "no card in an absent player's hand would have scored more than the one tha
   var rng = random.new(seed)
   var expected = Game(voice_count, seeded_deck(edit rng), 0)
   var attic = room_with(expected)
-  for seat in 1..voice_count { _ = attic.leave(seat) }
+  for seat in 1..voice_count { _ = attic.leave(seat, :cut_off) }
 
   // Each time that the one player who's left moves, replay the server's moves on another copy.
   loop {
@@ -119,6 +119,19 @@ test "no card in an absent player's hand would have scored more than the one tha
 
     expect state.turn == 0 and state.scores == expected.scores
   }
+}
+
+test "the server's moves may finish a game that resumes, which frees the empty seats" {
+  var state = dealt(2, "")
+  play(edit state, "C4 ".repeat(11))
+  var attic = room_with(state)
+  _ = attic.leave(0, :cut_off)
+  _ = attic.leave(1, :cut_off)
+  expect attic.game == state
+
+  (messages, _) = attic.rejoin(7, keys_in(attic)[0])
+  expect told(messages, 7).contains("The round is complete.")
+  expect attic.game is none and attic.names() == ["p0"] and clients_in(attic) == [7]
 }
 
 fn Game.score_after(self, move: Move) -> Int {
@@ -202,6 +215,7 @@ pub fn key_of(attic: Room, client: ClientId) -> Text? {
 
 // The client whose turn it is, and a move that they may make.
 pub fn next_move(attic: Room, edit rng: random.Rng) -> (ClientId, Move)? {
+  if attic.is_deserted() { return none }
   state = try attic.game
   client =
     attic.members[state.turn].client else panic("the room is waiting for someone who has left")
