@@ -31,6 +31,9 @@ When the last connected player goes, the game is kept as it stands, and nobody m
 Any seat's key resumes it, and the server then plays for whoever is still away. But if every player
 last went by `leave` or `quit`, the room closes at once, and so does an empty room between games.
 
+A game is kept for 600 seconds, or as `--keep-time SECONDS` says, from 1 to 3600. Then its room
+closes. The time starts afresh whenever the room empties again.
+
 ## The game
 The tune has 12 bars of 4 beats, and loops. Players own the voices in the order that they joined,
 which enter after 0, 2, 4, 6 and 8 bars, or after 0, 2 and 5 with three players.

@@ -7,27 +7,33 @@ import ./round { Round }
 import ./sheet
 import ./tune { Beat, Note, Voice, beats_per_bar }
 
-pub const rules = """
-  Together you write one tune, of 12 bars with 4 beats each, which loops. Each of you owns a voice
-  that sings that same tune after its own delay, so the tune has to harmonize with itself.
-
-  On your turn, play one of your five cards and draw another. E2 is an E that lasts two beats. A
-  note has to fit in what's left of the bar. If none of yours does, you rest for a beat.
-
-  Your note scores against each written note that it overlaps, for each beat that they share:
-    +2  third    two letters apart: C-E D-F E-G F-A G-B A-C B-D (a sixth is the same)
-    +1  fifth    C-G D-A E-B F-C G-D A-E (a fourth is the same)
-     0  unison   the same letter
-    -2  clash    neighbors, including B-C and G-A, and also F-B
-  That counts once for each pair of voices that sings the two notes together, and twice if one of
-  the pair is yours. The last bars also meet the first ones, where the tune loops.
-
-  Each note is a trap too: what another player later loses by clashing with it is paid to you.
-  When the last bar is full, the highest score wins.
-
-  In the music, | or - holds the note before, z is a rest, and a dot is yet to be written.
-
+pub fn rules(keep_time: Duration) -> Text {
   """
+    Together you write one tune, of 12 bars with 4 beats each, which loops. Each of you owns a voice
+    that sings that same tune after its own delay, so the tune has to harmonize with itself.
+
+    On your turn, play one of your five cards and draw another. E2 is an E that lasts two beats. A
+    note has to fit in what's left of the bar. If none of yours does, you rest for a beat.
+
+    Your note scores against each written note that it overlaps, for each beat that they share:
+      +2  third    two letters apart: C-E D-F E-G F-A G-B A-C B-D (a sixth is the same)
+      +1  fifth    C-G D-A E-B F-C G-D A-E (a fourth is the same)
+       0  unison   the same letter
+      -2  clash    neighbors, including B-C and G-A, and also F-B
+    That counts once for each pair of voices that sings the two notes together, and twice if one of
+    the pair is yours. The last bars also meet the first ones, where the tune loops.
+
+    Each note is a trap too: what another player later loses by clashing with it is paid to you.
+    When the last bar is full, the highest score wins.
+
+    If you're cut off, the server plays your cards until you rejoin with your key. If everyone has
+    gone, the game is kept as it stands for {seconds(keep_time)}, and any of its keys resumes it.
+    It isn't kept if you all went by leave or quit.
+
+    In the music, | or - holds the note before, z is a rest, and a dot is yet to be written.
+
+    """
+}
 
 pub fn opening(round: Round, names: [Text]) -> Text {
   var text = "\nThe cards are dealt, for a tune of {tune.bar_count} bars that loops.\n"
@@ -125,6 +131,8 @@ fn label(note: Note) -> Text {
 fn position(beat: Beat) -> Text {
   "bar {beat / beats_per_bar + 1}, beat {beat % beats_per_bar + 1}"
 }
+
+fn seconds(time: Duration) -> Text { time.seconds().with_noun("second") }
 
 fn signed(points: Int) -> Text {
   if points > 0 { "+{points}" } else { "{points}" }

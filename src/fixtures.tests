@@ -2,7 +2,13 @@
 import random
 import ./cards { Card, Deck, parse_card, shuffled_deck }
 import ./game { Game }
+import ./room { TimeLimits }
 import ./round { VoiceCount }
+
+pub const limits = TimeLimits { keep: 600s }
+
+// The time, for a test in which none passes.
+pub const noon = MonotonicTime.distant_past() + 12h
 
 pub fn card(label: Str) -> Card { parse_card(label) else panic("not a card") }
 

@@ -3,7 +3,7 @@ import shared_state { SharedState, Table, Tx, Visitor }
 import tasks
 import ./command { Command, Name, Refusal }
 import ./commentary
-import ./room { ClientId, Departure, Message, Room }
+import ./room { ClientId, Departure, Message, Room, TimeLimits }
 
 pub const max_outbox_size = 64 << 10  // A client that falls further behind is disconnected.
 pub const output_added = tasks.Notify.new()
@@ -17,6 +17,7 @@ data Client { outbox: Outbox = Outbox {}, room: Name? = none }
 
 // A room with no clients stays open only to keep a game.
 pub type Lobby {
+  limits: TimeLimits,
   clients: Table<ClientId, Client> = Table(),
   rooms: Table<Name, Room> = Table(),
   next_id: ClientId = 0,
@@ -27,7 +28,9 @@ fn Lobby.visit_tables(edit self, edit visitor: Visitor) {
   @rooms.visit(edit visitor)
 }
 
-pub fn new() -> SharedState<Lobby> { shared_state.new(Lobby {}, Lobby.visit_tables) }
+pub fn new(limits: TimeLimits) -> SharedState<Lobby> {
+  shared_state.new(Lobby { limits }, Lobby.visit_tables)
+}
 
 pub fn Lobby.connect(edit self) -> ClientId {
   id = @next_id
@@ -37,13 +40,14 @@ pub fn Lobby.connect(edit self) -> ClientId {
 }
 
 // A cleanup calls this, so it has to be safe to repeat.
-pub fn Lobby.disconnect(edit self, edit tx: Tx, id: ClientId) {
+pub fn Lobby.disconnect(edit self, edit tx: Tx, id: ClientId, now: MonotonicTime) {
   if not @clients.has(id) { return }
-  if @clients.at(id).room is some(name) { @leave(edit tx, id, name, :cut_off) }
+  if @clients.at(id).room is some(name) { @leave(edit tx, id, name, :cut_off, now) }
   @clients.remove(id)
 }
 
-pub fn Lobby.run(edit self, edit tx: Tx, id: ClientId, request: Command) fails Refusal {
+pub fn Lobby.run(edit self, edit tx: Tx, id: ClientId, request: Command, now: MonotonicTime)
+    fails Refusal {
   // A client can be dismissed while its line is being read, and would never see the answer.
   if @clients.at(id).outbox.is_last { return }
 
@@ -57,13 +61,13 @@ pub fn Lobby.run(edit self, edit tx: Tx, id: ClientId, request: Command) fails R
     }
     :leave => {
       name = @room_of(id)
-      @leave(edit tx, id, name, :by_choice)
+      @leave(edit tx, id, name, :by_choice, now)
       @tell(edit tx, id, "You leave {name}.\n")
     }
     :help => @tell(edit tx, id, command.help)
-    :rules => @tell(edit tx, id, commentary.rules)
+    :rules => @tell(edit tx, id, commentary.rules(@limits.keep))
     :quit => {
-      if @clients.at(id).room is some(name) { @leave(edit tx, id, name, :by_choice) }
+      if @clients.at(id).room is some(name) { @leave(edit tx, id, name, :by_choice, now) }
       @dismiss(edit tx, id, "Goodbye.\n")
     }
   }
@@ -71,7 +75,7 @@ pub fn Lobby.run(edit self, edit tx: Tx, id: ClientId, request: Command) fails R
 
 fn Lobby.join(edit self, edit tx: Tx, id: ClientId, name: Name, player: Name) fails Refusal {
   @enter(id, name)
-  messages = @rooms.get_or_insert(name, Room(name)).join(id, player)
+  messages = @rooms.get_or_insert(name, Room(name, @limits)).join(id, player)
   @deliver(edit tx, messages)
 }
 
@@ -94,11 +98,27 @@ fn Lobby.enter(edit self, id: ClientId, name: Name) fails Refusal {
   client.room = name
 }
 
-fn Lobby.leave(edit self, edit tx: Tx, id: ClientId, name: Name, departure: Departure) {
+fn Lobby.leave(
+  edit self,
+  edit tx: Tx,
+  id: ClientId,
+  name: Name,
+  departure: Departure,
+  now: MonotonicTime,
+) {
   @clients.at_to_edit(id).room = none
-  messages = @rooms.at_to_edit(name).leave(id, departure)
+  messages = @rooms.at_to_edit(name).leave(id, departure, now)
   if @rooms.at(name).is_abandoned() { @rooms.remove(name) }
   @deliver(edit tx, messages)
+}
+
+pub fn Lobby.overdue_rooms(self, now: MonotonicTime) -> List<Name> {
+  @rooms.keys_where((_, found) => found.is_overdue(now))
+}
+
+// Players may have acted since the room was found to be overdue, so this looks again.
+pub fn Lobby.expire(edit self, name: Name, now: MonotonicTime) {
+  if @rooms.get(name) is some(found) and found.is_overdue(now) { @rooms.remove(name) }
 }
 
 fn Lobby.room_of(self, id: ClientId) -> Name fails Refusal {

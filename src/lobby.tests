@@ -1,21 +1,21 @@
 import clock { FakeRandom }
 import random
-import ./fixtures { seeded_deck }
+import ./fixtures { limits, noon, seeded_deck }
 import ./room { clients_in, disguise, disguised_key, game_in, key_of, keys_in, next_move }
 
 test "a room closes with its last client, and a second disconnect does nothing" {
-  var state = Lobby {}, tx = Tx.for_test()
+  var state = Lobby { limits }, tx = Tx.for_test()
   ann = state.connect()
-  state.run(edit tx, ann, :join("attic", "ann"))
+  state.run(edit tx, ann, :join("attic", "ann"), noon)
   expect state.rooms.size() == 1
 
-  state.disconnect(edit tx, ann)
-  state.disconnect(edit tx, ann)
+  state.disconnect(edit tx, ann, noon)
+  state.disconnect(edit tx, ann, noon)
   expect state.rooms.is_empty() and state.clients.is_empty()
 }
 
 test "a client that reads nothing is dropped before its outbox passes the limit" {
-  var state = Lobby {}, tx = Tx.for_test()
+  var state = Lobby { limits }, tx = Tx.for_test()
   ann = state.connect()
   state.tell(edit tx, ann, "x".repeat(max_outbox_size))
   state.tell(edit tx, ann, "one more\n")
@@ -26,12 +26,44 @@ test "a client that reads nothing is dropped before its outbox passes the limit"
   expect outbox.text[max_outbox_size..] == "You fell too far behind.\n"
 }
 
+// Has two new clients start a game, and returns them.
+fn Lobby.start_game(edit self, name: Name, now: MonotonicTime) -> List<ClientId> {
+  var tx = Tx.for_test()
+  players = List.filled_by(2, _ => @connect())
+  for id in players { @run(edit tx, id, :join(name, "p{id}"), now) }
+  @run(edit tx, players[0], :act(:start), now)
+  players
+}
+
+// Starts a game whose players are then cut off, and returns one of its keys.
+fn Lobby.keep_game(edit self, name: Name, now: MonotonicTime) -> Text {
+  var tx = Tx.for_test()
+  for id in @start_game(name, now) { @disconnect(edit tx, id, now) }
+  keys_in(@rooms.at(name))[0]
+}
+
+test "a game that resumes after it's found to be overdue isn't closed" {
+  var state = Lobby { limits }, tx = Tx.for_test()
+  key = state.keep_game("attic", noon)
+  expect state.overdue_rooms(noon + 599.999s).is_empty()
+  expect state.overdue_rooms(noon + 600s) == ["attic"]
+
+  ann = state.connect()
+  state.run(edit tx, ann, :rejoin("attic", key), noon + 600s)
+  state.expire("attic", noon + 600s)
+  expect state.rooms.has("attic")
+}
+
 // A client sends a command, or drops their connection if there's none.
 data Step { client: ClientId, request: Command?, seed: u64 }
 
 // A room that isn't there is taken as an empty one.
 fn Lobby.room_named(self, name: Name?) -> Room {
-  if name is some(known) and @rooms.get(known) is some(found) { found } else { Room("empty") }
+  if name is some(known) and @rooms.get(known) is some(found) {
+    found
+  } else {
+    Room("empty", @limits)
+  }
 }
 
 fn Lobby.room_with(self, id: ClientId) -> Room { @room_named(@clients.get(id)?.room) }
@@ -75,7 +107,7 @@ fn Lobby.handle(edit self, step: Step) {
   {
     with Random = FakeRandom { seed: step.seed } {
       if step.request is some(request) {
-        draft.run(edit tx, step.client, request)
+        draft.run(edit tx, step.client, request, noon)
       } else {
         draft.dismiss(edit tx, step.client, "")
       }
@@ -92,7 +124,7 @@ fn Lobby.send_outboxes(edit self) -> Map<ClientId, Text> {
   var tx = Tx.for_test()
   for id in @clients.keys() {
     if @clients.at(id).outbox.is_last {
-      @disconnect(edit tx, id)
+      @disconnect(edit tx, id, noon)
       _ = @connect()
     }
   }
@@ -101,7 +133,7 @@ fn Lobby.send_outboxes(edit self) -> Map<ClientId, Text> {
 }
 
 fn busy_lobby(client_count: Int = 7) -> Lobby {
-  var state = Lobby {}
+  var state = Lobby { limits }
   for _ in 0..client_count { _ = state.connect() }
   state
 }

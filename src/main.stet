@@ -1,4 +1,4 @@
-// round --listen HOST:PORT
+// round --listen HOST:PORT [--keep-time SECONDS]
 //
 // Serves "A Round Against Itself" to players with a line-by-line client.
 
@@ -7,16 +7,24 @@ import net
 import tasks
 import server/listener
 import ./lobby { Shared }
+import ./room { TimeLimits }
 import ./talk
+import ./timekeeper
 
-data Options is cli.Cli {
-  listen: net.Address,  // where players connect
+type KeepSeconds = Int where 1 <= it <= 3600
+
+data Options {
+  listen: net.Address,           // where players connect
+  keep_time: KeepSeconds = 600,  // how long a game is kept once nobody is connected
 }
+
+Options is cli.Cli { keep_time as "--keep-time SECONDS" }
 
 // The exit code is 2 for a bad option, and 1 for any other failure.
 fn main() {
-  Options { listen: address } = cli.read<Options>("round")
-  with Shared = lobby.new() {
+  Options { listen: address, keep_time } = cli.read<Options>("round")
+  limits = TimeLimits { keep: Duration.from_seconds(keep_time) }
+  with Shared = lobby.new(limits) {
     has_listened = listener.serve(
       address.host,
       address.port,
@@ -24,6 +32,7 @@ fn main() {
       port => Console.line("listening on {address.line_with_port(port)}"),
       connection => talk.handle_connection(edit connection),
       talk.send_goodbye,
+      background: timekeeper.run,
     )
     if not has_listened { tasks.quit(1) }
   }

@@ -1,9 +1,10 @@
 // These tests run the real main on a simulated network and clock.
 import tasks
-import server/scenarios { checkpoint, close, send_sigterm, wait, write_bytes }
+import server/scenarios { checkpoint, close, run_command, send_sigterm, wait, write_bytes }
 
-fn with_server(scenario: fn()) {
-  scenarios.run(main, settings: ["--listen", "127.0.0.1:8090"], scenario)
+fn with_server(options: Str = "", scenario: fn()) {
+  arguments = "--listen 127.0.0.1:8090 {options}"
+  scenarios.run(main, settings: arguments.words().list(), scenario)
 }
 
 // Sends text on the named connection, which stays open, and returns what arrives within a second.
@@ -263,7 +264,6 @@ test "when connections claim one seat at once, just one of them is left in it" w
 test "a key lasts into the next game, but not between games or after its seat is freed"
     with scenarios {
   names: List<Text> = ["ann", "bob", "cy"]
-  no_seat = "! No game there has a seat with that key.\n"
   with_server(() => {
     keys = start_game(names).map(screen => rejoin_line(screen))
     _ = say(names, 2, "leave")
@@ -415,5 +415,55 @@ test "players who drop at once, and then rejoin at once, all get their seats" wi
     )
 
     expect names.all(name => send(name, "hand\n").contains("Your hand: "))
+  })
+}
+
+const no_seat = "! No game there has a seat with that key.\n"
+
+test "a room closes when its game has been kept for the time that's given" with scenarios {
+  with_server("--keep-time 2", () => {
+    (first, second) = start_pair()
+    cut_off(second)
+    close(first.name)
+    wait(4s)
+    expect rejoin(first) == no_seat and rejoin(second) == no_seat
+    expect join("cy") == "cy joins. In attic: cy.\n"
+  })
+}
+
+test "a game is kept for ten minutes, afresh each time that its room empties" with scenarios {
+  with_server(() => {
+    (first, second) = start_pair()
+    cut_off(second)
+    for _ in 0..2 {
+      close(first.name)
+      wait(599s)
+      expect rejoin(first).starts_with("{first.name} is back.\n")
+    }
+
+    close(first.name)
+    wait(600.5s)
+    expect rejoin(first) == no_seat
+  })
+}
+
+test "the rules give this server's time limits" with scenarios {
+  with_server("--keep-time 3600", () => {
+    expect send("ann", "rules\n").contains("the game is kept as it stands for 3,600 seconds")
+  })
+}
+
+test "a time that isn't a whole number in its range is a bad option" with scenarios {
+  scenarios.run(main, autostart: false, () => {
+    for option in [
+      "--keep-time 0",
+      "--keep-time 3601",
+      "--keep-time 1.5",
+      "--keep-time 2s",
+      "--keep-time",
+    ] {
+      outcome = run_command("--listen 127.0.0.1:8090 {option}")
+      expect outcome.exit_code == 2 and outcome.stdout == ""
+    }
   })
 }

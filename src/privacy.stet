@@ -152,14 +152,15 @@ pub fn leaving_keeps_secrets(
   viewer: ClientId,
   client: ClientId,
   departure: Departure,
+  now: MonotonicTime,
 ) -> ProofOnly<Bool> fails nothing {
   proved require look_alike(one, other, viewer)
   proved require if one.game is some(state) { one.members[state.turn].client != client }
   claim result
 
   prove other.seat_of(client) == one.seat_of(client)
-  first = one.leave(client, departure)
-  second = other.leave(client, departure)
+  first = one.leave(client, departure, now)
+  second = other.leave(client, departure, now)
   proof names_are_alike(one, other, viewer)
   prove every text: Text { one.to_everyone(text) == other.to_everyone(text) }
   prove if one.game is not none { first == second }

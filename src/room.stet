@@ -20,8 +20,17 @@ pub type Departure = by_choice | cut_off
 // `client` is none for a player who has left in the middle of a game. `key` lets them back in.
 data Member { name: Name, client: ClientId?, key: Text, last_departure: Departure? = none }
 
+// How long a game is kept with nobody connected.
+pub data TimeLimits { keep: Duration }
+
 // A member's position is their voice. `game` is none between games.
-pub type Room { name: Name, members: List<Member> = [], game: Game? = none }
+pub type Room {
+  name: Name,
+  limits: TimeLimits,
+  members: List<Member> = [],
+  game: Game? = none,
+  waiting_since: MonotonicTime = MonotonicTime.distant_past(),  // when the room emptied
+}
   claim @members.size <= max_voices
   claim if @game is some(state) { state.round.voice_count == @members.size }
   // Only a game keeps a seat for someone who has left.
@@ -29,13 +38,18 @@ pub type Room { name: Name, members: List<Member> = [], game: Game? = none }
     every member in @members { member.client is not none }
   }
 
-pub fn Room.new(take name: Name) -> Room { Room { name } }
+pub fn Room.new(take name: Name, limits: TimeLimits) -> Room { Room { name, limits } }
 
 pub fn Room.is_deserted(self) -> Bool { @members.all(member => member.client is none) }
 
 // Nobody is connected, and nobody is expected back.
 pub fn Room.is_abandoned(self) -> Bool {
   @is_deserted() and @members.all(member => member.last_departure == :by_choice)
+}
+
+// Whether a game has been kept for all of its time.
+pub fn Room.is_overdue(self, now: MonotonicTime) -> Bool {
+  @is_deserted() and now - @waiting_since >= @limits.keep
 }
 
 pub fn Room.join(edit self, client: ClientId, take name: Name) -> List<Message> fails Refusal {
@@ -54,7 +68,12 @@ pub fn Room.join(edit self, client: ClientId, take name: Name) -> List<Message> 
 
 // A voice can't drop out of a round, so during a game the seat is kept, and the server plays it
 // for as long as anyone else is connected.
-pub fn Room.leave(edit self, client: ClientId, departure: Departure) -> List<Message> {
+pub fn Room.leave(
+  edit self,
+  client: ClientId,
+  departure: Departure,
+  now: MonotonicTime,
+) -> List<Message> {
   claim before Room.make(room, seat, _) { room.members[seat].client is none }
 
   // The game never waits for someone who has left.
@@ -79,7 +98,10 @@ pub fn Room.leave(edit self, client: ClientId, departure: Departure) -> List<Mes
 
   @members[seat].client = none
   @members[seat].last_departure = departure
-  if @is_deserted() { return [] }
+  if @is_deserted() {
+    @waiting_since = now
+    return []
+  }
 
   notice = @to_everyone("{name} leaves, and the server will play their cards.\n")
   if @game?.turn == seat { notice + @carry_on() } else { notice }

@@ -2,11 +2,11 @@ import clock { FakeRandom }
 import random
 import ./cards { Card }
 import ./game
-import ./fixtures { card, dealt, play, seeded_deck }
+import ./fixtures { card, dealt, limits, noon, play, seeded_deck }
 
 // The client ids are the seats.
 fn room_with(take state: Game) -> Room {
-  var attic = Room("attic")
+  var attic = Room("attic", limits)
   for seat in 0..state.round.voice_count { _ = attic.join(seat, "p{seat}") }
   attic.game = state
   attic
@@ -37,7 +37,7 @@ test "what a player is told at the deal doesn't depend on another's cards or key
   voice_count: VoiceCount,
   seed: u32,
 ) {
-  var rng = random.new(seed), one = Room("attic")
+  var rng = random.new(seed), one = Room("attic", limits)
   for seat in 0..voice_count { _ = one.join(seat, "p{seat}") }
   messages = with Random = FakeRandom { seed } { one.act(0, :start) }
   viewer = rng.below(voice_count)
@@ -82,9 +82,9 @@ test "the server plays an absent player's best card, whether they go on their tu
   goes_on_own_turn = each(true, false)
   _ = attic.act(0, :make(:play(card("C4"))))
   var messages = List<Message>()
-  if not goes_on_own_turn { messages += attic.leave(0, :cut_off) }
+  if not goes_on_own_turn { messages += attic.leave(0, :cut_off, noon) }
   messages += attic.act(1, :make(:play(card("F4"))))
-  if goes_on_own_turn { messages += attic.leave(0, :cut_off) }
+  if goes_on_own_turn { messages += attic.leave(0, :cut_off, noon) }
 
   expect told(messages, 1).contains("\np0 plays E3 at bar 3, beat 1, for +12.\n")
   expect attic.game?.scores == [12, 0]
@@ -97,7 +97,7 @@ test "no card in an absent player's hand would have scored more than the one tha
   var rng = random.new(seed)
   var expected = Game(voice_count, seeded_deck(edit rng), 0)
   var attic = room_with(expected)
-  for seat in 1..voice_count { _ = attic.leave(seat, :cut_off) }
+  for seat in 1..voice_count { _ = attic.leave(seat, :cut_off, noon) }
 
   // Each time that the one player who's left moves, replay the server's moves on another copy.
   loop {
@@ -125,8 +125,8 @@ test "the server's moves may finish a game that resumes, which frees the empty s
   var state = dealt(2, "")
   play(edit state, "C4 ".repeat(11))
   var attic = room_with(state)
-  _ = attic.leave(0, :cut_off)
-  _ = attic.leave(1, :cut_off)
+  _ = attic.leave(0, :cut_off, noon)
+  _ = attic.leave(1, :cut_off, noon)
   expect attic.game == state
 
   (messages, _) = attic.rejoin(7, keys_in(attic)[0])
@@ -141,7 +141,7 @@ fn Game.score_after(self, move: Move) -> Int {
 }
 
 fn started(voice_count: VoiceCount) -> Room {
-  var attic = Room("attic")
+  var attic = Room("attic", limits)
   for seat in 0..voice_count { _ = attic.join(seat, "p{seat}") }
   _ = attic.act(0, :start)
   attic
@@ -179,7 +179,7 @@ test "a room's next game has a new deal and a new draw for who opens" {
 // The cards can be ordered in nearly 2^305 ways that a player could tell apart. A deal that's made
 // from fewer random bits could be worked out from the cards that have been seen.
 test "a deal draws enough unpredictable bits for any order of the deck" {
-  var attic = Room("attic")
+  var attic = Room("attic", limits)
   for seat in 0..2 { _ = attic.join(seat, "p{seat}") }
   before = random_bits_drawn()
   _ = attic.act(0, :start)
@@ -192,7 +192,7 @@ fn random_bits_drawn() -> F64 {
 }
 
 test "a key is sixteen unpredictable bytes" {
-  var attic = Room("attic")
+  var attic = Room("attic", limits)
   Random.bytes.answer_next(List.filled_by(16, at => u8(17 * at)))
   _ = attic.join(0, "ann")
   expect Random.bytes.calls[0].args.n == 16

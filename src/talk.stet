@@ -29,7 +29,7 @@ const greeting = """
 unique type Visit { id: ClientId } cleanup disconnect(id)
 
 fn disconnect(id: ClientId) {
-  shared_state.change(Shared, (state, tx) => state.disconnect(edit tx, id))
+  shared_state.change(Shared, (state, tx) => state.disconnect(edit tx, id, Clock.monotonic()))
 }
 
 pub fn handle_connection(edit connection: listener.Connection) {
@@ -56,7 +56,7 @@ fn handle_line(id: ClientId, line: Str) {
   if line.is_blank() { return }
   {
     request = command.parse(line)
-    shared_state.change(Shared, (state, tx) => state.run(edit tx, id, request))
+    shared_state.change(Shared, (state, tx) => state.run(edit tx, id, request, Clock.monotonic()))
   } catch Refusal(refusal) {
     shared_state.change(Shared, (state, tx) => state.tell(edit tx, id, "! {refusal.reason}\n"))
   }
