@@ -32,7 +32,8 @@ Any seat's key resumes it, and the server then plays for whoever is still away. 
 last went by `leave` or `quit`, the room closes at once, and so does an empty room between games.
 
 A game is kept for 600 seconds, or as `--keep-time SECONDS` says, from 1 to 3600. Then its room
-closes. The time starts afresh whenever the room empties again.
+closes. The time starts afresh whenever the room empties again. At most 1,000 games are kept, and for
+one more, the one that has been empty longest closes.
 
 ## The game
 The tune has 12 bars of 4 beats, and loops. Players own the voices in the order that they joined,

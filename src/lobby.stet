@@ -1,5 +1,5 @@
 // The state that all connections share: the rooms, and what each client has yet to be sent.
-import shared_state { SharedState, Table, Tx, Visitor }
+import shared_state { KeyQueue, SharedState, Table, Tx, Visitor }
 import tasks
 import ./command { Command, Name, Refusal }
 import ./commentary
@@ -18,14 +18,17 @@ data Client { outbox: Outbox = Outbox {}, room: Name? = none }
 // A room with no clients stays open only to keep a game.
 pub type Lobby {
   limits: TimeLimits,
+  max_kept_games: Size = 1000,
   clients: Table<ClientId, Client> = Table(),
   rooms: Table<Name, Room> = Table(),
+  kept: KeyQueue<Name> = KeyQueue(),  // the rooms with no clients, in the order that they emptied
   next_id: ClientId = 0,
 }
 
 fn Lobby.visit_tables(edit self, edit visitor: Visitor) {
   @clients.visit(edit visitor)
   @rooms.visit(edit visitor)
+  @kept.visit(edit visitor)
 }
 
 pub fn new(limits: TimeLimits) -> SharedState<Lobby> {
@@ -83,6 +86,7 @@ fn Lobby.rejoin(edit self, edit tx: Tx, id: ClientId, name: Name, key: Str) fail
   @enter(id, name)
   edit found = @rooms.get_to_edit(name) else fail room.no_such_seat()
   (messages, displaced) = found.rejoin(id, key)
+  @kept.remove(name)
   if displaced is some(other) {
     @clients.at_to_edit(other).room = none
     @dismiss(edit tx, other, "Your seat has moved to another connection.\n")
@@ -108,8 +112,23 @@ fn Lobby.leave(
 ) {
   @clients.at_to_edit(id).room = none
   messages = @rooms.at_to_edit(name).leave(id, departure, now)
-  if @rooms.at(name).is_abandoned() { @rooms.remove(name) }
+  if @rooms.at(name).is_abandoned() {
+    @close(name)
+  } else if @rooms.at(name).is_deserted() {
+    @keep(name)
+  }
+
   @deliver(edit tx, messages)
+}
+
+fn Lobby.keep(edit self, name: Name) {
+  @kept.push_back(name)
+  if @kept.size() > @max_kept_games and @kept.first() is some(oldest) { @close(oldest) }
+}
+
+fn Lobby.close(edit self, name: Name) {
+  @rooms.remove(name)
+  @kept.remove(name)
 }
 
 pub fn Lobby.overdue_rooms(self, now: MonotonicTime) -> List<Name> {
@@ -118,7 +137,7 @@ pub fn Lobby.overdue_rooms(self, now: MonotonicTime) -> List<Name> {
 
 // Players may have acted since the room was found to be overdue, so this looks again.
 pub fn Lobby.expire(edit self, name: Name, now: MonotonicTime) {
-  if @rooms.get(name) is some(found) and found.is_overdue(now) { @rooms.remove(name) }
+  if @rooms.get(name) is some(found) and found.is_overdue(now) { @close(name) }
 }
 
 fn Lobby.room_of(self, id: ClientId) -> Name fails Refusal {

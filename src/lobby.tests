@@ -54,6 +54,22 @@ test "a game that resumes after it's found to be overdue isn't closed" {
   expect state.rooms.has("attic")
 }
 
+test "a thousand games are kept, and for one more, the one that has been empty longest closes" {
+  var state = Lobby { limits }, tx = Tx.for_test()
+  _ = state.start_game("busy", noon)
+  keys = List.filled_by(1000, i => state.keep_game("room{i}", noon))
+
+  // The first room empties again, and one that's given up takes nobody's place.
+  ann = state.connect()
+  state.run(edit tx, ann, :rejoin("room0", keys[0]), noon)
+  state.disconnect(edit tx, ann, noon)
+  for id in state.start_game("brief", noon) { state.run(edit tx, id, :leave, noon) }
+  expect state.rooms.size() == 1001
+
+  _ = state.keep_game("another", noon)
+  expect state.rooms.size() == 1001 and not state.rooms.has("room1")
+}
+
 // A client sends a command, or drops their connection if there's none.
 data Step { client: ClientId, request: Command?, seed: u64 }
 
@@ -154,6 +170,9 @@ test "each client is in one room at most, and hears nothing from the others" (se
       expect not seated.is_empty() or game_in(state.rooms.at(name)) is not none
       expect seated == state.clients.keys_where((_, client) => client.room == name).sorted()
     }
+
+    expect state.kept.keys().sorted()
+      == state.rooms.keys_where((_, found) => clients_in(found).is_empty()).sorted()
   }
 }
 
