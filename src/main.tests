@@ -467,3 +467,22 @@ test "a time that isn't a whole number in its range is a bad option" with scenar
     }
   })
 }
+
+fn out_of_time(name: Str) -> Text { "{name} is out of time, and the server plays for them.\n" }
+
+fn moves_in(screen: Str) -> Int {
+  screen.lines().count(line => line.words().get(1) is some("plays" | "rests"))
+}
+
+test "the server plays for a connected player who doesn't move for two minutes" with scenarios {
+  with_server(() => {
+    (first, second) = start_pair()
+    wait(121s)
+
+    screen = receive(second.name)
+    expect screen.starts_with("{out_of_time(first.name)}\n{first.name} plays ")
+    expect moves_in(screen) == 1 and screen.contains("Your turn")
+    expect receive(first.name).starts_with(out_of_time(first.name))
+    expect send(first.name, "hand\n").ends_with("It's {second.name}'s turn.\n")
+  })
+}
