@@ -1,6 +1,9 @@
 // These tests run the real main on a simulated network and clock.
+import random
 import tasks
-import server/scenarios { checkpoint, close, run_command, send_sigterm, wait, write_bytes }
+import server/scenarios {
+  checkpoint, close, run_command, send_sigterm, wait, write_bytes, write_bytes_until,
+}
 
 fn with_server(options: Str = "", scenario: fn()) {
   arguments = "--listen 127.0.0.1:8090 {options}"
@@ -484,5 +487,94 @@ test "the server plays for a connected player who doesn't move for two minutes" 
     expect moves_in(screen) == 1 and screen.contains("Your turn")
     expect receive(first.name).starts_with(out_of_time(first.name))
     expect send(first.name, "hand\n").ends_with("It's {second.name}'s turn.\n")
+  })
+}
+
+// The time since the scene began.
+fn elapsed() -> Duration { Duration.from_ms(checkpoint().since) }
+
+// Expects no move before `deadline`, and then a notice within a second. Returns when it was heard.
+fn expect_time_out(connection: Str, name: Str, deadline: Duration) -> Duration {
+  early = write_bytes_until(connection, "", deadline - 1ms - elapsed(), _ => false)
+  expect moves_in(early.bytes().utf8_lossy()) == 0
+
+  notice = write_bytes_until(connection, "", 1s, reply => moves_in(reply.bytes().utf8_lossy()) > 0)
+  expect notice.bytes().starts_with("{out_of_time(name)}\n{name} ")
+  elapsed() - read_pause
+}
+
+const read_pause = 100ms  // A read returns this long after the last text arrives.
+
+// A game of three, as its players see it. A seat has no connection while its player is away.
+data Sitting { keys: List<Text>, connections: List<Text?>, turn_began: Duration }
+
+const trio: List<Text> = ["ann", "bob", "cy"]
+
+fn Sitting.connection(self, seat: Int) -> Text {
+  @connections[seat] else panic("that player is away")
+}
+
+fn Sitting.hand(self, seat: Int) -> Text {
+  connection = @connections[seat] else return ""
+  _ = receive(connection)
+  send(connection, "hand\n")
+}
+
+fn Sitting.drop(edit self, seat: Int) {
+  if @connections[seat].take() is some(connection) { close(connection) }
+  wait(100ms)
+}
+
+fn Sitting.rejoin(edit self, seat: Int) {
+  connection = "{trio[seat]} at {elapsed()}"
+  expect send(connection, @keys[seat]).contains("{trio[seat]} is back.")
+  @connections[seat] = connection
+}
+
+// Does anything but end the turn of `mover`. Only a pause with nobody connected restarts it.
+fn Sitting.meddle(edit self, mover: Int, edit rng: random.Rng) {
+  seat = rng.below(3)
+  match rng.below(8) {
+    0 => {
+      for other in [mover + 1, mover + 2, mover] { @drop(other % 3) }
+      wait(Duration.from_seconds(rng.below(300)))
+      @turn_began = elapsed()
+      @rejoin(mover)
+    }
+    1 if seat != mover => @drop(seat)
+    2 | 3 => @rejoin(seat)
+    else => if @connections[seat] is some(connection) {
+      line = rng.choice(["hand", "sheet", "try e2", "", "play h9", "start", "rules"]) else ""
+      _ = send(connection, "{line}\n")
+    }
+  }
+}
+
+test "each turn has its full time and no more, whatever the players do meanwhile" with scenarios {
+  var rng = random.new(each(0..12))
+  with_server(() => {
+    for name in trio { _ = join(name) }
+    turn_began = elapsed()
+    keys = say(trio, 0, "start").map(screen => rejoin_line(screen))
+    var game = Sitting { keys, connections: trio.map(name => some(copy name)), turn_began }
+
+    for _ in 0..4 {
+      mover =
+        whose_turn(List.filled_by(3, seat => game.hand(seat))) else panic("nobody has the turn")
+      prompt = game.hand(mover)
+      for _ in 0..rng.below(9) {
+        wait(Duration.from_ms(rng.below(10_000)))
+        game.meddle(mover, edit rng)
+      }
+
+      expect game.hand(mover) == prompt
+      if rng.below(3) == 0 {
+        game.turn_began = elapsed()
+        expect moves_in(send(game.connection(mover), "{first_legal_move(prompt)}\n")) > 0
+      } else {
+        game.turn_began =
+          expect_time_out(game.connection(mover), trio[mover], game.turn_began + 120s)
+      }
+    }
   })
 }
