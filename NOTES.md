@@ -11,9 +11,6 @@ SPEC.md is a short brief. These are the readings that were chosen, and the owner
   overlap scores, in any two voices, and it counts double if one of the two is yours.
 - **Who scores an overlap?** The player who writes the later of the two notes, once. What a clash
   costs them is paid to the writer of the earlier note, which is what makes a trap worth setting.
-- **Should a turn have a time limit?** It has none. A player who sends a blank line each hour holds
-  up the game for good, while those who wait in silence are disconnected after an hour. The server
-  could play for a slow player, and spare those who are waiting.
 - **Should a room be private?** It isn't. Between games, a stranger who knows its name can sit down
   and start the game, and can't be removed. By joining and leaving thousands of times, they can also
   get a player whose client has stopped reading disconnected. A room could have a password.
@@ -35,6 +32,9 @@ SPEC.md is a short brief. These are the readings that were chosen, and the owner
 9. Each score moves by just what the rulings on a note say.
 10. If I'm cut off, my key gives me my seat while the game is on or kept, and no move is made while
     nobody is connected.
+11. While anyone is connected, no turn outlasts its time, and the server never moves for a connected
+    player whose time isn't up.
+12. A turn gets exactly one move, even if mine arrives just as my time runs out.
 
 ## Other rules
 - A room's name ignores case. A player's name keeps its capitals, but two in one room can't differ
@@ -51,7 +51,8 @@ SPEC.md is a short brief. These are the readings that were chosen, and the owner
   of three and one of four. Pitches have no octave.
 - The sheet shows the second time around, when every voice has entered, and leaves out bars in which
   no voice has anything written. A beat with a clash lists its clashing pairs in place of a chord.
-- Turns have no time limit. A connection is closed after an hour without input, on a line of over
-  256 bytes, or when more than 64 KB of output is waiting for it.
+- A move that arrives once time is up still counts, if the server hasn't yet played that turn.
+- A connection is closed after an hour without input, even while the server is playing its turns,
+  on a line of over 256 bytes, or when more than 64 KB of output is waiting for it.
 - Once the server has decided to close a connection, it ignores that connection's commands.
 - Names are 1 to 12 ASCII letters or digits. A refusal begins with `!`, and keeps the connection open.

@@ -26,6 +26,12 @@ between games.
 | `rejoin ROOM KEY` | Takes your seat back, with the key that came with your cards |
 | `rules`, `help` | Explains the game, or lists the commands |
 
+### If a player doesn't move
+A turn lasts 120 seconds, or as `--turn-time SECONDS` says, from 1 to 600. When the time is up, the
+server makes that one move as it would for an absent player, and the player keeps their seat. Every
+turn gets the full time, and so does the one that's waiting when a kept game resumes. Nothing else
+restarts the clock.
+
 ### If everyone is cut off
 When the last connected player goes, the game is kept as it stands, and nobody may `join` its room.
 Any seat's key resumes it, and the server then plays for whoever is still away. But if every player

@@ -7,7 +7,7 @@ import ./round { Round }
 import ./sheet
 import ./tune { Beat, Note, Voice, beats_per_bar }
 
-pub fn rules(keep_time: Duration) -> Text {
+pub fn rules(turn_time: Duration, keep_time: Duration) -> Text {
   """
     Together you write one tune, of 12 bars with 4 beats each, which loops. Each of you owns a voice
     that sings that same tune after its own delay, so the tune has to harmonize with itself.
@@ -26,6 +26,9 @@ pub fn rules(keep_time: Duration) -> Text {
     Each note is a trap too: what another player later loses by clashing with it is paid to you.
     When the last bar is full, the highest score wins.
 
+    Each turn has {seconds(turn_time)}. When your time is up, the server makes that one move for
+    you, with the card that scores most, and you keep your seat.
+
     If you're cut off, the server plays your cards until you rejoin with your key. If everyone has
     gone, the game is kept as it stands for {seconds(keep_time)}, and any of its keys resumes it.
     It isn't kept if you all went by leave or quit.
@@ -35,14 +38,14 @@ pub fn rules(keep_time: Duration) -> Text {
     """
 }
 
-pub fn opening(round: Round, names: [Text]) -> Text {
+pub fn opening(round: Round, names: [Text], turn_time: Duration) -> Text {
   var text = "\nThe cards are dealt, for a tune of {tune.bar_count} bars that loops.\n"
   for voice in 0..round.voice_count {
     entry = if voice == 0 { "leads" } else { "follows {round.delay(voice)} bars behind" }
     text.add("  {names[voice]}'s voice {entry}.\n")
   }
 
-  text
+  text + "Each turn has {seconds(turn_time)}.\n"
 }
 
 // What a player is shown on their turn, and whenever they ask for their hand.

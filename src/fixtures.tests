@@ -5,7 +5,7 @@ import ./game { Game }
 import ./room { TimeLimits }
 import ./round { VoiceCount }
 
-pub const limits = TimeLimits { keep: 600s }
+pub const limits = TimeLimits { turn: 120s, keep: 600s }
 
 // The time, for a test in which none passes.
 pub const noon = MonotonicTime.distant_past() + 12h

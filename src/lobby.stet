@@ -56,10 +56,10 @@ pub fn Lobby.run(edit self, edit tx: Tx, id: ClientId, request: Command, now: Mo
 
   match request {
     :join(room_name, player) => @join(edit tx, id, room_name, player)
-    :rejoin(room_name, key) => @rejoin(edit tx, id, room_name, key)
+    :rejoin(room_name, key) => @rejoin(edit tx, id, room_name, key, now)
     :act(action) => {
       name = @room_of(id)
-      messages = @rooms.at_to_edit(name).act(id, action)
+      messages = @rooms.at_to_edit(name).act(id, action, now)
       @deliver(edit tx, messages)
     }
     :leave => {
@@ -68,7 +68,7 @@ pub fn Lobby.run(edit self, edit tx: Tx, id: ClientId, request: Command, now: Mo
       @tell(edit tx, id, "You leave {name}.\n")
     }
     :help => @tell(edit tx, id, command.help)
-    :rules => @tell(edit tx, id, commentary.rules(@limits.keep))
+    :rules => @tell(edit tx, id, commentary.rules(@limits.turn, @limits.keep))
     :quit => {
       if @clients.at(id).room is some(name) { @leave(edit tx, id, name, :by_choice, now) }
       @dismiss(edit tx, id, "Goodbye.\n")
@@ -82,10 +82,11 @@ fn Lobby.join(edit self, edit tx: Tx, id: ClientId, name: Name, player: Name) fa
   @deliver(edit tx, messages)
 }
 
-fn Lobby.rejoin(edit self, edit tx: Tx, id: ClientId, name: Name, key: Str) fails Refusal {
+fn Lobby.rejoin(edit self, edit tx: Tx, id: ClientId, name: Name, key: Str, now: MonotonicTime)
+    fails Refusal {
   @enter(id, name)
   edit found = @rooms.get_to_edit(name) else fail room.no_such_seat()
-  (messages, displaced) = found.rejoin(id, key)
+  (messages, displaced) = found.rejoin(id, key, now)
   @kept.remove(name)
   if displaced is some(other) {
     @clients.at_to_edit(other).room = none
@@ -136,8 +137,13 @@ pub fn Lobby.overdue_rooms(self, now: MonotonicTime) -> List<Name> {
 }
 
 // Players may have acted since the room was found to be overdue, so this looks again.
-pub fn Lobby.expire(edit self, name: Name, now: MonotonicTime) {
-  if @rooms.get(name) is some(found) and found.is_overdue(now) { @close(name) }
+pub fn Lobby.expire(edit self, edit tx: Tx, name: Name, now: MonotonicTime) {
+  edit found = @rooms.get_to_edit(name) else return
+  if not found.is_overdue(now) { return }
+  if found.is_deserted() { return @close(name) }
+
+  messages = found.time_out(now)
+  @deliver(edit tx, messages)
 }
 
 fn Lobby.room_of(self, id: ClientId) -> Name fails Refusal {

@@ -50,8 +50,18 @@ test "a game that resumes after it's found to be overdue isn't closed" {
 
   ann = state.connect()
   state.run(edit tx, ann, :rejoin("attic", key), noon + 600s)
-  state.expire("attic", noon + 600s)
+  state.expire(edit tx, "attic", noon + 600s)
   expect state.rooms.has("attic")
+}
+
+test "a turn runs out at its limit and no sooner, and only once" {
+  var state = Lobby { limits }, tx = Tx.for_test()
+  ann = state.start_game("attic", noon)[0]
+  _ = state.take_outbox(ann)
+  for (time, is_up) in [(119.999s, false), (120s, true), (239.999s, false), (240s, true)] {
+    for _ in 0..2 { state.expire(edit tx, "attic", noon + time) }
+    expect state.take_outbox(ann).text.count("is out of time") == if is_up { 1 } else { 0 }
+  }
 }
 
 test "a thousand games are kept, and for one more, the one that has been empty longest closes" {

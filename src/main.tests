@@ -1,9 +1,7 @@
 // These tests run the real main on a simulated network and clock.
 import random
 import tasks
-import server/scenarios {
-  checkpoint, close, run_command, send_sigterm, wait, write_bytes, write_bytes_until,
-}
+import server/scenarios { checkpoint, close, run_command, send_sigterm, wait, write_bytes }
 
 fn with_server(options: Str = "", scenario: fn()) {
   arguments = "--listen 127.0.0.1:8090 {options}"
@@ -341,6 +339,7 @@ fn rejoin(player: Player) -> Text {
 test "a game is kept as it stands when everyone is cut off" with scenarios {
   with_server(() => {
     (first, second) = start_pair()
+    expect first.deal.contains("bob's voice follows 2 bars behind.\nEach turn has 120 seconds.\n")
     cut_off(second)
     cut_off(first)
     expect join("cy") == "! That room is in the middle of a game.\n"
@@ -451,14 +450,19 @@ test "a game is kept for ten minutes, afresh each time that its room empties" wi
 }
 
 test "the rules give this server's time limits" with scenarios {
-  with_server("--keep-time 3600", () => {
-    expect send("ann", "rules\n").contains("the game is kept as it stands for 3,600 seconds")
+  with_server("--turn-time 600 --keep-time 3600", () => {
+    rules = send("ann", "rules\n")
+    expect rules.contains("Each turn has 600 seconds.")
+    expect rules.contains("the game is kept as it stands for 3,600 seconds")
   })
 }
 
 test "a time that isn't a whole number in its range is a bad option" with scenarios {
   scenarios.run(main, autostart: false, () => {
     for option in [
+      "--turn-time 0",
+      "--turn-time 601",
+      "--turn-time 1.5",
       "--keep-time 0",
       "--keep-time 3601",
       "--keep-time 1.5",
@@ -493,17 +497,20 @@ test "the server plays for a connected player who doesn't move for two minutes" 
 // The time since the scene began.
 fn elapsed() -> Duration { Duration.from_ms(checkpoint().since) }
 
-// Expects no move before `deadline`, and then a notice within a second. Returns when it was heard.
+// A scene's read looks for text about this often, so that's as closely as it can time a message.
+const read_interval = 55ms
+
+// Expects silence until `deadline`, and then a notice within a second. Returns the earliest time
+// that the notice can have been sent.
 fn expect_time_out(connection: Str, name: Str, deadline: Duration) -> Duration {
-  early = write_bytes_until(connection, "", deadline - 1ms - elapsed(), _ => false)
-  expect moves_in(early.bytes().utf8_lossy()) == 0
+  wait(deadline - read_interval - elapsed())
+  expect write_bytes(connection, "", 1ms).bytes() == ""
+  expect receive(connection).starts_with("{out_of_time(name)}\n{name} ")
+  expect elapsed() < deadline + 1s
 
-  notice = write_bytes_until(connection, "", 1s, reply => moves_in(reply.bytes().utf8_lossy()) > 0)
-  expect notice.bytes().starts_with("{out_of_time(name)}\n{name} ")
-  elapsed() - read_pause
+  // A read goes on for 100 ms after the last text that it sees.
+  elapsed() - 100ms - read_interval
 }
-
-const read_pause = 100ms  // A read returns this long after the last text arrives.
 
 // A game of three, as its players see it. A seat has no connection while its player is away.
 data Sitting { keys: List<Text>, connections: List<Text?>, turn_began: Duration }

@@ -6,10 +6,11 @@
 // that joins those, and the loop that plays for the absent, are only tested, in lobby.tests.
 part of room
 
-// The rooms have the same people, tune, turn and scores, and the viewer has the same cards and key
-// in both. The viewer has one seat at most, and may have none.
+// The rooms have the same people, limits, tune, turn and scores, and the viewer has the same cards
+// and key in both. The viewer has one seat at most, and may have none.
 spec fn look_alike(one: Room, other: Room, viewer: ClientId) -> Bool {
   have_same_people(one, other, viewer)
+    and one.limits == other.limits
     and if one.game is some(first) {
       other.game is some(second) and games_look_alike(first, second, one, viewer)
     } else {
@@ -68,6 +69,7 @@ pub fn questions_keep_secrets(
   edit other: Room,
   viewer: ClientId,
   action: Action,
+  now: MonotonicTime,
 ) -> ProofOnly<Bool> fails nothing {
   proved require look_alike(one, other, viewer), action is :preview(_) | :hand | :sheet
   claim result
@@ -84,8 +86,8 @@ pub fn questions_keep_secrets(
     proof scores_are_alike(a, b, one.names())
   }
 
-  first = reply_to(() => one.act(viewer, action))
-  second = reply_to(() => other.act(viewer, action))
+  first = reply_to(() => one.act(viewer, action, now))
+  second = reply_to(() => other.act(viewer, action, now))
 
   // Trying a card takes the longest, so it's a step of its own.
   prove if action is :preview(_) { first == second }
@@ -135,13 +137,14 @@ pub fn carrying_on_keeps_secrets(
   edit one: Room,
   edit other: Room,
   viewer: ClientId,
+  now: MonotonicTime,
 ) -> ProofOnly<Bool> fails nothing {
   proved require look_alike(one, other, viewer), not one.awaits_the_absent()
   claim result
 
   proof prompts_are_alike(one, other, viewer)
-  first = one.carry_on()
-  second = other.carry_on()
+  first = one.carry_on(now)
+  second = other.carry_on(now)
   proof_only(sound_alike(first, second, viewer))
 }
 
@@ -176,6 +179,7 @@ pub fn rejoining_keeps_secrets(
   client: ClientId,
   key: Str,
   other_key: Str,
+  now: MonotonicTime,
 ) -> ProofOnly<Bool> fails nothing {
   proved require look_alike(one, other, viewer)
   proved require every seat, member in one.members {
@@ -198,8 +202,8 @@ pub fn rejoining_keeps_secrets(
 
   // Both keys open the same seat.
   prove other.members.find_where(member => member.key == other_key) == seat
-  first = reply_to(() => one.rejoin(client, key).0)
-  second = reply_to(() => other.rejoin(client, other_key).0)
+  first = reply_to(() => one.rejoin(client, key, now).0)
+  second = reply_to(() => other.rejoin(client, other_key, now).0)
   proof names_are_alike(one, other, viewer)
   if first is :accepted(x)
       and second is :accepted(y)
@@ -244,14 +248,15 @@ pub fn dealing_keeps_secrets(
   viewer: ClientId,
   deal: Game,
   other_deal: Game,
+  now: MonotonicTime,
 ) -> ProofOnly<Bool> fails nothing {
   proved require look_alike(one, other, viewer), games_look_alike(deal, other_deal, one, viewer)
   proved require one.game is none, deal.round.voice_count == one.members.size, not deal.is_over()
   claim result
 
-  spec opening = commentary.opening(deal.round, one.names())
-  first = one.begin(deal)
-  second = other.begin(other_deal)
+  spec opening = commentary.opening(deal.round, one.names(), one.limits.turn)
+  first = one.begin(deal, now)
+  second = other.begin(other_deal, now)
   proof keys_are_alike(one, other, viewer)
   proof prompts_are_alike(one, other, viewer)
   proof joined_sound_alike(

@@ -20,8 +20,8 @@ pub type Departure = by_choice | cut_off
 // `client` is none for a player who has left in the middle of a game. `key` lets them back in.
 data Member { name: Name, client: ClientId?, key: Text, last_departure: Departure? = none }
 
-// How long a game is kept with nobody connected.
-pub data TimeLimits { keep: Duration }
+// How long a turn lasts, and how long a game is kept with nobody connected.
+pub data TimeLimits { turn: Duration, keep: Duration }
 
 // A member's position is their voice. `game` is none between games.
 pub type Room {
@@ -29,7 +29,8 @@ pub type Room {
   limits: TimeLimits,
   members: List<Member> = [],
   game: Game? = none,
-  waiting_since: MonotonicTime = MonotonicTime.distant_past(),  // when the room emptied
+  // When the turn began or resumed. While nobody is connected, it's when the room emptied.
+  waiting_since: MonotonicTime = MonotonicTime.distant_past(),
 }
   claim @members.size <= max_voices
   claim if @game is some(state) { state.round.voice_count == @members.size }
@@ -47,9 +48,10 @@ pub fn Room.is_abandoned(self) -> Bool {
   @is_deserted() and @members.all(member => member.last_departure == :by_choice)
 }
 
-// Whether a game has been kept for all of its time.
+// Whether the turn has had all of its time, or the game has been kept for all of its.
 pub fn Room.is_overdue(self, now: MonotonicTime) -> Bool {
-  @is_deserted() and now - @waiting_since >= @limits.keep
+  limit = if @is_deserted() { @limits.keep } else { @limits.turn }
+  @game is not none and now - @waiting_since >= limit
 }
 
 pub fn Room.join(edit self, client: ClientId, take name: Name) -> List<Message> fails Refusal {
@@ -104,13 +106,17 @@ pub fn Room.leave(
   }
 
   notice = @to_everyone("{name} leaves, and the server will play their cards.\n")
-  if @game?.turn == seat { notice + @carry_on() } else { notice }
+  if @game?.turn == seat { notice + @carry_on(now) } else { notice }
 }
 
 // Gives a seat in the current game to whoever has its key. The server may not yet have noticed that
 // the player's old connection is dead, so this also returns any client that held the seat.
-pub fn Room.rejoin(edit self, client: ClientId, key: Str) -> (List<Message>, ClientId?)
-    fails Refusal {
+pub fn Room.rejoin(
+  edit self,
+  client: ClientId,
+  key: Str,
+  now: MonotonicTime,
+) -> (List<Message>, ClientId?) fails Refusal {
   claim succeeds == (old @game is not none and (old @members).any(member => member.key == key))
 
   // The game stays as it was, unless it was being kept.
@@ -136,18 +142,20 @@ pub fn Room.rejoin(edit self, client: ClientId, key: Str) -> (List<Message>, Cli
     @members.find_where(member => sha256.constant_time_eq(member.key, key)) else fail no_such_seat()
 
   was_kept = @is_deserted()
+  if was_kept { @waiting_since = now }
   displaced = replace(edit @members[seat].client, client)
   news = @to_everyone("{@members[seat].name} is back.\n")
   view = commentary.scores(state, @names()) + commentary.view(state, @names(), seat)
   answer = news + [Message { to: client, text: view }]
-  (if was_kept and state.turn != seat { answer + @carry_on() } else { answer }, displaced)
+  (if was_kept and state.turn != seat { answer + @carry_on(now) } else { answer }, displaced)
 }
 
 pub fn no_such_seat() -> Refusal {
   Refusal { reason: "No game there has a seat with that key." }
 }
 
-pub fn Room.act(edit self, client: ClientId, action: Action) -> List<Message> fails Refusal {
+pub fn Room.act(edit self, client: ClientId, action: Action, now: MonotonicTime) -> List<Message>
+    fails Refusal {
   claim never uses Game.make except [Room.make]
 
   // A client only moves for their own seat, and the server only for one that's empty.
@@ -168,8 +176,8 @@ pub fn Room.act(edit self, client: ClientId, action: Action) -> List<Message> fa
 
   seat = @seat_of(client)
   reply = match action {
-    :start => return @start()
-    :make(move) => return @make(seat, move) + @carry_on()
+    :start => return @start(now)
+    :make(move) => return @make(seat, move) + @carry_on(now)
     :preview(card) => {
       outcome = @current_game().preview(seat, :play(card)) catch Illegal(reason) {
         fail refused(reason)
@@ -187,29 +195,41 @@ pub fn Room.act(edit self, client: ClientId, action: Action) -> List<Message> fa
   [Message { to: client, text: reply }]
 }
 
-fn Room.start(edit self) -> List<Message> fails Refusal {
+// Makes one move for a connected player whose time is up.
+pub fn Room.time_out(edit self, now: MonotonicTime) -> List<Message> {
+  proved require @is_overdue(now), not @is_deserted()
+
+  state = @game else panic("only a game can be overdue")
+  name = @members[state.turn].name
+  notice = @to_everyone("{name} is out of time, and the server plays for them.\n")
+  notice + @make_best_move() + @carry_on(now)
+}
+
+fn Room.start(edit self, now: MonotonicTime) -> List<Message> fails Refusal {
   if @game is not none { fail Refusal { reason: "The game has already started." } }
   voice_count = VoiceCount.of(@members.size)
     else fail Refusal { reason: "A round needs at least two players." }
 
   // The cards are secret, so they can't come from a seeded generator.
   deck = cards.shuffled_deck(n => Random.below(n))
-  @begin(Game(voice_count, deck, Random.below(voice_count)))
+  @begin(Game(voice_count, deck, Random.below(voice_count)), now)
 }
 
 // Announces a game that has just been dealt, and gives each player their key.
-fn Room.begin(edit self, take state: Game) -> List<Message> {
+fn Room.begin(edit self, take state: Game, now: MonotonicTime) -> List<Message> {
   require state.round.voice_count == @members.size
   claim if old @game is none and not state.is_over() {
-    identical(self, Room { ..old self, game: state })
+    identical(self, Room { ..old self, game: state, waiting_since: now })
       and @views(state) returns _
       and result
-        == @to_everyone(commentary.opening(state.round, @names())) + @key_messages() + @views(state)
+        == @to_everyone(commentary.opening(state.round, @names(), @limits.turn))
+          + @key_messages()
+          + @views(state)
   }
 
-  opening = commentary.opening(state.round, @names())
+  opening = commentary.opening(state.round, @names(), @limits.turn)
   @game = state
-  @to_everyone(opening) + @key_messages() + @carry_on()
+  @to_everyone(opening) + @key_messages() + @carry_on(now)
 }
 
 fn Room.key_messages(self) -> List<Message> {
@@ -238,18 +258,21 @@ fn Room.make(edit self, seat: Voice, move: Move) -> List<Message> fails Refusal 
   @to_everyone(commentary.report(outcome, names) + scores)
 }
 
-// Plays for whoever is away, and then prompts the next player or ends the game.
-fn Room.carry_on(edit self) -> List<Message> {
+// Plays for whoever is away, and then begins the next player's turn or ends the game.
+fn Room.carry_on(edit self, now: MonotonicTime) -> List<Message> {
   claim not @awaits_the_absent()
   claim if not (old self).awaits_the_absent() and old @game is some(state) {
     if state.is_over() {
       result == (old self).to_everyone(commentary.finale(state, (old self).names()))
     } else {
-      identical(self, old self) and @views(state) returns _ and result == @views(state)
+      identical(self, Room { ..old self, waiting_since: now })
+        and @views(state) returns _
+        and result == @views(state)
     }
   }
 
   moves = @play_for_the_absent()
+  @waiting_since = now
   state = @game else panic("there's a game to carry on")
   moves + if state.is_over() { @finish(state) } else { @views(state) }
 }
@@ -260,12 +283,15 @@ fn Room.play_for_the_absent(edit self) -> List<Message> {
   claim if not (old self).awaits_the_absent() { result.is_empty() and identical(self, old self) }
 
   var messages = List<Message>()
-  while @awaits_the_absent() {
-    state = @game else panic("there's a game to carry on")
-    messages += @make(state.turn, state.best_move()) catch _ { panic("the best move is legal") }
-  }
-
+  while @awaits_the_absent() { messages += @make_best_move() }
   messages
+}
+
+fn Room.make_best_move(edit self) -> List<Message> {
+  proved require not @is_deserted()
+
+  state = @game else panic("there's a game to carry on")
+  @make(state.turn, state.best_move()) catch _ { panic("the best move is legal") }
 }
 
 // Whether anyone who's connected is waiting for a player who isn't.

@@ -29,7 +29,7 @@ test "what a player is told doesn't depend on the cards that another holds" {
   ]
 
   for (client, action) in steps {
-    expect told(one.act(client, action), 0) == told(other.act(client, action), 0)
+    expect told(one.act(client, action, noon), 0) == told(other.act(client, action, noon), 0)
   }
 }
 
@@ -39,39 +39,39 @@ test "what a player is told at the deal doesn't depend on another's cards or key
 ) {
   var rng = random.new(seed), one = Room("attic", limits)
   for seat in 0..voice_count { _ = one.join(seat, "p{seat}") }
-  messages = with Random = FakeRandom { seed } { one.act(0, :start) }
+  messages = with Random = FakeRandom { seed } { one.act(0, :start, noon) }
   viewer = rng.below(voice_count)
 
   var other = copy one
   disguise(edit other, key_of(one, viewer), false, "", edit rng)
   other_state = other.game.take() else panic("there's a game")
-  expect told(messages, viewer) == told(other.begin(other_state), viewer)
+  expect told(messages, viewer) == told(other.begin(other_state, noon), viewer)
 }
 
 test "trying a card shows its player what playing it then does, and tells nobody else" {
   var attic = room_with(dealt(2, "C4 D2 G3 A4 A4  G4 G4 F4 F4 F4"))
-  _ = attic.act(0, :make(:play(card("C4"))))
-  expect attic.act(0, :preview(card("D2"))) fails Refusal { reason: "It isn't your turn." }
-  _ = attic.act(1, :make(:play(card("G4"))))
-  expect attic.act(0, :preview(card("E1"))) fails Refusal {
+  _ = attic.act(0, :make(:play(card("C4"))), noon)
+  expect attic.act(0, :preview(card("D2")), noon) fails Refusal { reason: "It isn't your turn." }
+  _ = attic.act(1, :make(:play(card("G4"))), noon)
+  expect attic.act(0, :preview(card("E1")), noon) fails Refusal {
     reason: "That card isn't in your hand.",
   }
 
   judgment = "D2 at bar 3, beat 1, for -8.\n  CLASH  with C4 at bar 1, beat 1  2 beats x2  -8\n"
-  expect attic.act(0, :preview(card("D2")))
+  expect attic.act(0, :preview(card("D2")), noon)
     == [Message { to: 0, text: "You would play {judgment}" }]
-  expect told(attic.act(0, :make(:play(card("D2")))), 1).starts_with("\np0 plays {judgment}")
+  expect told(attic.act(0, :make(:play(card("D2"))), noon), 1).starts_with("\np0 plays {judgment}")
 }
 
 test "a note that's too long for the bar is refused, and the sheet is that of the game" {
   var attic = room_with(dealt(2, "C3 D2 G3 A4 A4  G2 G1 F4 F4 F4"))
-  _ = attic.act(0, :make(:play(card("C3"))))
-  expect attic.act(1, :make(:play(card("G2")))) fails Refusal {
+  _ = attic.act(0, :make(:play(card("C3"))), noon)
+  expect attic.act(1, :make(:play(card("G2"))), noon) fails Refusal {
     reason: "That note would cross the bar line.",
   }
 
   state = attic.game else panic("there's a game")
-  expect told(attic.act(1, :sheet), 1)
+  expect told(attic.act(1, :sheet, noon), 1)
     == sheet.voices(state.round, ["p0", "p1"]) + "Scores: p0 0, p1 0.\n"
 }
 
@@ -80,10 +80,10 @@ test "the server plays an absent player's best card, whether they go on their tu
   // longest.
   var attic = room_with(dealt(2, "C4 D4 G4 E3 B4  F4 G4 B4 D4 F4"))
   goes_on_own_turn = each(true, false)
-  _ = attic.act(0, :make(:play(card("C4"))))
+  _ = attic.act(0, :make(:play(card("C4"))), noon)
   var messages = List<Message>()
   if not goes_on_own_turn { messages += attic.leave(0, :cut_off, noon) }
-  messages += attic.act(1, :make(:play(card("F4"))))
+  messages += attic.act(1, :make(:play(card("F4"))), noon)
   if goes_on_own_turn { messages += attic.leave(0, :cut_off, noon) }
 
   expect told(messages, 1).contains("\np0 plays E3 at bar 3, beat 1, for +12.\n")
@@ -102,7 +102,7 @@ test "no card in an absent player's hand would have scored more than the one tha
   // Each time that the one player who's left moves, replay the server's moves on another copy.
   loop {
     move = rng.choice(expected.legal_moves()) else panic("the game is over")
-    _ = attic.act(0, :make(move))
+    _ = attic.act(0, :make(move), noon)
     _ = expected.make(0, move)
     state = attic.game else return
     for note in state.round.tune.notes[expected.round.tune.notes.size..] {
@@ -129,7 +129,7 @@ test "the server's moves may finish a game that resumes, which frees the empty s
   _ = attic.leave(1, :cut_off, noon)
   expect attic.game == state
 
-  (messages, _) = attic.rejoin(7, keys_in(attic)[0])
+  (messages, _) = attic.rejoin(7, keys_in(attic)[0], noon)
   expect told(messages, 7).contains("The round is complete.")
   expect attic.game is none and attic.names() == ["p0"] and clients_in(attic) == [7]
 }
@@ -143,7 +143,7 @@ fn Game.score_after(self, move: Move) -> Int {
 fn started(voice_count: VoiceCount) -> Room {
   var attic = Room("attic", limits)
   for seat in 0..voice_count { _ = attic.join(seat, "p{seat}") }
-  _ = attic.act(0, :start)
+  _ = attic.act(0, :start, noon)
   attic
 }
 
@@ -169,8 +169,8 @@ test "a room's next game has a new deal and a new draw for who opens" {
     state = attic.game else panic("the game didn't start")
     hands.add((state.hand(0) + state.hand(1)).map(held => held.label()).join(" "))
     openers.add(state.turn)
-    while attic.game is some(now) { _ = attic.act(now.turn, :make(now.legal_moves()[0])) }
-    _ = attic.act(0, :start)
+    while attic.game is some(now) { _ = attic.act(now.turn, :make(now.legal_moves()[0]), noon) }
+    _ = attic.act(0, :start, noon)
   }
 
   expect hands.size == 30 and openers.size == 2
@@ -182,7 +182,7 @@ test "a deal draws enough unpredictable bits for any order of the deck" {
   var attic = Room("attic", limits)
   for seat in 0..2 { _ = attic.join(seat, "p{seat}") }
   before = random_bits_drawn()
-  _ = attic.act(0, :start)
+  _ = attic.act(0, :start, noon)
   expect random_bits_drawn() - before >= 305.0
 }
 

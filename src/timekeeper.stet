@@ -1,4 +1,4 @@
-// Acts on each room whose time is up.
+// Ends each turn whose time is up, and closes each room that has been kept for long enough.
 import shared_state
 import tasks
 import ./command { Name }
@@ -17,7 +17,7 @@ pub fn run() {
 // A panic in one room mustn't end the server, and with it every other game.
 fn expire(name: Name) {
   tasks.isolated(() => {
-    shared_state.change(Shared, (state, _) => state.expire(name, Clock.monotonic()))
+    shared_state.change(Shared, (state, tx) => state.expire(edit tx, name, Clock.monotonic()))
   }) catch report {
     Log.line("couldn't act on a room whose time is up: {report}")
   }
