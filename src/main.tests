@@ -1,7 +1,10 @@
 // These tests run the real main on a simulated network and clock.
 import random
+import sim
 import tasks
-import server/scenarios { checkpoint, close, run_command, send_sigterm, wait, write_bytes }
+import server/scenarios {
+  checkpoint, close, move_clock, run_command, send_sigterm, wait, write_bytes,
+}
 
 fn with_server(options: Str = "", scenario: fn()) {
   arguments = "--listen 127.0.0.1:8090 {options}"
@@ -312,15 +315,18 @@ test "a game survives two connections that each send its last player's key twice
 }
 
 // `deal` is all that the player was told at the deal.
-data Player { name: Text, deal: Text }
+data Player { name: Text, deal: Text, dealt_at: Duration }
 
 // Starts a game for ann and bob, and returns the one who opens and then the other.
 fn start_pair() -> (Player, Player) {
-  screens = start_game(pair)
+  for name in pair { _ = join(name) }
+  _ = receive("ann")
+  dealt_at = elapsed()
+  screens = say(pair, 0, "start")
   seat = whose_turn(screens) else panic("nobody has the turn")
   (
-    Player { name: pair[seat], deal: screens[seat] },
-    Player { name: pair[1 - seat], deal: screens[1 - seat] },
+    Player { name: pair[seat], deal: screens[seat], dealt_at },
+    Player { name: pair[1 - seat], deal: screens[1 - seat], dealt_at },
   )
 }
 
@@ -497,13 +503,15 @@ test "the server plays for a connected player who doesn't move for two minutes" 
 // The time since the scene began.
 fn elapsed() -> Duration { Duration.from_ms(checkpoint().since) }
 
+fn wait_until(time: Duration) { wait(time - elapsed()) }
+
 // A scene's read looks for text about this often, so that's as closely as it can time a message.
 const read_interval = 55ms
 
 // Expects silence until `deadline`, and then a notice within a second. Returns the earliest time
 // that the notice can have been sent.
 fn expect_time_out(connection: Str, name: Str, deadline: Duration) -> Duration {
-  wait(deadline - read_interval - elapsed())
+  wait_until(deadline - read_interval)
   expect write_bytes(connection, "", 1ms).bytes() == ""
   expect receive(connection).starts_with("{out_of_time(name)}\n{name} ")
   expect elapsed() < deadline + 1s
@@ -583,5 +591,101 @@ test "each turn has its full time and no more, whatever the players do meanwhile
           expect_time_out(game.connection(mover), trio[mover], game.turn_began + 120s)
       }
     }
+  })
+}
+
+test "questions, refusals and a new connection don't restart the clock" with scenarios {
+  with_server("--turn-time 3", () => {
+    (first, second) = start_pair()
+    wait_until(first.dealt_at + 1s)
+    expect send(first.name, "hand\n\nrest\n")
+      .ends_with("! You may only rest when none of your cards fits.\n")
+    wait_until(first.dealt_at + 2s)
+    _ = send("new", rejoin_line(first.deal))
+    expect receive(second.name) == "{first.name} is back.\n"
+
+    turn_began = expect_time_out(second.name, first.name, first.dealt_at + 3s)
+    screen = receive("new")
+    expect screen.starts_with(out_of_time(first.name)) and moves_in(screen) == 1
+    expect send("new", "{first_legal_move(screen)}\n") == "! It isn't your turn.\n"
+    _ = expect_time_out(second.name, second.name, turn_began + 3s)
+  })
+}
+
+test "no clock runs on a kept game's turn, which has its full time when it resumes" with scenarios {
+  with_server("--turn-time 3", () => {
+    (first, second) = start_pair()
+    wait_until(first.dealt_at + 1s)
+    cut_off(second)
+    cut_off(first)
+    wait_until(first.dealt_at + 8s)
+    expect rejoin(first).contains("Your turn, at bar 1, beat 1.")
+    _ = expect_time_out(first.name, first.name, first.dealt_at + 11s)
+  })
+}
+
+test "the turn after a player leaves on their own has its full time" with scenarios {
+  with_server("--turn-time 3", () => {
+    (first, second) = start_pair()
+    wait_until(first.dealt_at + 2s)
+    close(first.name)
+    expect receive(second.name).contains("Your turn")
+    _ = expect_time_out(second.name, second.name, first.dealt_at + 5s)
+  })
+}
+
+test "a change of the date doesn't shorten or lengthen a turn" with scenarios {
+  change = each(24h, -24h)
+  with_server("--turn-time 3", () => {
+    (first, _) = start_pair()
+    move_clock(change)
+    _ = expect_time_out(first.name, first.name, first.dealt_at + 3s)
+  })
+}
+
+test "a game in which nobody types plays to its end, and another can be dealt" with scenarios {
+  with_server("--turn-time 1", () => {
+    (first, _) = start_pair()
+    expect first.deal.contains("\nEach turn has 1 second.\n")
+    wait(2m)
+
+    for name in pair {
+      screen = receive(name)
+      expect screen.ends_with("Type start to play again.\n")
+      turns = screen.split_text(" is out of time, and the server plays for them.\n").list()
+      expect moves_in(turns[0]) == 0 and turns[1..].all(turn => moves_in(turn) == 1)
+    }
+
+    expect say(pair, 1, "start").all(screen => screen.contains("The cards are dealt"))
+  })
+}
+
+test "a move that arrives just as time runs out leaves its turn with one move" with scenarios {
+  lateness = Duration.from_ms(each(-1..=11) * 10)
+  with_server("--turn-time 3", () => {
+    (first, second) = start_pair()
+    reply = simulate(only: [], () => {
+      sim.set_max_delay(10ms)
+      wait_until(first.dealt_at + 3s + lateness)
+      send(first.name, "{first_legal_move(first.deal)}\n") + receive(first.name)
+    })
+
+    screen = receive(second.name)
+    expect moves_in(screen) == 1 and screen.count("Your turn") == 1
+    expect screen.starts_with(out_of_time(first.name)) == reply.contains("! It isn't your turn.\n")
+  })
+}
+
+test "an hour of silence still cuts a player off, and their game is kept" with scenarios {
+  with_server("--turn-time 600", () => {
+    (first, second) = start_pair()
+    wait(61m)
+    for name in pair {
+      expect receive(name).ends_with("You've been silent for too long. Goodbye.\n")
+      close(name)
+    }
+
+    expect rejoin(second).starts_with("{second.name} is back.\n")
+    expect rejoin(first).starts_with("{first.name} is back.\n")
   })
 }
