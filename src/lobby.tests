@@ -80,8 +80,18 @@ test "a thousand games are kept, and for one more, the one that has been empty l
   expect state.rooms.size() == 1001 and not state.rooms.has("room1")
 }
 
-// A client sends a command, or drops their connection if there's none.
-data Step { client: ClientId, request: Command?, seed: u64 }
+// A client sends a command or drops their connection, or else the timekeeper checks the rooms.
+type Event = send(Command) | drop | tick
+data Step { client: ClientId, event: Event, seed: u64, now: MonotonicTime }
+
+// The times of a session's steps. Now and then, a pause outlasts a turn or a kept game.
+fn step_times(edit rng: random.Rng) -> List<MonotonicTime> {
+  var now = noon
+  List.filled_by(350, _ => {
+    now += Duration.from_seconds(rng.below(if rng.below(16) == 0 { 700 } else { 5 }))
+    now
+  })
+}
 
 // A room that isn't there is taken as an empty one.
 fn Lobby.room_named(self, name: Name?) -> Room {
@@ -95,18 +105,19 @@ fn Lobby.room_named(self, name: Name?) -> Room {
 fn Lobby.room_with(self, id: ClientId) -> Room { @room_named(@clients.get(id)?.room) }
 
 // About half of these are legal moves, so that games get finished.
-fn Lobby.any_step(self, edit rng: random.Rng) -> Step {
+fn Lobby.any_step(self, now: MonotonicTime, edit rng: random.Rng) -> Step {
   client = rng.choice(@clients.keys()) else panic("there are no clients")
   seed = rng.next()
+  if rng.below(8) == 0 { return Step { client, event: :tick, seed, now } }
   if rng.below(2) == 0 and next_move(@room_with(client), edit rng) is some((mover, move)) {
-    return Step { client: mover, request: :act(:make(move)), seed }
+    return Step { client: mover, event: :send(:act(:make(move))), seed, now }
   }
 
   name: Name = if rng.below(4) == 0 { "cellar" } else { "attic" }
   key = rng.choice(keys_in(@room_named("attic")) + keys_in(@room_named("cellar"))) else "0"
   card = seeded_deck(edit rng)[0]
-  request: Command? = match rng.below(24) {
-    0 => none
+  request: Command = match rng.below(24) {
+    0 => return Step { client, event: :drop, seed, now }
     1 => :quit
     2 | 3 => :leave
     4 => :act(:start)
@@ -119,23 +130,23 @@ fn Lobby.any_step(self, edit rng: random.Rng) -> Step {
     else => :join(name, "p{client}")
   }
 
-  Step { client, request, seed }
+  Step { client, event: :send(request), seed, now }
 }
 
-// Takes a step as talk.stet would, and returns what each client is sent.
+// Takes a step as talk.stet or timekeeper.stet would, and returns what each client is sent.
 fn Lobby.take_step(edit self, step: Step) -> Map<ClientId, Text> {
   @handle(step)
-  @send_outboxes()
+  @send_outboxes(step.now)
 }
 
 fn Lobby.handle(edit self, step: Step) {
   var tx = Tx.for_test(), draft = copy self
   {
     with Random = FakeRandom { seed: step.seed } {
-      if step.request is some(request) {
-        draft.run(edit tx, step.client, request, noon)
-      } else {
-        draft.dismiss(edit tx, step.client, "")
+      match step.event {
+        :send(request) => draft.run(edit tx, step.client, request, step.now)
+        :drop => draft.dismiss(edit tx, step.client, "")
+        :tick => for name in @overdue_rooms(step.now) { draft.expire(edit tx, name, step.now) }
       }
     }
 
@@ -146,11 +157,11 @@ fn Lobby.handle(edit self, step: Step) {
 }
 
 // A connection that has ended is replaced by a new one.
-fn Lobby.send_outboxes(edit self) -> Map<ClientId, Text> {
+fn Lobby.send_outboxes(edit self, now: MonotonicTime) -> Map<ClientId, Text> {
   var tx = Tx.for_test()
   for id in @clients.keys() {
     if @clients.at(id).outbox.is_last {
-      @disconnect(edit tx, id, noon)
+      @disconnect(edit tx, id, now)
       _ = @connect()
     }
   }
@@ -158,22 +169,30 @@ fn Lobby.send_outboxes(edit self) -> Map<ClientId, Text> {
   Map.of(@clients.keys(), id => (id, @take_outbox(id).text))
 }
 
-fn busy_lobby(client_count: Int = 7) -> Lobby {
-  var state = Lobby { limits }
-  for _ in 0..client_count { _ = state.connect() }
+// It begins with one game on and another kept. With three clients, a room often empties in the
+// middle of a game.
+fn busy_lobby(client_count: Int) -> Lobby {
+  var state = Lobby { limits, max_kept_games: 1 }
+  _ = state.keep_game("cellar", noon)
+  _ = state.start_game("attic", noon)
+  while state.clients.size() < client_count { _ = state.connect() }
+  _ = state.send_outboxes(noon)
   state
 }
 
 test "each client is in one room at most, and hears nothing from the others" (seed: u32) {
-  var state = busy_lobby(), rng = random.new(seed)
-  for _ in 0..300 {
-    step = state.any_step(edit rng)
-    before = clients_in(state.room_with(step.client))
-    heard = state.take_step(step)
-    after = clients_in(state.room_with(step.client))
-    for id, text in heard {
-      expect text.is_empty() or id == step.client or before.has(id) or after.has(id)
+  var state = busy_lobby(each(3, 7)), rng = random.new(seed)
+  for now in step_times(edit rng) {
+    step = state.any_step(now, edit rng)
+    before = if step.event is :tick {
+      state.overdue_rooms(now).flat_map(name => clients_in(state.rooms.at(name)))
+    } else {
+      [step.client] + clients_in(state.room_with(step.client))
     }
+
+    heard = state.take_step(step)
+    after = if step.event is :tick { [] } else { clients_in(state.room_with(step.client)) }
+    for id, text in heard { expect text.is_empty() or before.has(id) or after.has(id) }
 
     for name in state.rooms.keys() {
       seated = clients_in(state.rooms.at(name)).sorted()
@@ -186,19 +205,19 @@ test "each client is in one room at most, and hears nothing from the others" (se
   }
 }
 
-// With so few clients, a room often empties in the middle of a game.
-test "a game lasts until it's finished or given up, and stands still while nobody is connected" (
-  seed: u32,
-) {
+test "a game lasts as long as it should, and stands still while nobody is connected" (seed: u32) {
   var state = busy_lobby(3), rng = random.new(seed)
-  var cut_off = Set<Text>()  // the keys of those who last went without saying so
-  for _ in 0..300 {
-    step = state.any_step(edit rng)
+
+  // The keys of those who last went without saying so.
+  var cut_off = Set.of(keys_in(state.room_named("cellar")))
+  var last_occupied = Map.of(state.rooms.keys(), name => (name, noon))
+  for now in step_times(edit rng) {
+    step = state.any_step(now, edit rng)
     before = copy state
     heard = state.take_step(step)
     if key_of(before.room_with(step.client), step.client) is some(key) {
-      if step.request is none { cut_off.add(key) }
-      if step.request is some(:leave | :quit) { cut_off.swap_remove(key) }
+      if step.event is :drop { cut_off.add(key) }
+      if step.event is :send(:leave | :quit) { cut_off.swap_remove(key) }
     }
 
     for name in before.rooms.keys() {
@@ -206,11 +225,19 @@ test "a game lasts until it's finished or given up, and stands still while nobod
       later = state.room_named(name)
       if game_in(earlier) is none { continue }
 
+      if not clients_in(earlier).is_empty() { last_occupied[name] = now }
+      has_expired = step.event is :tick and now - last_occupied[name] >= 600s
+      is_crowded_out = state.rooms.any((other, found) => {
+        other != name and clients_in(found).is_empty() and clients_in(earlier).is_empty()
+      })
+
       if clients_in(later).first() is some(client) {
         expect game_in(later) is not none or heard[client].contains("The round is complete.")
-      } else if keys_in(earlier).any(key => cut_off.has(key)) {
+      } else if cut_off.has_any(Set.of(keys_in(earlier)))
+          and not has_expired
+          and not is_crowded_out {
         expect game_in(later) == game_in(earlier)
-        for key in keys_in(earlier) { expect state.key_works(name, key) }
+        for key in keys_in(earlier) { expect state.key_works(name, key, now) }
       } else {
         expect not state.rooms.has(name)
       }
@@ -219,28 +246,28 @@ test "a game lasts until it's finished or given up, and stands still while nobod
 }
 
 // Whether a new connection that sent this key would get its seat.
-fn Lobby.key_works(self, name: Name, key: Str) -> Bool {
+fn Lobby.key_works(self, name: Name, key: Str, now: MonotonicTime) -> Bool {
   var trial = copy self
   client = trial.connect()
-  _ = trial.take_step(Step { client, request: :rejoin(name, key), seed: 0 })
+  _ = trial.take_step(Step { client, event: :send(:rejoin(name, key)), seed: 0, now })
   key_of(trial.room_named(name), client) == key
 }
 
 // Lines can be handled while outboxes wait, so a client may act after its last words are queued.
 test "a command that gets no answer changes nothing" (seed: u32) {
-  var state = busy_lobby(), rng = random.new(seed)
-  for _ in 0..300 {
-    step = state.any_step(edit rng)
+  var state = busy_lobby(each(3, 7)), rng = random.new(seed)
+  for now in step_times(edit rng) {
+    step = state.any_step(now, edit rng)
     before = copy state
     state.handle(step)
     is_answered = state.clients.at(step.client).outbox != before.clients.at(step.client).outbox
-    if not is_answered {
+    if step.event is not :tick and not is_answered {
       expect state.rooms.keys() == before.rooms.keys()
       for name in state.rooms.keys() { expect state.rooms.at(name) == before.rooms.at(name) }
       for id in state.clients.keys() { expect state.clients.at(id) == before.clients.at(id) }
     }
 
-    if rng.below(4) == 0 { _ = state.send_outboxes() }
+    if rng.below(4) == 0 { _ = state.send_outboxes(now) }
   }
 }
 
@@ -249,9 +276,9 @@ test "a command that gets no answer changes nothing" (seed: u32) {
 test "nothing that a client is sent depends on the deck, or on another player's cards or key" (
   seed: u32,
 ) {
-  var state = busy_lobby(), rng = random.new(seed)
-  for _ in 0..300 {
-    step = state.any_step(edit rng)
+  var state = busy_lobby(each(3, 7)), rng = random.new(seed)
+  for now in step_times(edit rng) {
+    step = state.any_step(now, edit rng)
     before = copy state
     heard = state.take_step(step)
     was_refused = (heard.get(step.client) else "").starts_with("!")
@@ -264,16 +291,21 @@ test "nothing that a client is sent depends on the deck, or on another player's 
 
       own_key =
         key_of(before.room_with(viewer), viewer) else key_of(state.room_with(viewer), viewer)
-      draws = viewer == step.client and step.request is some(:act(:make(_)))
+      draws = if step.event is :tick {
+        next_move(before.room_with(viewer), edit rng) is some((mover, _)) and mover == viewer
+      } else {
+        viewer == step.client and step.event is :send(:act(:make(_)))
+      }
+
       var twin = copy before, twin_step = copy step
       for name in twin.rooms.keys() {
         disguise(edit twin.rooms.at_to_edit(name), own_key, draws, text, edit rng)
       }
 
       // A new key is different too. The deal has a test of its own, in room.tests.
-      if step.request is not some(:act(:start)) { twin_step.seed = rng.next() }
-      if step.request is some(:rejoin(name, key)) {
-        twin_step.request = :rejoin(name, disguised_key(key, own_key))
+      if step.event is not :send(:act(:start)) { twin_step.seed = rng.next() }
+      if step.event is :send(:rejoin(name, key)) {
+        twin_step.event = :send(:rejoin(name, disguised_key(key, own_key)))
       }
 
       expect twin.take_step(twin_step).get(viewer) == text

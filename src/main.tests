@@ -619,7 +619,8 @@ test "no clock runs on a kept game's turn, which has its full time when it resum
     cut_off(second)
     cut_off(first)
     wait_until(first.dealt_at + 8s)
-    expect rejoin(first).contains("Your turn, at bar 1, beat 1.")
+    screen = rejoin(first)
+    expect screen.contains("Your turn, at bar 1, beat 1.") and moves_in(screen) == 0
     _ = expect_time_out(first.name, first.name, first.dealt_at + 11s)
   })
 }
