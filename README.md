@@ -98,24 +98,35 @@ These are proved of the game's rules, for every game:
 These are proved of a room:
 - A move that's accepted is made, and a player's command makes no other move for them. Nobody moves
   in another player's seat.
-- Leaving a game empties your own seat and no other. The server only plays for an empty seat, with
-  a move that scores as much as any legal one, and a game never waits for a player who has left.
+- Leaving a game empties your own seat and no other. While anyone is connected, a game never waits
+  for a player who has left. No move is made while nobody is, not even for the last to go.
+- The server only plays for an empty seat, or once for a player whose time is up, who keeps their
+  seat. Its move scores as much as any legal one.
+- A turn's clock starts at the deal, after a move, and when a kept game resumes. A question, a
+  refusal, leaving on another's turn and rejoining don't restart it while anyone is connected.
 - During a game, a seat's key gives you that seat, and any other key is refused. The game and the
-  other seats stay as they were.
+  other seats stay as they were, except that a kept game moves on if it resumes on another's turn.
+  If that ends the game, it's only tested that you have your seat.
 - What you're told doesn't depend on the deck, or on another player's cards or key. src/privacy.stet
   proves that of joining, announcing the deal, `hand`, `try`, `sheet`, refusing or announcing a move,
-  prompting the next player, ending the game, rejoining, and leaving on another's turn. Moves are
-  public, so a rest shows that none of a player's cards fitted, and the server's choice shows that
-  none scored more. The proof says nothing of timing.
+  prompting the next player, ending the game, leaving on another's turn, and rejoining, unless that
+  resumes a kept game on another's turn. Moves are public, so a rest shows that none of a player's
+  cards fitted, and the server's choice shows that none scored more. The proof says nothing of
+  timing.
 
-The proofs are about calls that return, and don't rule out a panic, which would end one connection.
+The proofs are about calls that return, and don't rule out a panic, which would end one connection,
+or be logged and leave one turn overdue. Random sessions look for panics, in every event of a game.
 Guards check at run time that indexes and sums are in range, and that a name is 1 to 12 letters or
 digits.
 
 These are only tested:
 - That secrets are kept by whole commands, including the deal, the server's runs of moves, leaving
-  on your own turn, and delivery to the right client. Random sessions take each step again with
-  other cards and keys, and compare what each client is sent.
+  on your own turn, running out of time, resuming a kept game, and delivery to the right client.
+  Random sessions take each step again with other cards and keys, and compare what each client is
+  sent.
+- That a turn does end within a second of its limit, with one move even if the player's own arrives
+  just then, and that a room is given the right time and limits.
+- Which games are kept, for how long, and which one closes when there are too many.
 - That the deal, the opener and the keys are drawn at random, and that a deal draws enough
   unpredictable bits for any order of the deck.
 - The voices' delays, the cards in the deck, and the text of each message, including the scores and

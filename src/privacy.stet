@@ -202,26 +202,16 @@ pub fn rejoining_keeps_secrets(
 
   // Both keys open the same seat.
   prove other.members.find_where(member => member.key == other_key) == seat
+
+  // Neither room has a move to make.
+  prove one.is_deserted() == other.is_deserted()
+  prove if one.is_deserted() and one.game is some(state) and seat is some(at) { state.turn == at }
   first = reply_to(() => one.rejoin(client, key, now).0)
   second = reply_to(() => other.rejoin(client, other_key, now).0)
-  proof names_are_alike(one, other, viewer)
-  if first is :accepted(x)
-      and second is :accepted(y)
-      and one.game is some(a)
-      and other.game is some(b) {
-    proof scores_are_alike(a, b, one.names())
-    prove seat is some(at)
-      and one.members[at].client == client
-      and other.members[at].client == client
+  if first is :accepted(_) and one.game is some(a) and other.game is some(b) {
     spec at = seat else 0
-    prove if client == viewer {
-      commentary.view(a, one.names(), at) == commentary.view(b, one.names(), at)
-    }
-
-    prove x.size == y.size
-
-    // All but the last message is the news that the player is back.
-    prove x[..x.size - 1] == y[..y.size - 1]
+    prove one.members[at].client == client and other.members[at].client == client
+    proof welcomes_are_alike(one, other, viewer, a, b, at, client)
   }
 
   proof_only(replies_sound_alike(first, second, client, viewer))

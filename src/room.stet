@@ -91,6 +91,17 @@ pub fn Room.leave(
       })
   }
 
+  // The last to go leaves the game as it stands. Otherwise, only a new turn restarts the clock.
+  claim if @is_deserted() { identical(@game, old @game) }
+  claim if @game is not none and old @game is some(state) {
+    @waiting_since
+      == if @is_deserted() or (old self).seat_of(client) == state.turn {
+        now
+      } else {
+        old @waiting_since
+      }
+  }
+
   seat = @seat_of(client)
   name = @members[seat].name
   if @game is none {
@@ -119,8 +130,27 @@ pub fn Room.rejoin(
 ) -> (List<Message>, ClientId?) fails Refusal {
   claim succeeds == (old @game is not none and (old @members).any(member => member.key == key))
 
-  // The game stays as it was, unless it was being kept.
-  claim if fails or not (old self).is_deserted() { identical(@game, old @game) }
+  // The game and its clock stay as they were, unless it was being kept.
+  claim if fails or not (old self).is_deserted() {
+    identical(@game, old @game) and @waiting_since == old @waiting_since
+  }
+
+  // A kept game resumes with a full turn, and the server only plays for those who are still away.
+  claim if succeeds and (old self).is_deserted() {
+    @waiting_since == now and not @awaits_the_absent()
+  }
+
+  claim before Room.make(room, seat, _) { room.members[seat].client is none }
+
+  // If it resumes on the client's own turn, no move is made for them, or for anyone.
+  claim if succeeds
+      and old @game is some(state)
+      and (old @members).find_where(member => member.key == key) is some(own)
+      and (state.turn == own or not (old self).is_deserted()) {
+    identical(@game, old @game)
+      and @welcome_back(state, own, client) returns _
+      and result.0 == @welcome_back(state, own, client)
+  }
 
   // Until the game ends, no seat changes hands but the one that has this key.
   claim if fails or @game is not none {
@@ -144,10 +174,14 @@ pub fn Room.rejoin(
   was_kept = @is_deserted()
   if was_kept { @waiting_since = now }
   displaced = replace(edit @members[seat].client, client)
+  welcome = @welcome_back(state, seat, client)
+  (if was_kept and state.turn != seat { welcome + @carry_on(now) } else { welcome }, displaced)
+}
+
+fn Room.welcome_back(self, state: Game, seat: Voice, client: ClientId) -> List<Message> {
   news = @to_everyone("{@members[seat].name} is back.\n")
   view = commentary.scores(state, @names()) + commentary.view(state, @names(), seat)
-  answer = news + [Message { to: client, text: view }]
-  (if was_kept and state.turn != seat { answer + @carry_on(now) } else { answer }, displaced)
+  news + [Message { to: client, text: view }]
 }
 
 pub fn no_such_seat() -> Refusal {
@@ -168,6 +202,13 @@ pub fn Room.act(edit self, client: ClientId, action: Action, now: MonotonicTime)
   claim if succeeds and action is :make(asked) { Room.make(move: asked) returned _ }
 
   claim if succeeds and not (old self).awaits_the_absent() { not @awaits_the_absent() }
+
+  // A deal or a move begins a full turn. A question or a refusal doesn't even touch the clock.
+  claim if succeeds and action is :start | :make(_) {
+    @waiting_since == now
+  } else {
+    identical(self, old self)
+  }
 
   // A question is answered to nobody but the client who asked it.
   claim if succeeds and action is :preview(_) | :hand | :sheet {
@@ -197,7 +238,19 @@ pub fn Room.act(edit self, client: ClientId, action: Action, now: MonotonicTime)
 
 // Makes one move for a connected player whose time is up.
 pub fn Room.time_out(edit self, now: MonotonicTime) -> List<Message> {
-  proved require @is_overdue(now), not @is_deserted()
+  proved require not @is_deserted(), now - @waiting_since >= @limits.turn
+  claim never uses Game.make except [Room.make]
+  claim before Game.make(state, _, move) { move == state.best_move() }
+
+  // The turn that ran out gets its move, and any other move is for an empty seat.
+  claim old @game is some(state) and Room.make(seat: state.turn) returned _
+  claim before Room.make(room, seat, _) {
+    room.members[seat].client is none or identical(room.game, old @game)
+  }
+
+  // Everyone keeps their seat, and the next turn has its full time.
+  claim not @awaits_the_absent()
+  claim if @game is not none { @members == old @members and @waiting_since == now }
 
   state = @game else panic("only a game can be overdue")
   name = @members[state.turn].name

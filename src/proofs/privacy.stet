@@ -64,6 +64,26 @@ proof fn prompts_are_alike(one: Room, other: Room, viewer: ClientId) {
   }
 }
 
+proof fn welcomes_are_alike(
+  one: Room,
+  other: Room,
+  viewer: ClientId,
+  a: Game,
+  b: Game,
+  seat: Voice,
+  client: ClientId,
+) {
+  require have_same_people(one, other, viewer), a.has_same_table(b), seat < one.members.size
+  require client != viewer or a.has_same_hand(b, seat)
+  require one.welcome_back(a, seat, client) returns _, other.welcome_back(b, seat, client) returns _
+  claim sound_alike(one.welcome_back(a, seat, client), other.welcome_back(b, seat, client), viewer)
+
+  names_are_alike(one, other, viewer)
+  news_is_alike(one, other, viewer, "{one.members[seat].name} is back.\n")
+  scores_are_alike(a, b, one.names())
+  if client == viewer { view_is_alike(a, b, one.names(), seat) }
+}
+
 proof fn keys_are_alike(one: Room, other: Room, viewer: ClientId) {
   require have_same_people(one, other, viewer)
   claim sound_alike(one.key_messages(), other.key_messages(), viewer)
