@@ -134,3 +134,4 @@ These are only tested:
 - That a command never changes anything without being answered, even as its connection is closing.
 - Reading commands, keeping each client in one room and one seat, and dropped connections, including
   players who act at the same time, and a hundred five-player games at once on the built server.
+  That server is also given 1,001 games to keep, and 200 turns that run out together.
