@@ -1,23 +1,12 @@
 # Notes
 
 ## Open questions
-SPEC.md is a short brief. These are the readings that were chosen, and the owner may want others.
-
-- **Is a clash illegal?** No. The spec has the server list clashes, so they have to be playable.
-  A note is legal if it's in your hand and fits in what's left of the bar, and a clash costs points.
-- **May a player rest while holding a legal note?** No. The spec only promises a rest to a player
-  with no legal note, and a free rest would let anyone step over any trap.
-- **What does owning a voice do,** when a note is judged against every note that overlaps it? Every
-  overlap scores, in any two voices, and it counts double if one of the two is yours.
-- **Who scores an overlap?** The player who writes the later of the two notes, once. What a clash
-  costs them is paid to the writer of the earlier note, which is what makes a trap worth setting.
-- **Should a room be private?** It isn't. Between games, a stranger who knows its name can sit down
-  and start the game, and can't be removed. By joining and leaving thousands of times, they can also
-  get a player whose client has stopped reading disconnected. A room could have a password.
-- **Should every seat have the same chance?** Seats go by order of joining, and aren't quite even.
-  In 8,000 games of each size where everyone played their best-scoring card, three seats won 36%,
-  34% and 30%, and four won 23%, 27%, 27% and 23%. With two or five, each was within about a point
-  of even. Voices could be drawn at random.
+- **Should a card that comes too late count for my next turn?** It does if everyone else is away.
+  The server then plays my turn and theirs at once, so the card arrives on a new turn of mine. It
+  can't be told from a quick move, unless a move names its beat.
+- **Should the server look for dead connections?** It doesn't. A connection that dies without closing
+  counts as connected until the network reports it, or its hour of silence is up. Meanwhile its
+  turns run out and are played, so a long outage can finish a game that would have been kept.
 
 ## Rules that must always hold
 1. My note is judged against every note that overlaps it, and no other, even where the tune loops
@@ -37,6 +26,7 @@ SPEC.md is a short brief. These are the readings that were chosen, and the owner
 12. A turn gets exactly one move, even if mine arrives just as my time runs out.
 
 ## Other rules
+- A note that clashes is legal, and only costs points.
 - A room's name ignores case. A player's name keeps its capitals, but two in one room can't differ
   only by case.
 - The server plays for an absent player at once, with whichever card scores most on that turn. The

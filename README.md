@@ -10,8 +10,8 @@ delayed copies. It's a TCP server that players reach with a plain line-by-line c
 
 Each player connects, as with `nc 127.0.0.1 9000`, and types `join attic NAME` with a name of their
 own. When everyone is in the room, any of them types `start`. Games are kept in memory, so they end
-if the server stops. Connections aren't encrypted, and anyone who knows a room's name may join it
-between games.
+if the server stops. Connections aren't encrypted. Rooms have no password, and anyone who knows a
+room's name may join it between games, so choose one that's hard to guess.
 
 | Command | What it does |
 |-|-|
@@ -30,12 +30,13 @@ between games.
 A turn lasts 120 seconds, or as `--turn-time SECONDS` says, from 1 to 600. When the time is up, the
 server makes that one move as it would for an absent player, and the player keeps their seat. Every
 turn gets the full time, and so does the one that's waiting when a kept game resumes. Nothing else
-restarts the clock.
+restarts the clock. A connection is closed after an hour of silence.
 
 ### If everyone is cut off
-When the last connected player goes, the game is kept as it stands, and nobody may `join` its room.
-Any seat's key resumes it, and the server then plays for whoever is still away. But if every player
-last went by `leave` or `quit`, the room closes at once, and so does an empty room between games.
+When the last connected player goes, the game is kept as it stands. No move is made, no clock runs on
+the turn, and nobody may `join` the room. Any seat's key resumes the game, and the server then plays
+for whoever is still away. But if every player last went by `leave` or `quit`, the room closes at
+once, and so does an empty room between games.
 
 A game is kept for 600 seconds, or as `--keep-time SECONDS` says, from 1 to 3600. Then its room
 closes. The time starts afresh whenever the room empties again. At most 1,000 games are kept, and for
@@ -44,6 +45,10 @@ one more, the one that has been empty longest closes.
 ## The game
 The tune has 12 bars of 4 beats, and loops. Players own the voices in the order that they joined,
 which enter after 0, 2, 4, 6 and 8 bars, or after 0, 2 and 5 with three players.
+
+Seats aren't quite even. In 8,000 games of each size where everyone played their best-scoring card,
+three seats won 36%, 34% and 30%, and four won 23%, 27%, 27% and 23%. With two or five, each was
+within about a point of even.
 
 On your turn, play one of your five cards and draw another. `E2` is an E that lasts for two beats. A
 note has to fit in what's left of the bar, and if none of yours does, you rest for a beat. Your note
