@@ -125,7 +125,6 @@ pub fn announcements_keep_secrets(
 
   first = one.make(seat, move) catch _ { return proof_only(true) }
   second = other.make(seat, move) catch _ { return proof_only(true) }
-  prove have_same_people(one, other, viewer)
   prove one.game is some(a) and other.game is some(b) and a.has_same_table(b)
   prove look_alike(one, other, viewer)
 

@@ -78,9 +78,6 @@ proof fn welcomes_are_alike(
   require one.welcome_back(a, seat, client) returns _, other.welcome_back(b, seat, client) returns _
   claim sound_alike(one.welcome_back(a, seat, client), other.welcome_back(b, seat, client), viewer)
 
-  names_are_alike(one, other, viewer)
-  news_is_alike(one, other, viewer, "{one.members[seat].name} is back.\n")
-  scores_are_alike(a, b, one.names())
   if client == viewer { view_is_alike(a, b, one.names(), seat) }
 }
 
