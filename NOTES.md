@@ -4,9 +4,9 @@
 - **Should a card that comes too late count for my next turn?** It does if everyone else is away.
   The server then plays my turn and theirs at once, so the card arrives on a new turn of mine. It
   can't be told from a quick move, unless a move names its beat.
-- **Should the server look for dead connections?** It doesn't. A connection that dies without closing
-  counts as connected until the network reports it, or its hour of silence is up. Meanwhile its
-  turns run out and are played, so a long outage can finish a game that would have been kept.
+- **Should the server look for dead connections?** It doesn't. A connection that dies without
+  closing counts as connected until the network reports it, or its hour of silence is up. Meanwhile
+  its turns run out and are played, so a long outage can finish a game that would have been kept.
 
 ## Rules that must always hold
 1. My note is judged against every note that overlaps it, and no other, even where the tune loops

@@ -33,14 +33,14 @@ turn gets the full time, and so does the one that's waiting when a kept game res
 restarts the clock. A connection is closed after an hour of silence.
 
 ### If everyone is cut off
-When the last connected player goes, the game is kept as it stands. No move is made, no clock runs on
-the turn, and nobody may `join` the room. Any seat's key resumes the game, and the server then plays
-for whoever is still away. But if every player last went by `leave` or `quit`, the room closes at
-once, and so does an empty room between games.
+When the last connected player goes, the game is kept as it stands. No move is made, no clock runs
+on the turn, and nobody may `join` the room. Any seat's key resumes the game, and the server then
+plays for whoever is still away. But if every player last went by `leave` or `quit`, the room closes
+at once, and so does an empty room between games.
 
 A game is kept for 600 seconds, or as `--keep-time SECONDS` says, from 1 to 3600. Then its room
-closes. The time starts afresh whenever the room empties again. At most 1,000 games are kept, and for
-one more, the one that has been empty longest closes.
+closes. The time starts afresh whenever the room empties again. At most 1,000 games are kept, and
+for one more, the one that has been empty longest closes.
 
 ## The game
 The tune has 12 bars of 4 beats, and loops. Players own the voices in the order that they joined,
