@@ -1,12 +1,7 @@
 # Notes
 
 ## Open questions
-- **Should a card that comes too late count for my next turn?** It does if everyone else is away.
-  The server then plays my turn and theirs at once, so the card arrives on a new turn of mine. It
-  can't be told from a quick move, unless a move names its beat.
-- **Should the server look for dead connections?** It doesn't. A connection that dies without
-  closing counts as connected until the network reports it, or its hour of silence is up. Meanwhile
-  its turns run out and are played, so a long outage can finish a game that would have been kept.
+None.
 
 ## Rules that must always hold
 1. My note is judged against every note that overlaps it, and no other, even where the tune loops
@@ -20,10 +15,14 @@
 8. The card that I play is the one that leaves my hand.
 9. Each score moves by just what the rulings on a note say.
 10. If I'm cut off, my key gives me my seat while the game is on or kept, and no move is made while
-    nobody is connected.
-11. While anyone is connected, no turn outlasts its time, and the server never moves for a connected
-    player whose time isn't up.
+    no person is connected.
+11. While any person is connected, no turn outlasts its time, and the server never moves for a
+    connected player whose time isn't up. In a game that's dealt to one person, it's never up.
 12. A turn gets exactly one move, even if mine arrives just as my time runs out.
+13. A computer doesn't cheat. Its choice depends only on its own cards, what everyone has been
+    shown, and chance, and its cards are as secret as mine.
+14. A game never waits for a computer.
+15. Nobody can remove a person, or take a computer's seat.
 
 ## Other rules
 - A note that clashes is legal, and only costs points.
@@ -45,4 +44,9 @@
 - A connection is closed after an hour without input, even while the server is playing its turns,
   on a line of over 256 bytes, or when more than 64 KB of output is waiting for it.
 - Once the server has decided to close a connection, it ignores that connection's commands.
+- A computer is named `bot1`, `bot2` and so on, with the lowest number whose name nobody in the room
+  has, ignoring case. Only the "In attic:" lists mark it as a computer.
+- People get their keys before a computer opens, and see their hands once it has.
+- A malformed `add` or `remove` is refused as such, even during a game or outside a room. During a
+  game, `remove` with any one name is told that a game is on, whoever has that name.
 - Names are 1 to 12 ASCII letters or digits. A refusal begins with `!`, and keeps the connection open.

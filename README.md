@@ -42,6 +42,13 @@ A game is kept for 600 seconds, or as `--keep-time SECONDS` says, from 1 to 3600
 closes. The time starts afresh whenever the room empties again. At most 1,000 games are kept, and
 for one more, the one that has been empty longest closes.
 
+### Limits
+- A card that comes too late counts for your next turn, if that has already begun. That happens when
+  every other player is away or a computer, since their moves follow your time-out at once.
+- The server doesn't look for dead connections. One that dies without closing counts as connected
+  until the network reports it, or its hour of silence is up. Meanwhile its turns run out and are
+  played, so a long outage can finish a game that would have been kept.
+
 ## The game
 The tune has 12 bars of 4 beats, and loops. Players own the voices in the order that they joined,
 which enter after 0, 2, 4, 6 and 8 bars, or after 0, 2 and 5 with three players.
