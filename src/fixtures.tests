@@ -14,10 +14,10 @@ pub fn card(label: Str) -> Card { parse_card(label) else panic("not a card") }
 
 pub fn seeded_deck(edit rng: random.Rng) -> Deck { shuffled_deck(n => rng.below(n)) }
 
-// Deals the given cards, five to each player in turn. Every other card is a C4.
-pub fn dealt(voice_count: VoiceCount, labels: Str) -> Game {
+// Deals the given cards, five to each player in turn. The rest of the deck is all `others`.
+pub fn dealt(voice_count: VoiceCount, labels: Str, others: Str = "C4") -> Game {
   var deck = labels.words().map(label => card(label))
-  deck.grow_to(77, card("C4"))
+  deck.grow_to(77, card(others))
   Game(voice_count, deck, 0)
 }
 
