@@ -29,3 +29,13 @@ pub fn shuffled_deck(below: fn(Int) -> Int) -> Deck {
   for last in reverse 1..deck.size { deck.swap(last, below(last + 1)) }
   deck
 }
+
+// The deck's cards, less one copy for each of these.
+pub fn all_but(seen: [Card]) -> List<Card> {
+  var left = copy full_deck
+  for card in seen {
+    if left.find(card) is some(at) { _ = left.swap_remove(at) }
+  }
+
+  left
+}

@@ -48,3 +48,11 @@ test "with the same luck, no choice depends on the deck or on another player's c
     _ = state.make(state.turn, moves[rng.below(moves.size)])
   }
 }
+
+test "of two cards that score alike, hard plays the one that leaves no reply" (luck: Int) {
+  // In the last bar, A2 and G4 both score 16, but the A2 leaves two beats for the other player.
+  var state = dealt(2, "C4 C4 C4 C4 C4  C4 A2 G4 C4 C4")
+  play(edit state, "C4 ".repeat(11))
+  expect choose(:normal, state, luck) == :play(card("A2"))
+  expect choose(:hard, state, luck) == :play(card("G4"))
+}

@@ -4,7 +4,7 @@ import ./judge { Ruling, earnings, gain, judge, notes_score_as_they_sound }
 import ./round { Round, VoiceCount }
 import ./tune { Note, Voice, beat_count }
 
-const hand_size = 5
+pub const hand_size = 5
 
 pub type Move = play(Card) | rest
 pub type Illegal = game_is_over | out_of_turn | not_in_hand | too_long | has_a_note
