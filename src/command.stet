@@ -1,5 +1,6 @@
 // What a player can type.
 import ./cards { Card, parse_card }
+import ./computer { Level }
 import ./game { Move }
 
 const max_name_size = 12
@@ -14,6 +15,8 @@ fn is_name(word: Str) -> Bool {
 pub type Command =
   | join(room: Name, player: Name)
   | rejoin(room: Name, key: Text)
+  | add(Level)
+  | remove(computer: Name)
   | act(Action)
   | leave
   | help
@@ -29,6 +32,8 @@ pub data Refusal { reason: Text }
 pub const help = """
   Commands:
     join ROOM NAME   sit down in a room, which opens if it's new
+    add LEVEL        seat a computer that's easy, normal or hard, or just add for normal
+    remove NAME      send a computer out of the room
     start            deal the cards, once two to five players are in the room
     play CARD        add a note to the tune, as in play E2, or just E2
     try CARD         see what a card would score, without playing it
@@ -50,6 +55,11 @@ pub fn parse(line: Str) -> Command fails Refusal {
     ["join", room, _] => :join(parse_name(room), parse_name(line.words().list()[2]))
     ["join", ..] => fail Refusal { reason: "Name a room and yourself, as in: join attic ann" }
     ["rejoin", room, key] => :rejoin(parse_name(room), key)
+    ["add"] => :add(:normal)
+    ["add", word] if Level.from_name(word) is some(level) => :add(level)
+    ["add", ..] => fail Refusal { reason: "A level is easy, normal or hard." }
+    ["remove", word] if Name.of(word) is some(name) => :remove(name)
+    ["remove", ..] => fail no_such_computer()
     ["start"] => :act(:start)
     ["play", word] => :act(:make(:play(read_card(word))))
     [word] if parse_card(word) is some(card) => :act(:make(:play(card)))
@@ -63,6 +73,10 @@ pub fn parse(line: Str) -> Command fails Refusal {
     ["quit"] => :quit
     else => fail Refusal { reason: "That isn't a command. Type help for a list." }
   }
+}
+
+pub fn no_such_computer() -> Refusal {
+  Refusal { reason: "No computer in this room has that name." }
 }
 
 fn parse_name(word: Str) -> Name fails Refusal {

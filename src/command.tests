@@ -7,6 +7,14 @@ expect parse(each("play e2", "E2")) == :act(:make(:play(Card { pitch: :e, length
 expect parse(each("play", "play 2", "play e2 c1", "e5")) fails Refusal { .. }
 expect parse("rejoin Attic 0A1B") == :rejoin("attic", "0a1b")
 expect parse("try g4") == :act(:preview(Card { pitch: :g, length: 4 }))
+expect parse(each("add", "add normal")) == :add(:normal)
+expect parse("ADD Hard") == :add(:hard)
+expect parse("remove BOT1") == :remove("bot1")
+
+expect parse(each("remove", "remove bot1 bot2", "remove bot-1")) fails Refusal {
+  reason: "No computer in this room has that name.",
+}
+
 expect parse("leave now") fails Refusal { .. }
 
 test "any line is a command or is refused" (line: Text) {

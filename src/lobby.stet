@@ -57,6 +57,16 @@ pub fn Lobby.run(edit self, edit tx: Tx, id: ClientId, request: Command, now: Mo
   match request {
     :join(room_name, player) => @join(edit tx, id, room_name, player)
     :rejoin(room_name, key) => @rejoin(edit tx, id, room_name, key, now)
+    :add(level) => {
+      name = @room_of(id)
+      messages = @rooms.at_to_edit(name).add_computer(level)
+      @deliver(edit tx, messages)
+    }
+    :remove(computer) => {
+      name = @room_of(id)
+      messages = @rooms.at_to_edit(name).remove_computer(computer)
+      @deliver(edit tx, messages)
+    }
     :act(action) => {
       name = @room_of(id)
       messages = @rooms.at_to_edit(name).act(id, action, now)

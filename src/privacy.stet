@@ -138,7 +138,7 @@ pub fn carrying_on_keeps_secrets(
   viewer: ClientId,
   now: MonotonicTime,
 ) -> ProofOnly<Bool> fails nothing {
-  proved require look_alike(one, other, viewer), not one.awaits_the_absent()
+  proved require look_alike(one, other, viewer), not one.awaits_the_server()
   claim result
 
   proof prompts_are_alike(one, other, viewer)

@@ -6,6 +6,7 @@ import sha256
 import ./cards
 import ./command { Action, Name, Refusal }
 import ./commentary
+import ./computer { Level }
 import ./game { Game, Illegal, Move }
 import ./round { VoiceCount }
 import ./sheet
@@ -17,8 +18,17 @@ pub data Message { to: ClientId, text: Text }
 // A player goes by choice if they type leave or quit, and is cut off if they go in any other way.
 pub type Departure = by_choice | cut_off
 
-// `client` is none for a player who has left in the middle of a game. `key` lets them back in.
-data Member { name: Name, client: ClientId?, key: Text, last_departure: Departure? = none }
+// A person has no `client` if they've left in the middle of a game, and `key` lets them back in.
+// A computer has a `level`, and never a client or a key.
+data Member {
+  name: Name,
+  client: ClientId?,
+  key: Text?,
+  level: Level? = none,
+  last_departure: Departure? = none,
+}
+
+fn Member.is_computer(self) -> Bool { @level is not none }
 
 // How long a turn lasts, and how long a game is kept with nobody connected.
 pub data TimeLimits { turn: Duration, keep: Duration }
@@ -36,7 +46,15 @@ pub type Room {
   claim if @game is some(state) { state.round.voice_count == @members.size }
   // Only a game keeps a seat for someone who has left.
   claim if @game is none {
-    every member in @members { member.client is not none }
+    every member in @members { member.client is not none or member.is_computer() }
+  }
+  // A computer never counts as connected, and no key opens its seat.
+  claim every member in @members {
+    if member.is_computer() {
+      member.client is none and member.key is none
+    } else {
+      member.key is not none
+    }
   }
 
 pub fn Room.new(take name: Name, limits: TimeLimits) -> Room { Room { name, limits } }
@@ -45,7 +63,8 @@ pub fn Room.is_deserted(self) -> Bool { @members.all(member => member.client is 
 
 // Nobody is connected, and nobody is expected back.
 pub fn Room.is_abandoned(self) -> Bool {
-  @is_deserted() and @members.all(member => member.last_departure == :by_choice)
+  @is_deserted()
+    and @members.all(member => member.is_computer() or member.last_departure == :by_choice)
 }
 
 // Whether the turn has had all of its time, or the game has been kept for all of its.
@@ -55,17 +74,38 @@ pub fn Room.is_overdue(self, now: MonotonicTime) -> Bool {
 }
 
 pub fn Room.join(edit self, client: ClientId, take name: Name) -> List<Message> fails Refusal {
-  if @game is not none {
-    fail Refusal { reason: "That room is in the middle of a game." }
-  }
+  @admit(Member { name, client, key: codec.hex(Random.bytes(16)) })
+}
 
+pub fn Room.add_computer(edit self, level: Level) -> List<Message> fails Refusal {
+  var number = 1
+  while @seat_named("bot{number}") is not none { number += 1 }
+  @admit(Member { name: "bot{number}", client: none, key: none, level })
+}
+
+pub fn Room.remove_computer(edit self, name: Name) -> List<Message> fails Refusal {
+  if @game is not none { fail game_is_on() }
+  seat = @seat_named(name) else fail command.no_such_computer()
+  if not @members[seat].is_computer() { fail command.no_such_computer() }
+  @free_seat(seat)
+}
+
+fn Room.admit(edit self, take member: Member) -> List<Message> fails Refusal {
+  if @game is not none { fail game_is_on() }
   if @members.size >= max_voices { fail Refusal { reason: "That room is full." } }
-  if @members.any(member => member.name.equals_no_case_ascii(name)) {
+  if @seat_named(member.name) is not none {
     fail Refusal { reason: "Someone in that room has that name." }
   }
 
-  @members.push(Member { name, client, key: codec.hex(Random.bytes(16)) })
-  @to_everyone("{name} joins. {@roll_call()}")
+  @members.push(member)
+  @to_everyone("{member.name} joins. {@roll_call()}")
+}
+
+fn Room.free_seat(edit self, seat: Voice) -> List<Message> {
+  proved require @game is none
+
+  member = @members.remove(seat)
+  @to_everyone("{member.name} leaves. {@roll_call()}")
 }
 
 // A voice can't drop out of a round, so during a game the seat is kept, and the server plays it
@@ -79,7 +119,7 @@ pub fn Room.leave(
   claim before Room.make(room, seat, _) { room.members[seat].client is none }
 
   // The game never waits for someone who has left.
-  claim if not (old self).awaits_the_absent() { not @awaits_the_absent() }
+  claim if not (old self).awaits_the_server() { not @awaits_the_server() }
 
   // While the game goes on, the client's own seat is empty, and nobody else has lost theirs.
   claim if @game is not none {
@@ -103,12 +143,9 @@ pub fn Room.leave(
   }
 
   seat = @seat_of(client)
-  name = @members[seat].name
-  if @game is none {
-    _ = @members.remove(seat)
-    return @to_everyone("{name} leaves. {@roll_call()}")
-  }
+  if @game is none { return @free_seat(seat) }
 
+  name = @members[seat].name
   @members[seat].client = none
   @members[seat].last_departure = departure
   if @is_deserted() {
@@ -137,7 +174,7 @@ pub fn Room.rejoin(
 
   // A kept game resumes with a full turn, and the server only plays for those who are still away.
   claim if succeeds and (old self).is_deserted() {
-    @waiting_since == now and not @awaits_the_absent()
+    @waiting_since == now and not @awaits_the_server()
   }
 
   claim before Room.make(room, seat, _) { room.members[seat].client is none }
@@ -168,8 +205,9 @@ pub fn Room.rejoin(
   }
 
   state = @game else fail no_such_seat()
-  seat =
-    @members.find_where(member => sha256.constant_time_eq(member.key, key)) else fail no_such_seat()
+  seat = @members.find_where(
+    member => member.key is some(own) and sha256.constant_time_eq(own, key)
+  ) else fail no_such_seat()
 
   was_kept = @is_deserted()
   if was_kept { @waiting_since = now }
@@ -201,7 +239,7 @@ pub fn Room.act(edit self, client: ClientId, action: Action, now: MonotonicTime)
   // A move that's accepted has been made.
   claim if succeeds and action is :make(asked) { Room.make(move: asked) returned _ }
 
-  claim if succeeds and not (old self).awaits_the_absent() { not @awaits_the_absent() }
+  claim if succeeds and not (old self).awaits_the_server() { not @awaits_the_server() }
 
   // A deal or a move begins a full turn. A question or a refusal doesn't even touch the clock.
   claim if succeeds and action is :start | :make(_) {
@@ -249,13 +287,13 @@ pub fn Room.time_out(edit self, now: MonotonicTime) -> List<Message> {
   }
 
   // Everyone keeps their seat, and the next turn has its full time.
-  claim not @awaits_the_absent()
+  claim not @awaits_the_server()
   claim if @game is not none { @members == old @members and @waiting_since == now }
 
   state = @game else panic("only a game can be overdue")
   name = @members[state.turn].name
   notice = @to_everyone("{name} is out of time, and the server plays for them.\n")
-  notice + @make_best_move() + @carry_on(now)
+  notice + @make_server_move() + @carry_on(now)
 }
 
 fn Room.start(edit self, now: MonotonicTime) -> List<Message> fails Refusal {
@@ -290,7 +328,7 @@ fn Room.key_messages(self) -> List<Message> {
 
   @members.filter_map(member => Message {
     to: try member.client,
-    text: "If you're cut off, come back with: rejoin {@name} {member.key}\n",
+    text: "If you're cut off, come back with: rejoin {@name} {try member.key}\n",
   })
 }
 
@@ -311,10 +349,10 @@ fn Room.make(edit self, seat: Voice, move: Move) -> List<Message> fails Refusal 
   @to_everyone(commentary.report(outcome, names) + scores)
 }
 
-// Plays for whoever is away, and then begins the next player's turn or ends the game.
+// Plays for computers and whoever is away, and then begins a person's turn or ends the game.
 fn Room.carry_on(edit self, now: MonotonicTime) -> List<Message> {
-  claim not @awaits_the_absent()
-  claim if not (old self).awaits_the_absent() and old @game is some(state) {
+  claim not @awaits_the_server()
+  claim if not (old self).awaits_the_server() and old @game is some(state) {
     if state.is_over() {
       result == (old self).to_everyone(commentary.finale(state, (old self).names()))
     } else {
@@ -324,31 +362,38 @@ fn Room.carry_on(edit self, now: MonotonicTime) -> List<Message> {
     }
   }
 
-  moves = @play_for_the_absent()
+  moves = @make_server_moves()
   @waiting_since = now
   state = @game else panic("there's a game to carry on")
   moves + if state.is_over() { @finish(state) } else { @views(state) }
 }
 
-fn Room.play_for_the_absent(edit self) -> List<Message> {
+fn Room.make_server_moves(edit self) -> List<Message> {
   claim before Game.make(state, _, move) { not state.is_over() and move == state.best_move() }
-  claim not @awaits_the_absent()
-  claim if not (old self).awaits_the_absent() { result.is_empty() and identical(self, old self) }
+  claim not @awaits_the_server()
+  claim if not (old self).awaits_the_server() { result.is_empty() and identical(self, old self) }
 
   var messages = List<Message>()
-  while @awaits_the_absent() { messages += @make_best_move() }
+  while @awaits_the_server() { messages += @make_server_move() }
   messages
 }
 
-fn Room.make_best_move(edit self) -> List<Message> {
+// Makes a computer's own choice, or for a person, the move that scores most.
+fn Room.make_server_move(edit self) -> List<Message> {
   proved require not @is_deserted()
 
   state = @game else panic("there's a game to carry on")
-  @make(state.turn, state.best_move()) catch _ { panic("the best move is legal") }
+  move = if @members[state.turn].level is some(level) {
+    computer.choose(level, state, Random.below(Int.max_value()))
+  } else {
+    state.best_move()
+  }
+
+  @make(state.turn, move) catch _ { panic("the server's move is legal") }
 }
 
-// Whether anyone who's connected is waiting for a player who isn't.
-fn Room.awaits_the_absent(self) -> Bool {
+// Whether anyone who's connected is waiting for a computer, or for a person who has left.
+fn Room.awaits_the_server(self) -> Bool {
   @game is some(state)
     and not state.is_over()
     and @members[state.turn].client is none
@@ -358,7 +403,7 @@ fn Room.awaits_the_absent(self) -> Bool {
 fn Room.finish(edit self, state: Game) -> List<Message> {
   messages = @to_everyone(commentary.finale(state, @names()))
   @game = none
-  @members.retain(member => member.client is not none)
+  @members.retain(member => member.client is not none or member.is_computer())
   messages
 }
 
@@ -384,6 +429,8 @@ fn Room.current_game(self) -> read Game fails Refusal { @game else fail no_game(
 
 fn refused(reason: Illegal) -> Refusal { Refusal { reason: commentary.objection(reason) } }
 
+fn game_is_on() -> Refusal { Refusal { reason: "That room is in the middle of a game." } }
+
 fn no_game() -> Refusal {
   Refusal { reason: "There's no game yet. Type start to deal." }
 }
@@ -392,9 +439,19 @@ fn Room.seat_of(self, client: ClientId) -> Voice {
   @members.find_where(member => member.client == client) else panic("the client isn't in this room")
 }
 
+fn Room.seat_named(self, name: Str) -> Int? {
+  @members.find_where(member => member.name.equals_no_case_ascii(name))
+}
+
 fn Room.names(self) -> List<Text> { @members.map(member => "{member.name}") }
 
-fn Room.roll_call(self) -> Text { "In {@name}: {@names().join(", ")}.\n" }
+fn Room.roll_call(self) -> Text {
+  "In {@name}: {@members.map(member => member.listing()).join(", ")}.\n"
+}
+
+fn Member.listing(self) -> Text {
+  if @level is some(level) { "{@name} ({level.name} computer)" } else { "{@name}" }
+}
 
 fn Room.to_everyone(self, text: Str) -> List<Message> {
   @members.filter_map(member => Message { to: try member.client, text })

@@ -154,7 +154,7 @@ test "each game has its own deal and keys, and any seat is as likely to open" {
 
   deals = games.map(state => (state.hand(0) + state.hand(1)).map(held => held.label()).join(" "))
   expect Set.of(deals).size == rooms.size
-  keys = rooms.flat_map(attic => attic.members.map(member => member.key))
+  keys = rooms.flat_map(attic => keys_in(attic))
   expect Set.of(keys).size == rooms.size * voice_count
 
   // Each count is 200 on average, and these bounds are over five standard deviations from that.
@@ -203,7 +203,7 @@ test "a key is sixteen unpredictable bytes" {
 
 pub fn game_in(attic: Room) -> Game? { attic.game }
 
-pub fn keys_in(attic: Room) -> List<Text> { attic.members.map(member => member.key) }
+pub fn keys_in(attic: Room) -> List<Text> { attic.members.filter_map(member => member.key) }
 
 pub fn clients_in(attic: Room) -> List<ClientId> {
   attic.members.filter_map(member => member.client)
@@ -225,8 +225,12 @@ pub fn next_move(attic: Room, edit rng: random.Rng) -> (ClientId, Move)? {
 // Changes every key but `own_key`, and every card but those of that key's seat. Other players are
 // given cards that lead to the moves that `heard` reports.
 pub fn disguise(edit attic: Room, own_key: Text?, draws: Bool, heard: Str, edit rng: random.Rng) {
-  shown = attic.members.find_where(member => member.key == own_key).map(seat => Voice(seat))
-  for edit member in attic.members { member.key = disguised_key(member.key, own_key) }
+  shown = attic.members
+    .find_where(member => own_key is not none and member.key == own_key)
+    .map(seat => Voice(seat))
+  for edit member in attic.members {
+    member.key = member.key.map(key => disguised_key(key, own_key))
+  }
 
   spare = seeded_deck(edit rng)
   hands = List.filled_by(attic.members.size, seat => {
