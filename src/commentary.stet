@@ -38,14 +38,15 @@ pub fn rules(turn_time: Duration, keep_time: Duration) -> Text {
     """
 }
 
-pub fn opening(round: Round, names: [Text], turn_time: Duration) -> Text {
+pub fn opening(round: Round, names: [Text], turn_time: Duration?) -> Text {
   var text = "\nThe cards are dealt, for a tune of {tune.bar_count} bars that loops.\n"
   for voice in 0..round.voice_count {
     entry = if voice == 0 { "leads" } else { "follows {round.delay(voice)} bars behind" }
     text.add("  {names[voice]}'s voice {entry}.\n")
   }
 
-  text + "Each turn has {seconds(turn_time)}.\n"
+  limit = turn_time else return text + "Turns have no time limit.\n"
+  text + "Each turn has {seconds(limit)}.\n"
 }
 
 // What a player is shown on their turn, and whenever they ask for their hand.

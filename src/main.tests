@@ -835,3 +835,50 @@ test "people who add and remove computers at once never overfill a room" with sc
     expect join("di") == "di joins. In attic: ann, bob, cy, bot2 (normal computer), di.\n"
   })
 }
+
+test "a game that's dealt to one person has no clock, but the next may have" with scenarios {
+  with_server("--turn-time 1", () => {
+    _ = join("ann")
+    _ = send("ann", "add hard\n")
+    var screen = send("ann", "start\n")
+    expect screen.contains(" bars behind.\nTurns have no time limit.\n")
+    expect not screen.contains("Each turn has")
+    while screen.contains("Your turn") {
+      wait(3s)
+      expect receive("ann") == ""
+      screen = send("ann", "{first_legal_move(screen)}\n")
+    }
+
+    expect screen.contains("The round is complete.")
+    _ = join("bob")
+    expect send("ann", "start\n").contains("\nEach turn has 1 second.\n")
+  })
+}
+
+test "an hour of silence still cuts off a person who plays alone, and their game is kept"
+    with scenarios {
+  with_server(() => {
+    join_with_computers()
+    key = rejoin_line(send("ann", "start\n"))
+    wait(61m)
+    expect receive("ann") == "You've been silent for too long. Goodbye.\n"
+    expect send("new", key).contains("ann is back.\n")
+  })
+}
+
+test "a game that's dealt to two people has its clock to the end, whoever leaves" with scenarios {
+  with_server("--turn-time 1", () => {
+    for name in pair { _ = join(name) }
+    _ = send("ann", "add\n")
+    var screen = send("ann", "start\n")
+    expect screen.contains("\nEach turn has 1 second.\n")
+    _ = send("bob", "leave\n")
+    wait(1m)
+
+    screen += receive("ann")
+    expect screen.ends_with("Type start to play again.\n")
+    expect screen.count(out_of_time("ann")) == movers_in(screen).count(name => name == "ann")
+    expect not screen.contains(out_of_time("bot1"))
+    expect join("cy") == "cy joins. In attic: ann, bot1 (normal computer), cy.\n"
+  })
+}

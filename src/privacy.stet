@@ -243,7 +243,7 @@ pub fn dealing_keeps_secrets(
   proved require one.game is none, deal.round.voice_count == one.members.size, not deal.is_over()
   claim result
 
-  spec opening = commentary.opening(deal.round, one.names(), one.limits.turn)
+  spec opening = commentary.opening(deal.round, one.names(), one.turn_time())
   first = one.begin(deal, now)
   second = other.begin(other_deal, now)
   proof keys_are_alike(one, other, viewer)

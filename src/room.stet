@@ -69,8 +69,14 @@ pub fn Room.is_abandoned(self) -> Bool {
 
 // Whether the turn has had all of its time, or the game has been kept for all of its.
 pub fn Room.is_overdue(self, now: MonotonicTime) -> Bool {
-  limit = if @is_deserted() { @limits.keep } else { @limits.turn }
+  limit = if @is_deserted() { @limits.keep } else { @turn_time() else return false }
   @game is not none and now - @waiting_since >= limit
+}
+
+// A game that's dealt to one person keeps nobody waiting, so it has no clock. People who leave are
+// members until the game ends, so this doesn't change during one.
+fn Room.turn_time(self) -> Duration? {
+  if @members.count(member => not member.is_computer()) > 1 { @limits.turn } else { none }
 }
 
 pub fn Room.join(edit self, client: ClientId, take name: Name) -> List<Message> fails Refusal {
@@ -276,7 +282,7 @@ pub fn Room.act(edit self, client: ClientId, action: Action, now: MonotonicTime)
 
 // Makes one move for a connected player whose time is up.
 pub fn Room.time_out(edit self, now: MonotonicTime) -> List<Message> {
-  proved require not @is_deserted(), now - @waiting_since >= @limits.turn
+  proved require not @is_deserted(), @turn_time() is some(limit) and now - @waiting_since >= limit
   claim never uses Game.make except [Room.make]
   claim before Game.make(state, _, move) { move == state.best_move() }
 
@@ -313,12 +319,12 @@ fn Room.begin(edit self, take state: Game, now: MonotonicTime) -> List<Message> 
     identical(self, Room { ..old self, game: state, waiting_since: now })
       and @views(state) returns _
       and result
-        == @to_everyone(commentary.opening(state.round, @names(), @limits.turn))
+        == @to_everyone(commentary.opening(state.round, @names(), @turn_time()))
           + @key_messages()
           + @views(state)
   }
 
-  opening = commentary.opening(state.round, @names(), @limits.turn)
+  opening = commentary.opening(state.round, @names(), @turn_time())
   @game = state
   @to_everyone(opening) + @key_messages() + @carry_on(now)
 }
