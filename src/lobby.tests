@@ -1,7 +1,10 @@
 import clock { FakeRandom }
 import random
+import ./computer { Level }
 import ./fixtures { limits, noon, seeded_deck }
-import ./room { clients_in, disguise, disguised_key, game_in, key_of, keys_in, next_move }
+import ./room {
+  clients_in, computers_in, disguise, disguised_key, game_in, key_of, keys_in, next_move,
+}
 
 test "a room closes with its last client, and a second disconnect does nothing" {
   var state = Lobby { limits }, tx = Tx.for_test()
@@ -26,19 +29,27 @@ test "a client that reads nothing is dropped before its outbox passes the limit"
   expect outbox.text[max_outbox_size..] == "You fell too far behind.\n"
 }
 
-// Has two new clients start a game, and returns them.
-fn Lobby.start_game(edit self, name: Name, now: MonotonicTime) -> List<ClientId> {
+data Lineup { people: Size = 2, computers: List<Level> = [] }
+
+// Has new clients start a game, and returns them.
+fn Lobby.start_game(
+  edit self,
+  name: Name,
+  now: MonotonicTime,
+  lineup: Lineup = Lineup {},
+) -> List<ClientId> {
   var tx = Tx.for_test()
-  players = List.filled_by(2, _ => @connect())
+  players = List.filled_by(lineup.people, _ => @connect())
   for id in players { @run(edit tx, id, :join(name, "p{id}"), now) }
+  for level in lineup.computers { @run(edit tx, players[0], :add(level), now) }
   @run(edit tx, players[0], :act(:start), now)
   players
 }
 
 // Starts a game whose players are then cut off, and returns one of its keys.
-fn Lobby.keep_game(edit self, name: Name, now: MonotonicTime) -> Text {
+fn Lobby.keep_game(edit self, name: Name, now: MonotonicTime, lineup: Lineup = Lineup {}) -> Text {
   var tx = Tx.for_test()
-  for id in @start_game(name, now) { @disconnect(edit tx, id, now) }
+  for id in @start_game(name, now, lineup) { @disconnect(edit tx, id, now) }
   keys_in(@rooms.at(name))[0]
 }
 
@@ -116,7 +127,7 @@ fn Lobby.any_step(self, now: MonotonicTime, edit rng: random.Rng) -> Step {
   name: Name = if rng.below(4) == 0 { "cellar" } else { "attic" }
   key = rng.choice(keys_in(@room_named("attic")) + keys_in(@room_named("cellar"))) else "0"
   card = seeded_deck(edit rng)[0]
-  request: Command = match rng.below(24) {
+  request: Command = match rng.below(27) {
     0 => return Step { client, event: :drop, seed, now }
     1 => :quit
     2 | 3 => :leave
@@ -127,6 +138,9 @@ fn Lobby.any_step(self, now: MonotonicTime, edit rng: random.Rng) -> Step {
     12 | 13 => :act(:preview(card))
     14 | 15 => :act(:make(:play(card)))
     16 => :act(:make(:rest))
+    17 => :add(Level.all[rng.below(3)])
+    18 => :remove("bot{1 + rng.below(2)}")
+    19 => :remove("p{rng.choice(@clients.keys()) else client}")
     else => :join(name, "p{client}")
   }
 
@@ -171,17 +185,23 @@ fn Lobby.send_outboxes(edit self, now: MonotonicTime) -> Map<ClientId, Text> {
 
 // It begins with one game on and another kept. With three clients, a room often empties in the
 // middle of a game.
-fn busy_lobby(client_count: Int) -> Lobby {
+fn busy_lobby(client_count: Int, has_computers: Bool) -> Lobby {
   var state = Lobby { limits, max_kept_games: 1 }
-  _ = state.keep_game("cellar", noon)
-  _ = state.start_game("attic", noon)
+  if has_computers {
+    _ = state.keep_game("cellar", noon, Lineup { people: 1, computers: [:hard] })
+    _ = state.start_game("attic", noon, Lineup { computers: Level.all })
+  } else {
+    _ = state.keep_game("cellar", noon)
+    _ = state.start_game("attic", noon)
+  }
+
   while state.clients.size() < client_count { _ = state.connect() }
   _ = state.send_outboxes(noon)
   state
 }
 
 test "each client is in one room at most, and hears nothing from the others" (seed: u32) {
-  var state = busy_lobby(each(3, 7)), rng = random.new(seed)
+  var state = busy_lobby(each(3, 7), each(false, true)), rng = random.new(seed)
   for now in step_times(edit rng) {
     step = state.any_step(now, edit rng)
     before = if step.event is :tick {
@@ -206,7 +226,7 @@ test "each client is in one room at most, and hears nothing from the others" (se
 }
 
 test "a game lasts as long as it should, and stands still while nobody is connected" (seed: u32) {
-  var state = busy_lobby(3), rng = random.new(seed)
+  var state = busy_lobby(3, each(false, true)), rng = random.new(seed)
 
   // The keys of those who last went without saying so.
   var cut_off = Set.of(keys_in(state.room_named("cellar")))
@@ -245,6 +265,37 @@ test "a game lasts as long as it should, and stands still while nobody is connec
   }
 }
 
+test "no game waits for a computer, and no seat is lost by what someone else types" (seed: u32) {
+  var state = busy_lobby(each(3, 7), true), rng = random.new(seed)
+  for now in step_times(edit rng) {
+    step = state.any_step(now, edit rng)
+    before = copy state
+    _ = state.take_step(step)
+    for name in before.rooms.keys() {
+      earlier = before.rooms.at(name)
+      later = state.rooms.get(name) else continue
+      if not clients_in(later).is_empty() and game_in(later) is not none {
+        expect next_move(later, edit rng) is not none
+      }
+
+      // A person who plays alone is never moved for.
+      if step.event is :tick and keys_in(earlier).size == 1 { expect later == earlier }
+
+      for client in clients_in(earlier) {
+        gave_key = step.event is :send(:rejoin(_, key)) and key == key_of(earlier, client)
+        expect client == step.client or gave_key or key_of(later, client) == key_of(earlier, client)
+      }
+
+      for (computer, level) in computers_in(earlier) {
+        was_removed = step.event == :send(:remove(computer))
+          and clients_in(earlier).has(step.client)
+          and game_in(earlier) is none
+        expect computers_in(later).has((computer, level)) != was_removed
+      }
+    }
+  }
+}
+
 // Whether a new connection that sent this key would get its seat.
 fn Lobby.key_works(self, name: Name, key: Str, now: MonotonicTime) -> Bool {
   var trial = copy self
@@ -255,7 +306,7 @@ fn Lobby.key_works(self, name: Name, key: Str, now: MonotonicTime) -> Bool {
 
 // Lines can be handled while outboxes wait, so a client may act after its last words are queued.
 test "a command that gets no answer changes nothing" (seed: u32) {
-  var state = busy_lobby(each(3, 7)), rng = random.new(seed)
+  var state = busy_lobby(each(3, 7), each(false, true)), rng = random.new(seed)
   for now in step_times(edit rng) {
     step = state.any_step(now, edit rng)
     before = copy state
@@ -276,7 +327,7 @@ test "a command that gets no answer changes nothing" (seed: u32) {
 test "nothing that a client is sent depends on the deck, or on another player's cards or key" (
   seed: u32,
 ) {
-  var state = busy_lobby(each(3, 7)), rng = random.new(seed)
+  var state = busy_lobby(each(3, 7), each(false, true)), rng = random.new(seed)
   for now in step_times(edit rng) {
     step = state.any_step(now, edit rng)
     before = copy state

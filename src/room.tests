@@ -33,6 +33,24 @@ test "what a player is told doesn't depend on the cards that another holds" {
   }
 }
 
+test "a computer that opens does so after the keys, and shows only the card that it plays" (
+  level: Level,
+  seed: u32,
+) {
+  var one = Room("attic", limits), rng = random.new(seed)
+  _ = one.add_computer(level)
+  _ = one.join(0, "ann")
+  var other = copy one
+  deal = Game(2, seeded_deck(edit rng), 0)
+  heard = told(one.begin(deal, noon), 0)
+  expect heard.cut_text("\nbot1 plays ").0.ends_with("rejoin attic {keys_in(one)[0]}\n")
+
+  other.game = deal
+  disguise(edit other, key_of(one, 0), false, heard, edit rng)
+  other_deal = other.game.take() else panic("there's a game")
+  expect told(other.begin(other_deal, noon), 0) == heard
+}
+
 test "what a player is told at the deal doesn't depend on another's cards or key" (
   voice_count: VoiceCount,
   seed: u32,
@@ -199,6 +217,26 @@ test "a key is sixteen unpredictable bytes" {
   expect attic.members[0].key == "00112233445566778899aabbccddeeff"
 }
 
+test "each computer plays at its own level, with new luck for each move" {
+  level = each(Level.all)
+  var chosen = Set<Text>()
+  for _ in 0..30 {
+    var attic = Room("attic", limits), state = dealt(2, "C4 C4 C4 C4 C4  C4 A2 G4 C4 C4")
+    _ = attic.join(0, "ann")
+    _ = attic.add_computer(level)
+    play(edit state, "C4 ".repeat(10))
+    attic.game = state
+    heard = told(attic.act(0, :make(:play(card("C4"))), noon), 0)
+    chosen.add((heard.cut_text("bot1 plays ").1 else panic("bot1 didn't play"))[..2])
+  }
+
+  expect chosen.keys().sorted().join(" ") == match level {
+    :easy => "A2 C4 G4"
+    :normal => "A2"
+    :hard => "G4"
+  }
+}
+
 // The rest of this file is shared with the random sessions in lobby.tests.
 
 pub fn game_in(attic: Room) -> Game? { attic.game }
@@ -207,6 +245,10 @@ pub fn keys_in(attic: Room) -> List<Text> { attic.members.filter_map(member => m
 
 pub fn clients_in(attic: Room) -> List<ClientId> {
   attic.members.filter_map(member => member.client)
+}
+
+pub fn computers_in(attic: Room) -> List<(Name, Level)> {
+  attic.members.filter_map(member => (member.name, try member.level))
 }
 
 pub fn key_of(attic: Room, client: ClientId) -> Text? {
