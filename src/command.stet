@@ -29,6 +29,8 @@ pub type Action = start | make(Move) | preview(Card) | hand | sheet
 // A line that's turned down, with the reason for the player who typed it.
 pub data Refusal { reason: Text }
 
+pub const computer_hint = "To play the computer, join a room and type add."
+
 pub const help = """
   Commands:
     join ROOM NAME   sit down in a room, which opens if it's new

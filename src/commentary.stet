@@ -33,6 +33,11 @@ pub fn rules(turn_time: Duration, keep_time: Duration) -> Text {
     gone, the game is kept as it stands for {seconds(keep_time)}, and any of its keys resumes it.
     It isn't kept if you all went by leave or quit.
 
+    Between games, add seats a computer and remove sends one away. A computer moves at once, and
+    sees no cards but its own. An easy one plays any card that fits, a normal one plays the card
+    that scores most, and a hard one thinks ahead. Computers don't play on once every person has
+    gone. If you're the only person at the deal, your turns have no time limit.
+
     In the music, | or - holds the note before, z is a rest, and a dot is yet to be written.
 
     """

@@ -173,7 +173,8 @@ test "a refused move is told only to its player, and changes nothing" with scena
 test "a game needs two players" with scenarios {
   with_server(() => {
     _ = join("ann")
-    expect send("ann", "start\n") == "! A round needs at least two players.\n"
+    expect send("ann", "start\n")
+      == "! A round needs at least two players. To play the computer, join a room and type add.\n"
     for line in ["rest\n", "try e2\n", "hand\n", "sheet\n"] {
       expect send("ann", line) == "! There's no game yet. Type start to deal.\n"
     }
@@ -880,5 +881,14 @@ test "a game that's dealt to two people has its clock to the end, whoever leaves
     expect screen.count(out_of_time("ann")) == movers_in(screen).count(name => name == "ann")
     expect not screen.contains(out_of_time("bot1"))
     expect join("cy") == "cy joins. In attic: ann, bot1 (normal computer), cy.\n"
+  })
+}
+
+test "the greeting, help and rules tell of computers" with scenarios {
+  with_server(() => {
+    expect receive("ann").ends_with(" or help.\nTo play the computer, join a room and type add.\n")
+    help = send("ann", "help\n")
+    expect help.contains("\n  add LEVEL ") and help.contains("\n  remove NAME ")
+    expect send("ann", "rules\n").contains("a hard one thinks ahead")
   })
 }

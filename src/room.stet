@@ -305,7 +305,7 @@ pub fn Room.time_out(edit self, now: MonotonicTime) -> List<Message> {
 fn Room.start(edit self, now: MonotonicTime) -> List<Message> fails Refusal {
   if @game is not none { fail Refusal { reason: "The game has already started." } }
   voice_count = VoiceCount.of(@members.size)
-    else fail Refusal { reason: "A round needs at least two players." }
+    else fail Refusal { reason: "A round needs at least two players. {command.computer_hint}" }
 
   // The cards are secret, so they can't come from a seeded generator.
   deck = cards.shuffled_deck(n => Random.below(n))

@@ -22,6 +22,7 @@ pub const options: listener.Options = listener.Options {
 const greeting = """
   A ROUND AGAINST ITSELF
   Type join ROOM NAME to sit down with your friends, or rules, or help.
+  {command.computer_hint}
 
   """
 
