@@ -13,6 +13,8 @@ const max_line_size = 256
 pub const options: listener.Options = listener.Options {
   idle_timeout: 1h,  // Players sit silent while the others think.
   shutdown_timeout: 4s,
+  // Otherwise, while computers keep the core busy, a newcomer would wait seconds to be answered.
+  queues_new_callers: false,
   files_per_connection: 0,
   // One outbox may fill while another is being sent.
   memory_per_connection: 2 * lobby.max_outbox_size + (32 << 10),
