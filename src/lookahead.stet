@@ -20,29 +20,56 @@ pub type Guess {
   voice_count: Int,
   turn: Voice,
   beats_written: Int,
-  written: [Sounding?; beat_count],  // none for a rest, or a beat that's yet to be written
+  written: [Sounding; beat_count],
   hands: [[Card; hand_size]; max_voices],
   deck: [Card; max_draws],
   drawn: Int = 0,
   gains: [Int; max_voices] = [0; max_voices],
 }
 
-data Sounding { pitch: Pitch, writer: Voice }
+// One beat of the tune, with what each pitch scores against it.
+data Sounding { points: [i8; 7], writer: Voice }
 
-// `judge.weight`, by the number of voices, the player and how many bars apart the two notes are.
-const weights: List<List<List<Int>>> = List.filled_by(max_voices - min_voices + 1, extra => {
-  List.filled_by(max_voices, player => List.filled_by(bar_count, distance => {
-    judge.weight(Round { voice_count: min_voices + extra }, player, distance, 0)
-  }))
-})
+const silence = Sounding { points: [0; 7], writer: 0 }
+
+fn sounding(pitch: Pitch, writer: Voice) -> Sounding {
+  Sounding { points: points_against[Int(pitch)], writer }
+}
+
+const points_against: List<[i8; 7]> = Pitch.all.map(
+  pitch => arrays.filled_by(other => i8(music.interval(Pitch.all[other], pitch).points))
+)
+
+// An earlier bar that's sung along with a new note, and how much that counts for its player.
+data Meeting { beats_back: Int, weight: Int }
+
+// By the number of voices, and then the player. The nearest bar is first.
+const all_meetings: List<List<List<Meeting>>> = List.filled_by(
+  max_voices - min_voices + 1,
+  extra => {
+    List.filled_by(
+      max_voices,
+      player => meetings_of(Round { voice_count: min_voices + extra }, player),
+    )
+  },
+)
+
+fn meetings_of(round: Round, player: Voice) -> List<Meeting> {
+  List
+    .filled_by(bar_count, bars => Meeting {
+      beats_back: bars * beats_per_bar,
+      weight: judge.weight(round, player, bars, 0),
+    })
+    .filter(meeting => meeting.weight > 0)
+}
 
 // Deals the cards that the player hasn't seen to the other hands and the deck, in several ways.
 pub fn guesses(round: Round, player: Voice, hand: [Card], luck: Int) -> List<Guess> {
-  var written: [Sounding?; beat_count] = [none; beat_count], seen = copy hand
+  var written = [silence; beat_count], seen = copy hand
   for note in round.tune.notes {
     pitch = note.pitch else continue
     seen.push(Card { pitch, length: note.length })
-    for beat in note.start..note.end() { written[beat] = Sounding { pitch, writer: note.writer } }
+    for beat in note.start..note.end() { written[beat] = sounding(pitch, note.writer) }
   }
 
   var unseen = cards.all_but(seen), rng = random.new(luck)
@@ -78,7 +105,7 @@ fn Guess.best_move(self) -> Move {
   var best = Move.rest, most = Int.min_value()
   for card in @hands[@turn] {
     if card.length > beats_per_bar - @beats_written % beats_per_bar { continue }
-    points = @gains_from(card)[@turn]
+    points = @worth(card)
     if points > most { (best, most) = (:play(card), points) }
   }
 
@@ -89,9 +116,15 @@ fn Guess.make(edit self, move: Move) {
   match move {
     :rest => @beats_written += 1
     :play(card) => {
-      for seat, gain in @gains_from(card) { @gains[seat] += gain }
+      var gains = @gains
+      @each_overlap(card, (writer, points) => {
+        gains[@turn] += points
+        if writer != @turn { gains[writer] += max(-points, 0) }
+      })
+
+      @gains = gains
       for _ in 0..card.length {
-        @written[@beats_written] = Sounding { pitch: card.pitch, writer: @turn }
+        @written[@beats_written] = sounding(card.pitch, @turn)
         @beats_written += 1
       }
 
@@ -104,20 +137,22 @@ fn Guess.make(edit self, move: Move) {
   @turn = (@turn + 1) % @voice_count
 }
 
-// What playing a card would add to each score.
-fn Guess.gains_from(self, card: Card) -> [Int; max_voices] {
-  var gains = [0; max_voices]
-  by_distance = weights[@voice_count - min_voices][@turn]
-  for distance in 1..=@beats_written / beats_per_bar {
-    if by_distance[distance] == 0 { continue }
-    from = @beats_written - distance * beats_per_bar
-    for beat in from..from + card.length {
-      earlier = @written[beat] else continue
-      points = music.interval(card.pitch, earlier.pitch).points * by_distance[distance]
-      gains[@turn] += points
-      if points < 0 and earlier.writer != @turn { gains[earlier.writer] -= points }
+// What a card would score for the player whose turn it is.
+fn Guess.worth(self, card: Card) -> Int {
+  var total = 0
+  @each_overlap(card, (_, points) => { total += points })
+  total
+}
+
+// Gives the writer of each earlier beat that may be sung during a card, and what the card scores
+// against that beat.
+inline fn Guess.each_overlap(self, card: Card, visit: fn(Voice, Int)) {
+  meetings = all_meetings[@voice_count - min_voices][@turn]
+  for beat in @beats_written..@beats_written + card.length {
+    for meeting in meetings {
+      if meeting.beats_back > beat { break }
+      earlier = @written[beat - meeting.beats_back]
+      visit(earlier.writer, Int(earlier.points[Int(card.pitch)]) * meeting.weight)
     }
   }
-
-  gains
 }
