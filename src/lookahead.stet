@@ -15,8 +15,17 @@ const laps = 2  // how many times a guess is played around the table
 
 const max_draws = laps * max_voices
 
+// The move that leaves its player furthest ahead, over all of the guesses.
+pub fn best_of(moves: [Move], round: Round, player: Voice, hand: [Card], luck: Int) -> Move {
+  claim moves.has(result)
+
+  games = guesses(round, player, hand, luck)
+  moves.max_by(move => games.sum(guess => guess.lead_after(move)))
+    else panic("there's always a legal move")
+}
+
 // A game as it might be. It scores as a Game does, but has no rulings to build or lists to copy.
-pub type Guess {
+type Guess {
   voice_count: Int,
   turn: Voice,
   beats_written: Int,
@@ -64,7 +73,7 @@ fn meetings_of(round: Round, player: Voice) -> List<Meeting> {
 }
 
 // Deals the cards that the player hasn't seen to the other hands and the deck, in several ways.
-pub fn guesses(round: Round, player: Voice, hand: [Card], luck: Int) -> List<Guess> {
+fn guesses(round: Round, player: Voice, hand: [Card], luck: Int) -> List<Guess> {
   var written = [silence; beat_count], seen = copy hand
   for note in round.tune.notes {
     pitch = note.pitch else continue
@@ -90,7 +99,7 @@ pub fn guesses(round: Round, player: Voice, hand: [Card], luck: Int) -> List<Gue
 
 // How far a move puts its player ahead of each of the others in all, if everyone then plays their
 // best-scoring card.
-pub fn Guess.lead_after(self, move: Move) -> Int {
+fn Guess.lead_after(self, move: Move) -> Int {
   var trial = self
   trial.make(move)
   for _ in 1..laps * @voice_count {

@@ -3,7 +3,7 @@
 // viewer is sent the same by both. Nothing calls them.
 //
 // A move is covered in parts: its refusal, its announcement and the prompts that follow. The code
-// that joins those, and the loop that plays for the absent, are only tested, in lobby.tests.
+// that joins those, and the loop of the server's own moves, are only tested, in lobby.tests.
 part of room
 
 // The rooms have the same people, limits, tune, turn and scores, and the viewer has the same cards
@@ -24,6 +24,7 @@ spec fn have_same_people(one: Room, other: Room, viewer: ClientId) -> Bool {
     and every seat, member in one.members {
       member.name == other.members[seat].name
         and member.client == other.members[seat].client
+        and member.level == other.members[seat].level
         and (member.client != viewer or member.key == other.members[seat].key)
     }
     and every seat, member in one.members {
@@ -231,6 +232,41 @@ pub fn joining_keeps_secrets(
   proof_only(first == second)
 }
 
+pub fn adding_keeps_secrets(
+  edit one: Room,
+  edit other: Room,
+  viewer: ClientId,
+  level: Level,
+) -> ProofOnly<Bool> fails nothing {
+  proved require look_alike(one, other, viewer)
+  claim result
+
+  proof names_are_alike(one, other, viewer)
+  first = reply_to(() => one.add_computer(level))
+  second = reply_to(() => other.add_computer(level))
+  prove have_same_people(one, other, viewer)
+  prove one.roll_call() == other.roll_call()
+  proof_only(first == second)
+}
+
+pub fn removing_keeps_secrets(
+  edit one: Room,
+  edit other: Room,
+  viewer: ClientId,
+  name: Name,
+) -> ProofOnly<Bool> fails nothing {
+  proved require look_alike(one, other, viewer)
+  claim result
+
+  prove one.seat_named(name) == other.seat_named(name)
+  first = reply_to(() => one.remove_computer(name))
+  second = reply_to(() => other.remove_computer(name))
+  prove have_same_people(one, other, viewer)
+  prove one.roll_call() == other.roll_call()
+  proof_only(first == second)
+}
+
+// When a computer opens, its move does depend on its cards.
 pub fn dealing_keeps_secrets(
   edit one: Room,
   edit other: Room,
@@ -241,6 +277,7 @@ pub fn dealing_keeps_secrets(
 ) -> ProofOnly<Bool> fails nothing {
   proved require look_alike(one, other, viewer), games_look_alike(deal, other_deal, one, viewer)
   proved require one.game is none, deal.round.voice_count == one.members.size, not deal.is_over()
+  proved require not one.members[deal.turn].is_computer()
   claim result
 
   spec opening = commentary.opening(deal.round, one.names(), one.turn_time())

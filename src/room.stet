@@ -69,6 +69,13 @@ pub fn Room.is_abandoned(self) -> Bool {
 
 // Whether the turn has had all of its time, or the game has been kept for all of its.
 pub fn Room.is_overdue(self, now: MonotonicTime) -> Bool {
+  // Someone who has the only key is never hurried. With two keys or more, the clock runs.
+  claim if @game is not none and not @is_deserted() {
+    result
+      == (@members.count(member => member.key is not none) >= 2
+        and now - @waiting_since >= @limits.turn)
+  }
+
   limit = if @is_deserted() { @limits.keep } else { @turn_time() else return false }
   @game is not none and now - @waiting_since >= limit
 }
@@ -84,12 +91,39 @@ pub fn Room.join(edit self, client: ClientId, take name: Name) -> List<Message> 
 }
 
 pub fn Room.add_computer(edit self, level: Level) -> List<Message> fails Refusal {
+  claim succeeds == (old @game is none and old @members.size < max_voices)
+  claim if fails { identical(self, old self) }
+
+  // The computer takes the next seat, and nobody else's changes.
+  claim if succeeds {
+    @members.last() is some(added) and added.level == level and @members == old @members + [added]
+  }
+
+  @admit(Member { name: computer_name(@names()), client: none, key: none, level })
+}
+
+fn computer_name(taken: [Text]) -> Name {
   var number = 1
-  while @seat_named("bot{number}") is not none { number += 1 }
-  @admit(Member { name: "bot{number}", client: none, key: none, level })
+  while taken.any(name => name.equals_no_case_ascii("bot{number}")) { number += 1 }
+  "bot{number}"
 }
 
 pub fn Room.remove_computer(edit self, name: Name) -> List<Message> fails Refusal {
+  claim if fails { identical(self, old self) }
+  claim succeeds
+    == (old @game is none
+      and (old self).seat_named(name) is some(at)
+      and (old @members)[at].is_computer())
+
+  // Only the computer that has this name goes.
+  claim if succeeds {
+    (old self).seat_named(name) is some(at)
+      and @members == (old @members)[..at] + (old @members)[at + 1..]
+  }
+
+  // Nobody can remove a person.
+  claim every member in old @members { member.is_computer() or @members.has(member) }
+
   if @game is not none { fail game_is_on() }
   seat = @seat_named(name) else fail command.no_such_computer()
   if not @members[seat].is_computer() { fail command.no_such_computer() }
@@ -97,6 +131,9 @@ pub fn Room.remove_computer(edit self, name: Name) -> List<Message> fails Refusa
 }
 
 fn Room.admit(edit self, take member: Member) -> List<Message> fails Refusal {
+  proved require (member.client is none) == member.is_computer()
+  proved require (member.key is none) == member.is_computer()
+
   if @game is not none { fail game_is_on() }
   if @members.size >= max_voices { fail Refusal { reason: "That room is full." } }
   if @seat_named(member.name) is not none {
@@ -123,8 +160,9 @@ pub fn Room.leave(
   now: MonotonicTime,
 ) -> List<Message> {
   claim before Room.make(room, seat, _) { room.members[seat].client is none }
+  claim before Room.make(room, seat, move) { room.is_own_choice_for_a_computer(seat, move) }
 
-  // The game never waits for someone who has left.
+  // The game never waits for a computer, or for someone who has left.
   claim if not (old self).awaits_the_server() { not @awaits_the_server() }
 
   // While the game goes on, the client's own seat is empty, and nobody else has lost theirs.
@@ -184,6 +222,7 @@ pub fn Room.rejoin(
   }
 
   claim before Room.make(room, seat, _) { room.members[seat].client is none }
+  claim before Room.make(room, seat, move) { room.is_own_choice_for_a_computer(seat, move) }
 
   // If it resumes on the client's own turn, no move is made for them, or for anyone.
   claim if succeeds
@@ -236,16 +275,23 @@ pub fn Room.act(edit self, client: ClientId, action: Action, now: MonotonicTime)
     fails Refusal {
   claim never uses Game.make except [Room.make]
 
-  // A client only moves for their own seat, and the server only for one that's empty.
+  // A client only moves for their own seat, and the server only for one that has no client.
   claim before Room.make(room, seat, move) {
     room.members[seat].client is none
       or (room.members[seat].client == client and action == :make(move))
   }
 
+  claim before Room.make(room, seat, move) { room.is_own_choice_for_a_computer(seat, move) }
+
   // A move that's accepted has been made.
   claim if succeeds and action is :make(asked) { Room.make(move: asked) returned _ }
 
   claim if succeeds and not (old self).awaits_the_server() { not @awaits_the_server() }
+
+  // After a deal or a move, it's never a computer's turn.
+  claim if succeeds and action is :start | :make(_) and @game is some(state) {
+    not @members[state.turn].is_computer()
+  }
 
   // A deal or a move begins a full turn. A question or a refusal doesn't even touch the clock.
   claim if succeeds and action is :start | :make(_) {
@@ -284,9 +330,10 @@ pub fn Room.act(edit self, client: ClientId, action: Action, now: MonotonicTime)
 pub fn Room.time_out(edit self, now: MonotonicTime) -> List<Message> {
   proved require not @is_deserted(), @turn_time() is some(limit) and now - @waiting_since >= limit
   claim never uses Game.make except [Room.make]
-  claim before Game.make(state, _, move) { move == state.best_move() }
+  claim before Room.make(room, seat, move) { room.is_best_for_a_person(seat, move) }
+  claim before Room.make(room, seat, move) { room.is_own_choice_for_a_computer(seat, move) }
 
-  // The turn that ran out gets its move, and any other move is for an empty seat.
+  // The turn that ran out gets its move, and any other move is for a seat with no client.
   claim old @game is some(state) and Room.make(seat: state.turn) returned _
   claim before Room.make(room, seat, _) {
     room.members[seat].client is none or identical(room.game, old @game)
@@ -315,7 +362,17 @@ fn Room.start(edit self, now: MonotonicTime) -> List<Message> fails Refusal {
 // Announces a game that has just been dealt, and gives each player their key.
 fn Room.begin(edit self, take state: Game, now: MonotonicTime) -> List<Message> {
   require state.round.voice_count == @members.size
-  claim if old @game is none and not state.is_over() {
+
+  // People have their keys before a computer opens.
+  claim result.starts_with(
+    (old self).to_everyone(
+      commentary.opening(state.round, (old self).names(), (old self).turn_time())
+    ) + (old self).key_messages()
+  )
+
+  claim if old @game is none
+      and not state.is_over()
+      and not (old @members)[state.turn].is_computer() {
     identical(self, Room { ..old self, game: state, waiting_since: now })
       and @views(state) returns _
       and result
@@ -358,6 +415,7 @@ fn Room.make(edit self, seat: Voice, move: Move) -> List<Message> fails Refusal 
 // Plays for computers and whoever is away, and then begins a person's turn or ends the game.
 fn Room.carry_on(edit self, now: MonotonicTime) -> List<Message> {
   claim not @awaits_the_server()
+  claim if @game is some(state) and not @is_deserted() { not @members[state.turn].is_computer() }
   claim if not (old self).awaits_the_server() and old @game is some(state) {
     if state.is_over() {
       result == (old self).to_everyone(commentary.finale(state, (old self).names()))
@@ -375,7 +433,8 @@ fn Room.carry_on(edit self, now: MonotonicTime) -> List<Message> {
 }
 
 fn Room.make_server_moves(edit self) -> List<Message> {
-  claim before Game.make(state, _, move) { not state.is_over() and move == state.best_move() }
+  claim never uses Game.make except [Room.make]
+  claim before Room.make(room, seat, move) { room.is_best_for_a_person(seat, move) }
   claim not @awaits_the_server()
   claim if not (old self).awaits_the_server() { result.is_empty() and identical(self, old self) }
 
@@ -388,6 +447,8 @@ fn Room.make_server_moves(edit self) -> List<Message> {
 fn Room.make_server_move(edit self) -> List<Message> {
   proved require not @is_deserted()
 
+  claim before computer.choose(_, _, luck) { Random.below returned luck }
+
   state = @game else panic("there's a game to carry on")
   move = if @members[state.turn].level is some(level) {
     computer.choose(level, state, Random.below(Int.max_value()))
@@ -396,6 +457,21 @@ fn Room.make_server_move(edit self) -> List<Message> {
   }
 
   @make(state.turn, move) catch _ { panic("the server's move is legal") }
+}
+
+// Whether a move is what its level chose in this game, if it's made for a computer.
+spec fn Room.is_own_choice_for_a_computer(self, seat: Voice, move: Move) -> Bool {
+  if @members.get(seat)?.level is some(level) and @game is some(state) {
+    computer.choose(level, state, _) returned move
+  }
+}
+
+// Whether a move that the server makes scores most, if it's made for a person.
+spec fn Room.is_best_for_a_person(self, seat: Voice, move: Move) -> Bool {
+  @game is some(state)
+    and not state.is_over()
+    and seat == state.turn
+    and (@members[seat].is_computer() or move == state.best_move())
 }
 
 // Whether anyone who's connected is waiting for a computer, or for a person who has left.
@@ -407,6 +483,11 @@ fn Room.awaits_the_server(self) -> Bool {
 }
 
 fn Room.finish(edit self, state: Game) -> List<Message> {
+  // A computer keeps its seat and level for the next game.
+  claim every member in old @members {
+    if member.is_computer() { @members.has(member) }
+  }
+
   messages = @to_everyone(commentary.finale(state, @names()))
   @game = none
   @members.retain(member => member.client is not none or member.is_computer())
