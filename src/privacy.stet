@@ -241,7 +241,6 @@ pub fn adding_keeps_secrets(
   proved require look_alike(one, other, viewer)
   claim result
 
-  proof names_are_alike(one, other, viewer)
   first = reply_to(() => one.add_computer(level))
   second = reply_to(() => other.add_computer(level))
   prove have_same_people(one, other, viewer)
