@@ -9,13 +9,16 @@ delayed copies. It's a TCP server that players reach with a plain line-by-line c
     tmp/main --listen 127.0.0.1:9000
 
 Each player connects, as with `nc 127.0.0.1 9000`, and types `join attic NAME` with a name of their
-own. When everyone is in the room, any of them types `start`. Games are kept in memory, so they end
-if the server stops. Connections aren't encrypted. Rooms have no password, and anyone who knows a
-room's name may join it between games, so choose one that's hard to guess.
+own. When everyone is in the room, any of them types `start`. To play the computer, type `add`
+first. Games are kept in memory, so they end if the server stops. Connections aren't encrypted.
+Rooms have no password, and anyone who knows a room's name may join it between games, so choose one
+that's hard to guess.
 
 | Command | What it does |
 |-|-|
 | `join ROOM NAME` | Sits down in a room, which opens if it's new |
+| `add`, `add hard` | Seats a computer that's `easy`, `normal` or `hard`. A bare `add` is normal |
+| `remove bot1` | Sends a computer out of the room |
 | `start` | Deals the cards |
 | `play E2`, or just `E2` | Adds a note to the tune |
 | `try E2` | On your turn, shows what a card would score |
@@ -26,17 +29,41 @@ room's name may join it between games, so choose one that's hard to guess.
 | `rejoin ROOM KEY` | Takes your seat back, with the key that came with your cards |
 | `rules`, `help` | Explains the game, or lists the commands |
 
+### Computers
+Between games, any person in a room may add or remove a computer. It takes the next seat, counts
+toward the two to five players, and keeps its seat and level from game to game. It's dealt cards,
+scores and wins like anyone, and moves at once. It sees no cards but its own.
+
+- **Easy** plays any of its cards that fit, each as likely.
+- **Normal** plays the card that scores most, as the server does for an absent player.
+- **Hard** guesses 24 times at the cards that it can't see. For each card of its own, it plays each
+  guess twice around the table, and it chooses the card that leaves it furthest ahead.
+
+This is how often each level won when every other player was normal, in 2,000 games of each size.
+Seats and openers were even, and players who tied shared the win. Chance moves each figure by a
+point or two. test/levels.stet prints these rows.
+
+| Level | 2 players | 3 players | 4 players | 5 players |
+|-|-:|-:|-:|-:|
+| easy | 2% | 3% | 3% | 3% |
+| normal | 50% | 33% | 26% | 19% |
+| hard | 66% | 40% | 28% | 25% |
+
 ### If a player doesn't move
 A turn lasts 120 seconds, or as `--turn-time SECONDS` says, from 1 to 600. When the time is up, the
 server makes that one move as it would for an absent player, and the player keeps their seat. Every
 turn gets the full time, and so does the one that's waiting when a kept game resumes. Nothing else
 restarts the clock. A connection is closed after an hour of silence.
 
+A game that's dealt to just one person has no turn clock. One that's dealt to two or more has its
+clock to the end, whoever leaves.
+
 ### If everyone is cut off
-When the last connected player goes, the game is kept as it stands. No move is made, no clock runs
-on the turn, and nobody may `join` the room. Any seat's key resumes the game, and the server then
-plays for whoever is still away. But if every player last went by `leave` or `quit`, the room closes
-at once, and so does an empty room between games.
+When the last connected person goes, the game is kept as it stands. No move is made, not even a
+computer's, no clock runs on the turn, and nobody may `join` the room. Any person's key resumes the
+game, and the server then plays for whoever is still away. But if every person last went by `leave`
+or `quit`, the room closes at once, with its computers. So does a room that its last person leaves
+between games.
 
 A game is kept for 600 seconds, or as `--keep-time SECONDS` says, from 1 to 3600. Then its room
 closes. The time starts afresh whenever the room empties again. At most 1,000 games are kept, and
@@ -112,19 +139,32 @@ These are proved of a room:
   in another player's seat.
 - Leaving a game empties your own seat and no other. While anyone is connected, a game never waits
   for a player who has left. No move is made while nobody is, not even for the last to go.
-- The server only plays for an empty seat, or once for a player whose time is up, who keeps their
-  seat. Its move scores as much as any legal one.
+- The server only plays for a person if their seat is empty, or once if their time is up, and then
+  they keep their seat. Its move scores as much as any legal one.
 - A turn's clock starts at the deal, after a move, and when a kept game resumes. A question, a
   refusal, leaving on another's turn and rejoining don't restart it while anyone is connected.
 - During a game, a seat's key gives you that seat, and any other key is refused. The game and the
   other seats stay as they were, except that a kept game moves on if it resumes on another's turn.
   If that ends the game, it's only tested that you have your seat.
 - What you're told doesn't depend on the deck, or on another player's cards or key. src/privacy.stet
-  proves that of joining, announcing the deal, `hand`, `try`, `sheet`, refusing or announcing a move,
-  prompting the next player, ending the game, leaving on another's turn, and rejoining, unless that
-  resumes a kept game on another's turn. Moves are public, so a rest shows that none of a player's
-  cards fitted, and the server's choice shows that none scored more. The proof says nothing of
-  timing.
+  proves that of joining, `add`, `remove`, announcing a deal that a person opens, `hand`, `try`,
+  `sheet`, refusing or announcing a move, prompting the next player, ending the game, leaving on
+  another's turn, and rejoining, unless that resumes a kept game on another's turn. Moves are
+  public, so a rest shows that none of a player's cards fitted, and the server's or a normal
+  computer's choice shows that none scored more. The proof says nothing of timing.
+
+These are proved of computers:
+- Each move that's made for a computer is the one that its level chose. With the same luck, that
+  choice is the same whatever the deck and the other hands hold. It's always legal, and normal's is
+  the move that the server would make for an absent player.
+- A computer never counts as connected, and no key opens its seat. While a person is connected, a
+  game never waits for a computer.
+- `add` gives a computer the next seat, if there's one free and no game is on. `remove` takes away
+  one computer, and never a person. The end of a game leaves each computer in the room, at its
+  level.
+- People are sent their keys before a computer opens.
+- A turn never runs out in a game that has just one person, counting any who have left. With
+  more, it's overdue once its time is up.
 
 The proofs are about calls that return, and don't rule out a panic, which would end one connection,
 or be logged and leave one turn overdue. Random sessions look for panics, in every event of a game.
@@ -132,10 +172,14 @@ Guards check at run time that indexes and sums are in range, and that a name is 
 digits.
 
 These are only tested:
-- That secrets are kept by whole commands, including the deal, the server's runs of moves, leaving
-  on your own turn, running out of time, resuming a kept game, and delivery to the right client.
-  Random sessions take each step again with other cards and keys, and compare what each client is
-  sent.
+- That secrets are kept by whole commands, including the deal, the server's and computers' runs of
+  moves, leaving on your own turn, running out of time, resuming a kept game, and delivery to the
+  right client. Random sessions take each step again with other cards and keys, and compare what
+  each client is sent.
+- That easy's cards are equally likely, that hard's guesses score as the game does, and how often
+  each level wins. Computers' names, and finding the one that `remove` names.
+- That each person is answered within a second when a hundred of them each play four hard computers
+  on the built server.
 - That a turn does end within a second of its limit, with one move even if the player's own arrives
   just then, and that a room is given the right time and limits.
 - Which games are kept, for how long, and which one closes when there are too many.
