@@ -1,6 +1,5 @@
 // How a hard computer thinks ahead. It guesses at the cards that it can't see, and plays on from
 // each guess. This module is never given a Game, so it has no other hand or deck to look at.
-import arrays
 import random
 import ./cards { Card }
 import ./game { Move, hand_size }
@@ -45,9 +44,11 @@ fn sounding(pitch: Pitch, writer: Voice) -> Sounding {
   Sounding { points: points_against[Int(pitch)], writer }
 }
 
-const points_against: List<[i8; 7]> = Pitch.all.map(
-  pitch => arrays.filled_by(other => i8(music.interval(Pitch.all[other], pitch).points))
-)
+const points_against: List<[i8; 7]> = Pitch.all.map(pitch => {
+  var points = [i8(0); 7]
+  for other in Pitch.all { points[Int(other)] = i8(music.interval(other, pitch).points) }
+  points
+})
 
 // An earlier bar that's sung along with a new note, and how much that counts for its player.
 data Meeting { beats_back: Int, weight: Int }
@@ -82,18 +83,27 @@ fn guesses(round: Round, player: Voice, hand: [Card], luck: Int) -> List<Guess> 
   }
 
   var unseen = cards.all_but(seen), rng = random.new(luck)
+  var guess = Guess {
+    voice_count: round.voice_count,
+    turn: player,
+    beats_written: round.tune.beats_written,
+    written,
+    hands: [[hand[0]; hand_size]; max_voices],
+    deck: [hand[0]; max_draws],
+  }
+
+  // Each guess overwrites every hand, and the deck.
   List.filled_by(guess_count, _ => {
     rng.shuffle(edit unseen)
-    Guess {
-      voice_count: round.voice_count,
-      turn: player,
-      beats_written: round.tune.beats_written,
-      written,
-      hands: arrays.filled_by(seat => arrays.filled_by(at => {
-        if seat == player { hand[at] } else { unseen[max_draws + seat * hand_size + at] }
-      })),
-      deck: arrays.filled_by(at => unseen[at]),
+    guess.deck.copy_from(unseen[..max_draws])
+    for seat in 0..max_voices {
+      from = max_draws + seat * hand_size
+      guess.hands[seat].copy_from(
+        if seat == player { hand } else { unseen[from..from + hand_size] }
+      )
     }
+
+    guess
   })
 }
 

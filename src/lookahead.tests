@@ -17,7 +17,7 @@ test "a guess at the true cards plays and scores as the game does" (
     before = copy state.scores
     for _ in 0..laps * voice_count {
       move = rng.choice(state.legal_moves()) else break
-      guess.hands[state.turn] = arrays.filled_by(at => state.hand(state.turn)[at])
+      guess.hands[state.turn].copy_from(state.hand(state.turn))
       expect guess.best_move() == state.best_move()
 
       guess.make(move)
