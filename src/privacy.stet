@@ -229,6 +229,11 @@ pub fn joining_keeps_secrets(
 
   first = reply_to(() => one.join(client, name))
   second = reply_to(() => other.join(client, name))
+
+  // These steps keep the search short.
+  prove one.members.map(member => member.listing()) == other.members.map(member => member.listing())
+  prove one.members.filter_map(member => member.client)
+    == other.members.filter_map(member => member.client)
   proof_only(first == second)
 }
 
@@ -279,6 +284,8 @@ pub fn dealing_keeps_secrets(
   proved require not one.members[deal.turn].is_computer()
   claim result
 
+  // Both games have the same clock, or none.
+  prove one.turn_time() == other.turn_time()
   spec opening = commentary.opening(deal.round, one.names(), one.turn_time())
   first = one.begin(deal, now)
   second = other.begin(other_deal, now)

@@ -350,6 +350,10 @@ pub fn Room.time_out(edit self, now: MonotonicTime) -> List<Message> {
 }
 
 fn Room.start(edit self, now: MonotonicTime) -> List<Message> fails Refusal {
+  claim if succeeds and not (old self).is_deserted() and @game is some(state) {
+    not @members[state.turn].is_computer()
+  }
+
   if @game is not none { fail Refusal { reason: "The game has already started." } }
   voice_count = VoiceCount.of(@members.size)
     else fail Refusal { reason: "A round needs at least two players. {command.computer_hint}" }
@@ -415,7 +419,10 @@ fn Room.make(edit self, seat: Voice, move: Move) -> List<Message> fails Refusal 
 // Plays for computers and whoever is away, and then begins a person's turn or ends the game.
 fn Room.carry_on(edit self, now: MonotonicTime) -> List<Message> {
   claim not @awaits_the_server()
-  claim if @game is some(state) and not @is_deserted() { not @members[state.turn].is_computer() }
+  claim if @game is some(state) and not (old self).is_deserted() {
+    not @members[state.turn].is_computer()
+  }
+
   claim if not (old self).awaits_the_server() and old @game is some(state) {
     if state.is_over() {
       result == (old self).to_everyone(commentary.finale(state, (old self).names()))
