@@ -18,12 +18,20 @@ pub type Game {
   pub readonly scores: List<Int>,
   hands: List<List<Card>>,
   deck: List<Card>,
+  // How many one-beat cards haven't been played, which anyone can tell from the tune.
+  unplayed_shorts: Int,
 }
   claim @turn < @round.voice_count
   claim @scores.size == @round.voice_count and @hands.size == @round.voice_count
   claim every hand in @hands { hand.size == hand_size }
-  // The deck can't run out, even if each beat that's left takes a card.
-  claim @deck.size >= beat_count - @round.tune.beats_written
+  claim @unplayed_shorts >= shorts_in(@deck) + @hands.sum(hand => shorts_in(hand))
+  // The deck can't run out, even if the tune takes as many notes as it can.
+  claim @deck.size >= most_notes(beat_count - @round.tune.beats_written, @unplayed_shorts)
+
+fn shorts_in(pile: [Card]) -> Int { pile.count(card => card.length == 1) }
+
+// How many notes fit in these beats, if only `shorts` of them can be shorter than two beats.
+fn most_notes(beats: Int, shorts: Int) -> Int { min(beats, (beats + shorts) / 2) }
 
 pub fn Game.new(voice_count: VoiceCount, deck: Deck, opener: Voice) -> Game {
   require opener < voice_count
@@ -40,6 +48,7 @@ pub fn Game.new(voice_count: VoiceCount, deck: Deck, opener: Voice) -> Game {
     scores: List.filled(voice_count, 0),
     hands: List.filled_by(voice_count, seat => copy deck[seat * hand_size..(seat + 1) * hand_size]),
     deck: copy deck[voice_count * hand_size..],
+    unplayed_shorts: shorts_in(deck),
   }
 }
 
@@ -159,6 +168,7 @@ pub fn Game.make(edit self, player: Voice, move: Move) -> Outcome fails Illegal 
   if move is :play(card) {
     at = @hands[player].find(card) else panic("a legal card is in its player's hand")
     @hands[player][at] = @deck.pop() else panic("the deck outlasts the tune")
+    if card.length == 1 { @unplayed_shorts -= 1 }
   }
 
   for someone in 0..@round.voice_count {

@@ -68,6 +68,16 @@ test "no card is lost or doubled in a game" (voice_count: VoiceCount, seed: u32)
   }
 }
 
+test "a tune takes 38 notes at most, and fewer as its beats and its one-beat cards are used" {
+  var rng = random.new(1)
+  expect Game(5, seeded_deck(edit rng), 0).unplayed_shorts == 28
+  expect most_notes(48, 28) == 38 and most_notes(47, 28) == 37 and most_notes(20, 28) == 20
+
+  var game = dealt(2, "E2 E2 G1 A1 B1  D2 F1 G3 A4 B4")
+  play(edit game, "G1 F1 E2")
+  expect game.unplayed_shorts == 2
+}
+
 test "a game of any legal moves ends with twelve full bars" (voice_count: VoiceCount, seed: u32) {
   var rng = random.new(seed)
   var game = Game(voice_count, seeded_deck(edit rng), rng.below(voice_count))
