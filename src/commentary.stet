@@ -126,11 +126,13 @@ pub fn finale(state: Game, names: [Text]) -> Text {
 }
 
 pub table objection(reason: Illegal) -> Str {
-  :game_is_over => "The game is over."
-  :out_of_turn  => "It isn't your turn."
-  :not_in_hand  => "That card isn't in your hand."
-  :too_long     => "That note would cross the bar line."
-  :has_a_note   => "You may only rest when none of your cards fits."
+  :game_is_over  => "The game is over."
+  :out_of_turn   => "It isn't your turn."
+  :not_in_hand   => "That card isn't in your hand."
+  :too_long      => "That note would cross the bar line."
+  :has_a_note    => "You may only rest when none of your cards fits."
+  :no_swaps_left => "You have no swaps left."
+  :deck_is_low   => "The deck can't spare five cards just now."
 }
 
 fn label(note: Note) -> Text {

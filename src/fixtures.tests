@@ -14,11 +14,13 @@ pub fn card(label: Str) -> Card { parse_card(label) else panic("not a card") }
 
 pub fn seeded_deck(edit rng: random.Rng) -> Deck { shuffled_deck(n => rng.below(n)) }
 
-// Deals the given cards, five to each player in turn. The rest of the deck is all `others`.
-pub fn dealt(voice_count: VoiceCount, labels: Str, others: Str = "C4") -> Game {
+// Deals the given cards, five to each player in turn. The deck's top cards are `next`, in the order
+// that they're drawn, and the rest are all `others`.
+pub fn dealt(voice_count: VoiceCount, labels: Str, others: Str = "C4", next: Str = "") -> Game {
   var deck = labels.words().map(label => card(label))
-  deck.grow_to(77, card(others))
-  Game(voice_count, deck, 0)
+  top = next.words().map(label => card(label)).reversed()
+  deck.grow_to(77 - top.size, card(others))
+  Game(voice_count, deck + top, 0)
 }
 
 // Plays cards and rests, each for the player whose turn it is.

@@ -5,9 +5,18 @@ import ./round { Round, VoiceCount }
 import ./tune { Note, Voice, beat_count }
 
 pub const hand_size = 5
+const swaps_per_game = 2
 
 pub type Move = play(Card) | rest
-pub type Illegal = game_is_over | out_of_turn | not_in_hand | too_long | has_a_note
+
+pub type Illegal =
+  | game_is_over
+  | out_of_turn
+  | not_in_hand
+  | too_long
+  | has_a_note
+  | no_swaps_left
+  | deck_is_low
 
 // A move as it was made, or as it would be.
 pub data Outcome { note: Note, rulings: List<Ruling> }
@@ -16,6 +25,7 @@ pub type Game {
   pub readonly round: Round,
   pub readonly turn: Voice,
   pub readonly scores: List<Int>,
+  pub readonly swaps_left: List<Int>,
   hands: List<List<Card>>,
   deck: List<Card>,
   // How many one-beat cards haven't been played, which anyone can tell from the tune.
@@ -23,6 +33,7 @@ pub type Game {
 }
   claim @turn < @round.voice_count
   claim @scores.size == @round.voice_count and @hands.size == @round.voice_count
+  claim @swaps_left.size == @round.voice_count and every left in @swaps_left { 0 <= left <= 2 }
   claim every hand in @hands { hand.size == hand_size }
   claim @unplayed_shorts >= shorts_in(@deck) + @hands.sum(hand => shorts_in(hand))
   // The deck can't run out, even if the tune takes as many notes as it can.
@@ -37,6 +48,7 @@ pub fn Game.new(voice_count: VoiceCount, deck: Deck, opener: Voice) -> Game {
   require opener < voice_count
   claim result.round.voice_count == voice_count and result.round.tune.beats_written == 0
   claim result.turn == opener and every score in result.scores { score == 0 }
+  claim every left in result.swaps_left { left == 2 }
 
   // Each card of the deck goes to one place.
   claim every seat in 0..voice_count { result.hands[seat] == deck[5 * seat..5 * seat + 5] }
@@ -46,6 +58,7 @@ pub fn Game.new(voice_count: VoiceCount, deck: Deck, opener: Voice) -> Game {
     round: Round { voice_count },
     turn: opener,
     scores: List.filled(voice_count, 0),
+    swaps_left: List.filled(voice_count, swaps_per_game),
     hands: List.filled_by(voice_count, seat => copy deck[seat * hand_size..(seat + 1) * hand_size]),
     deck: copy deck[voice_count * hand_size..],
     unplayed_shorts: shorts_in(deck),
@@ -145,6 +158,7 @@ pub fn Game.make(edit self, player: Voice, move: Move) -> Outcome fails Illegal 
   }
 
   claim if move is :rest { @hands == old @hands and @deck == old @deck }
+  claim @swaps_left == old @swaps_left
 
   // Each score moves by just what the rulings say, and that's what the voices sound like.
   claim if succeeds {
@@ -179,6 +193,30 @@ pub fn Game.make(edit self, player: Voice, move: Move) -> Outcome fails Illegal 
   @round.tune.add(outcome.note)
   @turn = (player + 1) % @round.voice_count
   outcome
+}
+
+// Puts a player's cards aside for the rest of the game, and draws a new hand. It isn't a move.
+pub fn Game.swap(edit self, player: Voice) fails Illegal {
+  claim if fails { identical(self, old self) }
+
+  // Only the player's own hand and count change, and the new cards are the deck's top five.
+  claim @has_same_table(old self)
+  claim if succeeds {
+    old @deck == @deck + @hands[player]
+      and @hands == (old @hands).with_item_at(player, @hands[player])
+      and @swaps_left == (old @swaps_left).with_item_at(player, (old @swaps_left)[player] - 1)
+  }
+
+  if @is_over() { fail Illegal.game_is_over }
+  if player != @turn { fail Illegal.out_of_turn }
+  if @swaps_left[player] == 0 { fail Illegal.no_swaps_left }
+
+  // Three players or more have enough swaps to take the cards that the tune needs.
+  needed = most_notes(beat_count - @round.tune.beats_written, @unplayed_shorts)
+  if @deck.size - hand_size < needed { fail Illegal.deck_is_low }
+
+  @hands[player] = @deck.split_off(@deck.size - hand_size)
+  @swaps_left[player] -= 1
 }
 
 // The move that scores most at once, for the player whose turn it is.

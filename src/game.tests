@@ -90,6 +90,102 @@ test "a game of any legal moves ends with twelve full bars" (voice_count: VoiceC
   expect game.make(game.turn, :rest) fails :game_is_over
 }
 
+fn labels_of(pile: [Card]) -> Text { pile.map(held => held.label()).sorted().join(" ") }
+
+test "a swap takes the deck's top five cards, and leaves the table and the other hand alone" {
+  var game = dealt(2, "C1 C2 D1 E3 G4  D2 F1 G3 A4 B4", next: "A1 A2 B2 F1 F3 E1")
+  before = copy game
+  game.swap(0)
+  expect labels_of(game.hand(0)) == "A1 A2 B2 F1 F3" and game.hand(1) == before.hand(1)
+  expect game.round == before.round and game.turn == 0 and game.scores == [0, 0]
+  expect game.swaps_left == [1, 2]
+
+  play(edit game, "A2")
+  expect labels_of(game.hand(0)) == "A1 B2 E1 F1 F3"
+}
+
+test "each player has two swaps, for their own turns" {
+  var game = dealt(2, "")
+  for _ in 0..2 { game.swap(0) }
+  expect game.swap(0) fails :no_swaps_left
+  expect game.swap(1) fails :out_of_turn
+  play(edit game, "C4")
+  expect game.swap(0) fails :out_of_turn
+  game.swap(1)
+  play(edit game, "C4 ".repeat(11))
+  expect game.swap(0) fails :game_is_over
+}
+
+// Swaps for the player whose turn it is, for as long as that's allowed. Returns what's put aside.
+fn Game.swap_greedily(edit self) -> List<Card> {
+  var aside = List<Card>()
+  loop {
+    hand = copy @hand(@turn)
+    @swap(@turn) catch _ { return aside }
+    aside += hand
+  }
+}
+
+// The move that uses up the deck fastest.
+fn Game.shortest_move(self) -> Move {
+  @legal_moves().min_by(move => if move is :play(held) { Int(held.length) } else { 0 })
+    else panic("a player is stuck")
+}
+
+test "the deck spares just the cards that the tune can't need" {
+  (voice_count, spared) = each((2, 4), (3, 4), (4, 3), (5, 2))
+  var rng = random.new(1)
+  var game = Game(voice_count, seeded_deck(edit rng), 0)
+  for seat in 0..voice_count {
+    game.turn = seat
+    _ = game.swap_greedily()
+  }
+
+  expect game.swaps_left.sum(left => 2 - left) == spared
+}
+
+test "a swap that the deck can't spare costs nothing, and may be made later" {
+  // As in the real deck, 28 cards have one beat.
+  var game = dealt(5, "C1 C1 C1 C1 C1  C4 C1 C1 C1 C1  C4 C1 C1 C1 C1", next: "C1 ".repeat(15))
+  for _ in 0..2 { game.swap(0) }
+  expect game.swap(0) fails :no_swaps_left
+  play(edit game, "C1")
+  expect game.swap(1) fails :deck_is_low
+  expect game.swaps_left == [0, 2, 2, 2, 2]
+
+  play(edit game, "C1 C1 rest C4 C1")
+  game.swap(1)
+}
+
+test "the tune can take all 38 cards that the deck kept back" {
+  // The first player puts aside ten long cards, and the tune gets all 28 that have one beat.
+  var game = dealt(5, "C4 ".repeat(5) + "C1 ".repeat(20), "C2", "C4 ".repeat(5) + "C1 ".repeat(8))
+  _ = game.swap_greedily()
+  while not game.is_over() { _ = game.make(game.turn, game.shortest_move()) }
+  expect game.round.tune.notes.size == 38 and game.deck.size == 4
+}
+
+test "however greedily players swap, the tune is finished and no card is dealt twice" (
+  voice_count: VoiceCount,
+  seed: u32,
+) {
+  var rng = random.new(seed), gone = List<Card>(), swaps = List.filled(voice_count, 0)
+  deck = seeded_deck(edit rng)
+  var game = Game(voice_count, deck, rng.below(voice_count))
+  while not game.is_over() {
+    aside = game.swap_greedily()
+    gone += aside
+    swaps[game.turn] += aside.size / 5
+
+    move = game.shortest_move()
+    _ = game.make(game.turn, move)
+    if move is :play(laid) { gone.push(laid) }
+    expect labels_of(gone + game.deck + game.hands.flat_map(hand => copy hand)) == labels_of(deck)
+  }
+
+  expect swaps.all(count => if voice_count == 2 { count == 2 } else { count <= 2 })
+}
+
 // Swaps every hand but one for the cards that `hand_of` gives, and changes the deck below its top
 // `kept` cards.
 pub fn disguise(
