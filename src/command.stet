@@ -24,7 +24,7 @@ pub type Command =
   | quit
 
 // What a player can do inside a room.
-pub type Action = start | make(Move) | preview(Card) | hand | sheet
+pub type Action = start | make(Move) | swap | preview(Card) | hand | sheet
 
 // A line that's turned down, with the reason for the player who typed it.
 pub data Refusal { reason: Text }
@@ -67,6 +67,8 @@ pub fn parse(line: Str) -> Command fails Refusal {
     [word] if parse_card(word) is some(card) => :act(:make(:play(card)))
     ["try", word] => :act(:preview(read_card(word)))
     ["rest"] => :act(:make(:rest))
+    ["swap"] => :act(:swap)
+    ["swap", ..] => fail Refusal { reason: "A swap changes your whole hand, so type just swap." }
     ["hand"] => :act(:hand)
     ["sheet"] => :act(:sheet)
     ["leave"] => :leave

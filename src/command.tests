@@ -15,6 +15,12 @@ expect parse(each("remove", "remove bot1 bot2", "remove bot-1")) fails Refusal {
   reason: "No computer in this room has that name.",
 }
 
+expect parse(each("swap", " SWAP ", "Swap")) == :act(:swap)
+
+expect parse(each("swap e2", "swap swap", "SWAP all five")) fails Refusal {
+  reason: "A swap changes your whole hand, so type just swap.",
+}
+
 expect parse("leave now") fails Refusal { .. }
 
 test "any line is a command or is refused" (line: Text) {

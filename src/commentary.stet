@@ -88,6 +88,11 @@ pub fn report(outcome: Outcome, names: [Text]) -> Text {
   "\n{names[note.writer]} plays {judgment(outcome, names)}"
 }
 
+pub fn swap(name: Str, swaps_left: Int) -> Text {
+  left = if swaps_left == 0 { "no swaps" } else { swaps_left.with_noun("swap") }
+  "{name} swaps their hand, and has {left} left.\n"
+}
+
 pub fn preview(outcome: Outcome, names: [Text]) -> Text {
   "You would play {judgment(outcome, names)}"
 }

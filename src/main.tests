@@ -892,3 +892,109 @@ test "the greeting, help and rules tell of computers" with scenarios {
     expect send("ann", "rules\n").contains("a hard one thinks ahead")
   })
 }
+
+fn swapped(name: Str, left: Str) -> Text { "{name} swaps their hand, and has {left} left.\n" }
+
+const no_swaps = "! You have no swaps left.\n"
+const not_your_turn = "! It isn't your turn.\n"
+
+test "a person has two swaps in a game, and two again in the next" with scenarios {
+  with_server(() => {
+    (first, second) = start_pair()
+    expect send(first.name, "swap\n").starts_with(swapped(first.name, "1 swap"))
+    screen = send(first.name, "SWAP\n")
+    expect screen == swapped(first.name, "no swaps") + send(first.name, "hand\n")
+    expect send(first.name, "swap\n") == no_swaps
+    expect hands_in(send(first.name, "hand\n")) == hands_in(screen)
+    expect receive(second.name) == swapped(first.name, "1 swap") + swapped(first.name, "no swaps")
+
+    names: List<Text> = [first.name, second.name]
+    var screens = say(names, 0, first_legal_move(screen))
+    expect send(first.name, "swap\n") == not_your_turn
+    while whose_turn(screens) is some(seat) {
+      screens = say(names, seat, first_legal_move(screens[seat]))
+    }
+
+    screens = say(names, 0, "start")
+    if whose_turn(screens) == 1 { _ = say(names, 1, first_legal_move(screens[1])) }
+    expect send(first.name, "swap\n").starts_with(swapped(first.name, "1 swap"))
+  })
+}
+
+test "a swap is refused with a card, on another's turn, between games and outside a room"
+    with scenarios {
+  whole_hand = "! A swap changes your whole hand, so type just swap.\n"
+  with_server(() => {
+    (first, second) = start_pair()
+    expect send(second.name, "swap\n") == not_your_turn
+    for name in pair { expect send(name, "swap E2\n") == whole_hand }
+    _ = send(first.name, "{first_legal_move(first.deal)}\n")
+    _ = receive(second.name)
+    expect send(second.name, "swap\n").starts_with(swapped(second.name, "1 swap"))
+
+    _ = receive("cy")
+    expect send("cy", "swap E2\nswap\n")
+      == whole_hand + "! Join a room first, as in: join attic ann\n"
+    _ = send("cy", "join cellar cy\n")
+    expect send("cy", "swap E2\nswap\n")
+      == whole_hand + "! There's no game yet. Type start to deal.\n"
+  })
+}
+
+test "a swap leaves the turn's clock running, and the server doesn't use the other" with scenarios {
+  with_server("--turn-time 3", () => {
+    (first, second) = start_pair()
+    wait_until(first.dealt_at + 2s)
+    hand = copy hands_in(send(first.name, "swap\n"))[0]
+    expect receive(second.name) == swapped(first.name, "1 swap")
+    _ = expect_time_out(second.name, first.name, first.dealt_at + 3s)
+
+    screen = receive(first.name)
+    expect screen.cut_text("{out_of_time(first.name)}\n{first.name} plays ").1 is some(rest)
+      and hand.words().has(rest[..2])
+    _ = send(second.name, "{first_legal_move(send(second.name, "hand\n"))}\n")
+    _ = receive(first.name)
+    expect send(first.name, "swap\n").starts_with(swapped(first.name, "no swaps"))
+  })
+}
+
+test "a seat keeps its swaps and its new cards while its player is away" with scenarios {
+  with_server(() => {
+    (first, second) = start_pair()
+    after_swap = send(first.name, "swap\n")
+    cut_off(second)
+    cut_off(first)
+    expect hands_in(rejoin(first)) == hands_in(after_swap)
+
+    var screen = send(first.name, "swap\n")
+    expect screen.starts_with(swapped(first.name, "no swaps"))
+    expect send(first.name, "swap\n") == no_swaps
+    while screen.contains("Your turn") {
+      screen = send(first.name, "{first_legal_move(screen)}\n")
+      expect not screen.contains(" swaps ")
+    }
+
+    expect screen.contains("The round is complete.")
+  })
+}
+
+test "a computer waits through a swap, and never makes one" with scenarios {
+  with_server(() => {
+    _ = join("ann")
+    var screen = send("ann", "add hard\nstart\n"), heard = copy screen
+    for left in ["1 swap", "no swaps"] {
+      screen = send("ann", "swap\n") + receive("ann")
+      expect screen.starts_with(swapped("ann", left)) and moves_in(screen) == 0
+      screen = send("ann", "{first_legal_move(screen)}\n")
+      expect movers_in(screen) == ["ann", "bot1"]
+      heard += screen
+    }
+
+    while screen.contains("Your turn") {
+      screen = send("ann", "{first_legal_move(screen)}\n")
+      heard += screen
+    }
+
+    expect screen.contains("The round is complete.") and not heard.contains("bot1 swaps")
+  })
+}

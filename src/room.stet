@@ -293,9 +293,11 @@ pub fn Room.act(edit self, client: ClientId, action: Action, now: MonotonicTime)
     not @members[state.turn].is_computer()
   }
 
-  // A deal or a move begins a full turn. A question or a refusal doesn't even touch the clock.
+  // A deal or a move begins a full turn. A swap, a question or a refusal doesn't touch the clock.
   claim if succeeds and action is :start | :make(_) {
     @waiting_since == now
+  } else if succeeds and action is :swap {
+    identical(self, Room { ..old self, game: @game })
   } else {
     identical(self, old self)
   }
@@ -309,6 +311,7 @@ pub fn Room.act(edit self, client: ClientId, action: Action, now: MonotonicTime)
   reply = match action {
     :start => return @start(now)
     :make(move) => return @make(seat, move) + @carry_on(now)
+    :swap => return @swap(seat, client)
     :preview(card) => {
       outcome = @current_game().preview(seat, :play(card)) catch Illegal(reason) {
         fail refused(reason)
@@ -414,6 +417,18 @@ fn Room.make(edit self, seat: Voice, move: Move) -> List<Message> fails Refusal 
   has_scores = not outcome.rulings.is_empty() and not state.is_over()
   scores = if has_scores { commentary.scores(state, names) } else { "" }
   @to_everyone(commentary.report(outcome, names) + scores)
+}
+
+// Gives a player a new hand. Everyone is told that it happened, and only they are shown the cards.
+fn Room.swap(edit self, seat: Voice, client: ClientId) -> List<Message> fails Refusal {
+  edit state = @game else fail no_game()
+  state.swap(seat) catch reason { fail refused(reason) }
+  @announce_swap(@current_game(), seat, client)
+}
+
+fn Room.announce_swap(self, state: Game, seat: Voice, client: ClientId) -> List<Message> {
+  news = @to_everyone(commentary.swap(@members[seat].name, state.swaps_left[seat]))
+  news + [Message { to: client, text: commentary.view(state, @names(), seat) }]
 }
 
 // Plays for computers and whoever is away, and then begins a person's turn or ends the game.

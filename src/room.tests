@@ -237,6 +237,59 @@ test "each computer plays at its own level, with new luck for each move" {
   }
 }
 
+test "a swap is told to everyone, and the new hand only to its player" {
+  var attic = room_with(dealt(2, "C1 C2 D1 E3 G4  D2 F1 G3 A4 B4", next: "A1 A2 B2 F1 F3 E1"))
+  other_hand = attic.act(1, :hand, noon)
+  messages = attic.act(0, :swap, noon)
+  news = "p0 swaps their hand, and has 1 swap left.\n"
+  expect told(messages, 1) == news
+  expect told(messages, 0) == news + told(attic.act(0, :hand, noon), 0)
+  expect told(messages, 0).starts_with("{news}\nYour turn, at bar 1, beat 1.\n")
+  expect told(messages, 0).ends_with("Your hand: F1 F3 A1 A2 B2\nPlay a card.\n")
+  expect attic.act(1, :hand, noon) == other_hand
+
+  expect attic.act(0, :make(:play(card("G4"))), noon) fails Refusal {
+    reason: "That card isn't in your hand.",
+  }
+
+  var heard = attic.act(0, :make(:play(card("A2"))), noon)
+  expect told(heard, 0).contains("Your hand: E1 F1 F3 A1 B2\n")
+  while attic.game is some(state) {
+    heard += attic.act(state.turn, :make(state.legal_moves()[0]), noon)
+  }
+
+  expect heard.all(message => not message.text.contains("G4"))
+}
+
+test "whether a player may rest depends on the cards that they swapped for" {
+  drawn = each("B1", "B2")
+  var state = dealt(2, "C4 C2 D2 E3 G4  E3 F4 F4 F4 F4", next: "A3 F4 {drawn} C3 D3 F2 F2")
+  play(edit state, "C4 E3")
+  var attic = room_with(state)
+  expect told(attic.act(0, :hand, noon), 0).contains("Your hand: (C2) (D2) (E3) (G4) (A3)\n")
+
+  before = attic.act(0, :sheet, noon)
+  screen = told(attic.act(0, :swap, noon), 0)
+  expect screen.contains("Your turn, at bar 2, beat 4.\n")
+  expect attic.act(0, :sheet, noon) == before
+  if drawn == "B1" {
+    expect attic.act(0, :make(:rest), noon) fails Refusal {
+      reason: "You may only rest when none of your cards fits.",
+    }
+
+    expect told(attic.act(0, :make(:play(card("B1"))), noon), 1).starts_with("\np0 plays B1 ")
+  } else {
+    expect screen.ends_with("Nothing fits, so type rest.\n")
+    expect told(attic.act(0, :make(:rest), noon), 1).starts_with("\np0 rests ")
+  }
+}
+
+test "when time runs out after a swap, the server plays from the new cards" {
+  var attic = room_with(dealt(2, "C1 C2 D1 E3 G4", next: "A2 A2 A2 A2 A2"))
+  _ = attic.act(0, :swap, noon)
+  expect told(attic.time_out(noon + limits.turn), 1).contains("\np0 plays A2 ")
+}
+
 // The rest of this file is shared with the random sessions in lobby.tests.
 
 pub fn game_in(attic: Room) -> Game? { attic.game }
