@@ -1,5 +1,6 @@
 import clock { FakeRandom }
 import random
+import ./command { Action }
 import ./computer { Level }
 import ./fixtures { limits, noon, seeded_deck }
 import ./room {
@@ -127,7 +128,7 @@ fn Lobby.any_step(self, now: MonotonicTime, edit rng: random.Rng) -> Step {
   name: Name = if rng.below(4) == 0 { "cellar" } else { "attic" }
   key = rng.choice(keys_in(@room_named("attic")) + keys_in(@room_named("cellar"))) else "0"
   card = seeded_deck(edit rng)[0]
-  request: Command = match rng.below(27) {
+  request: Command = match rng.below(30) {
     0 => return Step { client, event: :drop, seed, now }
     1 => :quit
     2 | 3 => :leave
@@ -141,6 +142,7 @@ fn Lobby.any_step(self, now: MonotonicTime, edit rng: random.Rng) -> Step {
     17 => :add(Level.all[rng.below(3)])
     18 => :remove("bot{1 + rng.below(2)}")
     19 => :remove("p{rng.choice(@clients.keys()) else client}")
+    20..=22 => :act(:swap)
     else => :join(name, "p{client}")
   }
 
@@ -296,6 +298,39 @@ test "no game waits for a computer, and no seat is lost by what someone else typ
   }
 }
 
+test "a swap is made only by its player, twice at most, and changes nothing else" (seed: u32) {
+  var state = busy_lobby(each(3, 7), each(false, true)), rng = random.new(seed)
+  var swaps_by_key = Map<Text, Int>()
+  for now in step_times(edit rng) {
+    step = state.any_step(now, edit rng)
+    before = copy state
+    heard = state.take_step(step)
+    earlier = before.room_with(step.client)
+    later = state.room_with(step.client)
+    if game_in(earlier) is none and step.event is :send(:act(:start)) {
+      for key in keys_in(later) { swaps_by_key[key] = 0 }
+    }
+
+    if heard.all((_, text) => not text.contains(" swaps their hand")) { continue }
+    expect step.event is :send(:act(:swap))
+    key = key_of(earlier, step.client) else panic("the swapper has no seat")
+    swaps_by_key.increment(key)
+    expect swaps_by_key.get(key) is some(1 | 2)
+
+    for time in [0s, 60s, 119s, 120s] {
+      expect later.is_overdue(now + time) == earlier.is_overdue(now + time)
+    }
+
+    for client in clients_in(earlier) {
+      for action in [Action.sheet, Action.hand] {
+        if client == step.client and action == :hand { continue }
+        var one = copy earlier, other = copy later
+        expect one.act(client, action, now) == other.act(client, action, now)
+      }
+    }
+  }
+}
+
 // Whether a new connection that sent this key would get its seat.
 fn Lobby.key_works(self, name: Name, key: Str, now: MonotonicTime) -> Bool {
   var trial = copy self
@@ -342,12 +377,14 @@ test "nothing that a client is sent depends on the deck, or on another player's 
 
       own_key =
         key_of(before.room_with(viewer), viewer) else key_of(state.room_with(viewer), viewer)
-      draws = if step.event is :tick {
+      moves = if step.event is :tick {
         next_move(before.room_with(viewer), edit rng) is some((mover, _)) and mover == viewer
       } else {
         viewer == step.client and step.event is :send(:act(:make(_)))
       }
 
+      swaps = viewer == step.client and step.event is :send(:act(:swap)) and not was_refused
+      draws = if swaps { 5 } else if moves { 1 } else { 0 }
       var twin = copy before, twin_step = copy step
       for name in twin.rooms.keys() {
         disguise(edit twin.rooms.at_to_edit(name), own_key, draws, text, edit rng)

@@ -998,3 +998,39 @@ test "a computer waits through a swap, and never makes one" with scenarios {
     expect screen.contains("The round is complete.") and not heard.contains("bot1 swaps")
   })
 }
+
+test "swaps that are sent from an old and a new connection at once make two" with scenarios {
+  with_server(() => {
+    (first, second) = start_pair()
+    _ = simulate(
+      only: [],
+      () => tasks.all(
+        () => send(first.name, "swap\nswap\n"),
+        () => send("new", rejoin_line(first.deal) + "swap\nswap\n"),
+      ),
+    )
+
+    expect receive(second.name).replace("{first.name} is back.\n", "")
+      == swapped(first.name, "1 swap") + swapped(first.name, "no swaps")
+  })
+}
+
+test "a swap that arrives just as time runs out is played from, or else is refused" with scenarios {
+  lateness = Duration.from_ms(each(-1..=11) * 10)
+  with_server("--turn-time 3", () => {
+    (first, second) = start_pair()
+    reply = simulate(only: [], () => {
+      sim.set_max_delay(10ms)
+      wait_until(first.dealt_at + 3s + lateness)
+      send(first.name, "swap\n") + receive(first.name)
+    })
+
+    screen = receive(second.name)
+    was_refused = reply.contains(not_your_turn)
+    news = if was_refused { "" } else { swapped(first.name, "1 swap") }
+    hand = hands_in(if was_refused { first.deal } else { reply })[0]
+    expect screen.strip_prefix("{news}{out_of_time(first.name)}\n{first.name} plays ") is some(rest)
+      and hand.words().has(rest[..2])
+    expect moves_in(screen) == 1
+  })
+}

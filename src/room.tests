@@ -46,7 +46,7 @@ test "a computer that opens does so after the keys, and shows only the card that
   expect heard.cut_text("\nbot1 plays ").0.ends_with("rejoin attic {keys_in(one)[0]}\n")
 
   other.game = deal
-  disguise(edit other, key_of(one, 0), false, heard, edit rng)
+  disguise(edit other, key_of(one, 0), 0, heard, edit rng)
   other_deal = other.game.take() else panic("there's a game")
   expect told(other.begin(other_deal, noon), 0) == heard
 }
@@ -61,7 +61,7 @@ test "what a player is told at the deal doesn't depend on another's cards or key
   viewer = rng.below(voice_count)
 
   var other = copy one
-  disguise(edit other, key_of(one, viewer), false, "", edit rng)
+  disguise(edit other, key_of(one, viewer), 0, "", edit rng)
   other_state = other.game.take() else panic("there's a game")
   expect told(messages, viewer) == told(other.begin(other_state, noon), viewer)
 }
@@ -317,9 +317,9 @@ pub fn next_move(attic: Room, edit rng: random.Rng) -> (ClientId, Move)? {
   (client, try rng.choice(state.legal_moves()))
 }
 
-// Changes every key but `own_key`, and every card but those of that key's seat. Other players are
-// given cards that lead to the moves that `heard` reports.
-pub fn disguise(edit attic: Room, own_key: Text?, draws: Bool, heard: Str, edit rng: random.Rng) {
+// Changes every key but `own_key`, and every card but those that its seat holds or `draws`. Other
+// players are given cards that lead to the moves that `heard` reports.
+pub fn disguise(edit attic: Room, own_key: Text?, draws: Size, heard: Str, edit rng: random.Rng) {
   shown = attic.members
     .find_where(member => own_key is not none and member.key == own_key)
     .map(seat => Voice(seat))
@@ -340,7 +340,7 @@ pub fn disguise(edit attic: Room, own_key: Text?, draws: Bool, heard: Str, edit 
   })
 
   if edit attic.game is some(state) {
-    game.disguise(edit state, shown, seat => hands[seat], if draws { 1 } else { 0 }, edit rng)
+    game.disguise(edit state, shown, seat => hands[seat], draws, edit rng)
   }
 }
 
