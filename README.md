@@ -23,6 +23,7 @@ that's hard to guess.
 | `play E2`, or just `E2` | Adds a note to the tune |
 | `try E2` | On your turn, shows what a card would score |
 | `rest` | Is silent for a beat, when none of your cards fits |
+| `swap` | On your turn, trades your five cards for new ones, twice in a game |
 | `hand` | Shows your cards, and whose turn it is |
 | `sheet` | Shows the voices in columns, with every chord and clash |
 | `leave`, `quit` | Leaves the room, or hangs up. During a game, the server then plays your cards |
@@ -70,8 +71,9 @@ closes. The time starts afresh whenever the room empties again. At most 1,000 ga
 for one more, the one that has been empty longest closes.
 
 ### Limits
-- A card that comes too late counts for your next turn, if that has already begun. That happens when
-  every other player is away or a computer, since their moves follow your time-out at once.
+- A card or a swap that comes too late counts for your next turn, if that has already begun. That
+  happens when every other player is away or a computer, since their moves follow your time-out at
+  once.
 - The server doesn't look for dead connections. One that dies without closing counts as connected
   until the network reports it, or its hour of silence is up. Meanwhile its turns run out and are
   played, so a long outage can finish a game that would have been kept.
@@ -112,6 +114,22 @@ On the sheet, `|` holds the note above, `z` is a rest, and a dot is yet to be wr
         2  |       |       |       D minor
         3  E       G       |       CLASH G-A
         4  G       |       B       third G-B
+
+### Swapping a hand
+On your turn, before you move, `swap` puts your five cards aside, face down, for the rest of the
+game, and draws five new ones. Each deal gives you two swaps, which you may use in one turn, and
+they stay with your seat if you leave and rejoin. Everyone is told that you swapped and how many you
+have left, but not the cards.
+
+A swap is free, and isn't a move. It's still your turn, and its clock runs on. Whether you may rest
+depends on your new cards, and the server plays from them if your time runs out. Computers never
+swap, and the server never swaps for anyone.
+
+The deck is too small for three or more people to be sure of both swaps. It keeps back as many cards
+as the tune could still take, and a swap that would need those gets
+`! The deck can't spare five cards just now.` You keep that swap, and longer notes and rests may free
+the cards for it later. At the deal, the deck can spare four swaps with two or three players, three
+with four, and two with five. So two players always have theirs, as does one person among computers.
 
 ## What's proved, and what's tested
 These are proved of the game's rules, for every game:

@@ -40,6 +40,7 @@ pub const help = """
     play CARD        add a note to the tune, as in play E2, or just E2
     try CARD         see what a card would score, without playing it
     rest             be silent for a beat, when none of your cards fits
+    swap             trade your five cards for new ones before you move, twice in a game
     hand             show your cards, and whose turn it is
     sheet            show the voices in columns, with every chord and clash
     leave            leave the room

@@ -15,6 +15,11 @@ pub fn rules(turn_time: Duration, keep_time: Duration) -> Text {
     On your turn, play one of your five cards and draw another. E2 is an E that lasts two beats. A
     note has to fit in what's left of the bar. If none of yours does, you rest for a beat.
 
+    Twice in a game, you may type swap before you move. Your five cards are put aside for the rest
+    of the game, and you draw five new ones. It's free, it's still your turn, and your time runs on.
+    With three or more players, a swap is refused while the tune could need the cards that it would
+    draw. Computers never swap, and the server never swaps for you.
+
     Your note scores against each written note that it overlaps, for each beat that they share:
       +2  third    two letters apart: C-E D-F E-G F-A G-B A-C B-D (a sixth is the same)
       +1  fifth    C-G D-A E-B F-C G-D A-E (a fourth is the same)

@@ -1034,3 +1034,10 @@ test "a swap that arrives just as time runs out is played from, or else is refus
     expect moves_in(screen) == 1
   })
 }
+
+test "help and rules tell of swaps" with scenarios {
+  with_server(() => {
+    expect send("ann", "help\n").contains("\n  swap ")
+    expect send("ann", "rules\n").contains("Twice in a game, you may type swap before you move.")
+  })
+}
