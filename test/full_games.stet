@@ -1,5 +1,6 @@
 // Plays many five-player games at once against the built server, over real sockets and with the
-// longest names. It's run with the program's path in PROGRAM, and a free port in PORT.
+// longest names. In a second lot of games, everyone swaps whenever they may. It's run with the
+// program's path in PROGRAM, and a free port in PORT.
 import exec
 import net
 import settings
@@ -9,6 +10,11 @@ import server/listener
 const room_count = 100
 const seats = 5
 
+const swap_refusals: List<Text> = [
+  "! You have no swaps left.",
+  "! The deck can't spare five cards just now.",
+]
+
 fn main() {
   program = Env.get("PROGRAM") else panic("PROGRAM isn't set")
   port = settings.port("PORT") else panic("PORT isn't set")
@@ -17,7 +23,14 @@ fn main() {
     else panic("the server didn't start")
   if Exec.stream(server, :output)?.next() is none { panic("the server didn't start") }
 
-  finales = tasks.map_index(room_count * seats, player => play(port, player))
+  play_rooms(port, 0, tries_swaps: false)
+  play_rooms(port, room_count, tries_swaps: true)
+  if exec.stop(server, :term, 10s) is not :exited(0) { panic("the server didn't stop cleanly") }
+}
+
+fn play_rooms(port: net.Port, first_room: Int, tries_swaps: Bool) {
+  finales =
+    tasks.map_index(room_count * seats, at => play(port, first_room * seats + at, tries_swaps))
   for room in finales.chunks(seats) {
     if room.any(finale => finale != room[0]) { panic("players disagree on how their game ended") }
     bars = room[0].lines().count(line => line.starts_with("-----"))
@@ -25,19 +38,23 @@ fn main() {
   }
 
   if Set.of(finales).size != room_count { panic("two rooms had the same game") }
-  if exec.stop(server, :term, 10s) is not :exited(0) { panic("the server didn't stop cleanly") }
 }
 
 // Plays the first card that fits on each turn, and returns what's printed at the end of the game.
-fn play(port: net.Port, player: Int) -> Text {
+fn play(port: net.Port, player: Int, tries_swaps: Bool) -> Text {
   socket = net.connect("127.0.0.1", port)
   var connection = listener.wrap_outgoing(socket.id(), 60s)
   name = "player{player.zero_pad(6)}"
   connection.send("join room{(player / seats).zero_pad(8)} {name}\n")
 
-  var hand = ""
+  var hand = "", swap_count = 0
   loop {
     line = connection.read_line(256).utf8_lossy()
+    if tries_swaps and swap_refusals.has(line) {
+      connection.send(first_move(hand))
+      continue
+    }
+
     if line.starts_with("!") { panic("{name} was refused: {line}") }
     if line == "The round is complete." { break }
     if line.starts_with("{name} joins.") and line.count(",") == seats - 1 {
@@ -45,12 +62,13 @@ fn play(port: net.Port, player: Int) -> Text {
     }
 
     if line.strip_prefix("Your hand: ") is some(cards) { hand = cards }
-    if line.starts_with("Nothing fits") { connection.send("rest\n") }
-    if line.starts_with("Play a card") {
-      card = hand.words().first_where(word => not word.starts_with("(")) else panic("no card fits")
-      connection.send("play {card}\n")
+    if line.contains(" swaps their hand") { swap_count += 1 }
+    if line.starts_with("Nothing fits") or line.starts_with("Play a card") {
+      connection.send(if tries_swaps { "swap\n" } else { first_move(hand) })
     }
   }
+
+  if tries_swaps and swap_count < 2 { panic("a game had only {swap_count} swaps") }
 
   var finale = ""
   while not finale.ends_with("play again.\n") {
@@ -58,4 +76,9 @@ fn play(port: net.Port, player: Int) -> Text {
   }
 
   finale
+}
+
+fn first_move(hand: Str) -> Text {
+  card = hand.words().first_where(word => not word.starts_with("(")) else return "rest\n"
+  "play {card}\n"
 }
