@@ -53,6 +53,7 @@ pub fn Game.new(voice_count: VoiceCount, deck: Deck, opener: Voice) -> Game {
   // Each card of the deck goes to one place.
   claim every seat in 0..voice_count { result.hands[seat] == deck[5 * seat..5 * seat + 5] }
   claim result.deck == deck[5 * voice_count..]
+  claim result.unplayed_shorts == deck.count(card => card.length == 1)
 
   Game {
     round: Round { voice_count },
@@ -79,6 +80,17 @@ pub spec fn Game.has_same_hand(self, other: Game, seat: Int) -> Bool {
 }
 
 pub spec fn Game.has_same_top_card(self, other: Game) -> Bool { @deck.last() == other.deck.last() }
+
+// These counts follow from the moves and swaps that everyone has been told of.
+pub spec fn Game.has_same_counts(self, other: Game) -> Bool {
+  @swaps_left == other.swaps_left
+    and @deck.size == other.deck.size
+    and @unplayed_shorts == other.unplayed_shorts
+}
+
+pub spec fn Game.has_same_top_five(self, other: Game) -> Bool {
+  @deck.last_items(5) == other.deck.last_items(5)
+}
 
 // Returns why a move isn't allowed, or none if it is.
 fn Game.objection(self, player: Voice, move: Move) -> Illegal? {
@@ -110,6 +122,12 @@ spec fn is_legal(game: Game, player: Voice, move: Move) -> Bool {
     :play(card) => game.hands[player].has(card) and card.length <= left_in_bar
     :rest => every card in game.hands[player] { card.length > left_in_bar }
   }
+}
+
+// However many swaps there have been, a player who may play a card has one to draw.
+pub proof fn the_deck_never_runs_out(game: Game, card: Card) {
+  require is_legal(game, game.turn, :play(card))
+  claim game.deck.size > 0
 }
 
 // Says what a move would do, without making it.
@@ -159,6 +177,9 @@ pub fn Game.make(edit self, player: Voice, move: Move) -> Outcome fails Illegal 
 
   claim if move is :rest { @hands == old @hands and @deck == old @deck }
   claim @swaps_left == old @swaps_left
+  claim if succeeds {
+    @unplayed_shorts == old @unplayed_shorts - Int(move is :play(card) and card.length == 1)
+  }
 
   // Each score moves by just what the rulings say, and that's what the voices sound like.
   claim if succeeds {
@@ -197,10 +218,11 @@ pub fn Game.make(edit self, player: Voice, move: Move) -> Outcome fails Illegal 
 
 // Puts a player's cards aside for the rest of the game, and draws a new hand. It isn't a move.
 pub fn Game.swap(edit self, player: Voice) fails Illegal {
+  claim succeeds == may_swap(old self, player)
   claim if fails { identical(self, old self) }
 
   // Only the player's own hand and count change, and the new cards are the deck's top five.
-  claim @has_same_table(old self)
+  claim @has_same_table(old self) and @unplayed_shorts == old @unplayed_shorts
   claim if succeeds {
     old @deck == @deck + @hands[player]
       and @hands == (old @hands).with_item_at(player, @hands[player])
@@ -217,6 +239,17 @@ pub fn Game.swap(edit self, player: Voice) fails Illegal {
 
   @hands[player] = @deck.split_off(@deck.size - hand_size)
   @swaps_left[player] -= 1
+}
+
+// The cards that stay in the deck have to cover the beats that are left, either one beat at a time,
+// or with every one-beat card and then two beats at a time.
+spec fn may_swap(game: Game, player: Voice) -> Bool {
+  beats = 48 - game.round.tune.beats_written
+  kept = game.deck.size - 5
+  beats > 0
+    and player == game.turn
+    and game.swaps_left[player] > 0
+    and (kept >= beats or 2 * kept + 1 >= beats + game.unplayed_shorts)
 }
 
 // The move that scores most at once, for the player whose turn it is.

@@ -186,6 +186,24 @@ test "however greedily players swap, the tune is finished and no card is dealt t
   expect swaps.all(count => if voice_count == 2 { count == 2 } else { count <= 2 })
 }
 
+test "one person among computers has both swaps, whenever they ask" (
+  voice_count: VoiceCount,
+  seed: u32,
+) {
+  var rng = random.new(seed)
+  var game = Game(voice_count, seeded_deck(edit rng), rng.below(voice_count))
+  while not game.is_over() {
+    if game.turn == 0 {
+      var trial = copy game
+      _ = trial.swap_greedily()
+      expect trial.swaps_left[0] == 0
+      if game.swaps_left[0] > 0 and rng.below(4) == 0 { game.swap(0) }
+    }
+
+    _ = game.make(game.turn, game.shortest_move())
+  }
+}
+
 // Swaps every hand but one for the cards that `hand_of` gives, and changes the deck below its top
 // `kept` cards.
 pub fn disguise(

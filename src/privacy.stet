@@ -132,6 +132,35 @@ pub fn announcements_keep_secrets(
   proof_only(first == second and look_alike(one, other, viewer))
 }
 
+// Whether a swap is refused, and what's said of it, doesn't depend on the cards that are put aside.
+// The cards that are drawn may differ too, unless it's the viewer who draws.
+pub fn swapping_keeps_secrets(
+  edit one: Room,
+  edit other: Room,
+  viewer: ClientId,
+  seat: Voice,
+  client: ClientId,
+) -> ProofOnly<Bool> fails nothing {
+  proved require look_alike(one, other, viewer), one.members.get(seat)?.client == client
+  proved require if one.game is some(a) and other.game is some(b) {
+    a.has_same_counts(b) and (client != viewer or a.has_same_top_five(b))
+  }
+
+  claim result
+
+  first = reply_to(() => one.swap(seat, client))
+  second = reply_to(() => other.swap(seat, client))
+  prove (first is :accepted(_)) == (second is :accepted(_))
+  prove look_alike(one, other, viewer)
+  if first is :accepted(_) and one.game is some(a) and other.game is some(b) {
+    prove a.swaps_left == b.swaps_left
+    proof swap_news_is_alike(one, other, viewer, a, b, seat, client)
+  }
+
+  prove replies_sound_alike(first, second, client, viewer)
+  proof_only(replies_sound_alike(first, second, client, viewer) and look_alike(one, other, viewer))
+}
+
 // The prompts after a move, or the end of the game.
 pub fn carrying_on_keeps_secrets(
   edit one: Room,

@@ -161,6 +161,7 @@ pub fn Room.leave(
 ) -> List<Message> {
   claim before Room.make(room, seat, _) { room.members[seat].client is none }
   claim before Room.make(room, seat, move) { room.is_own_choice_for_a_computer(seat, move) }
+  claim never uses Game.swap
 
   // The game never waits for a computer, or for someone who has left.
   claim if not (old self).awaits_the_server() { not @awaits_the_server() }
@@ -210,6 +211,7 @@ pub fn Room.rejoin(
   now: MonotonicTime,
 ) -> (List<Message>, ClientId?) fails Refusal {
   claim succeeds == (old @game is not none and (old @members).any(member => member.key == key))
+  claim never uses Game.swap
 
   // The game and its clock stay as they were, unless it was being kept.
   claim if fails or not (old self).is_deserted() {
@@ -283,6 +285,17 @@ pub fn Room.act(edit self, client: ClientId, action: Action, now: MonotonicTime)
 
   claim before Room.make(room, seat, move) { room.is_own_choice_for_a_computer(seat, move) }
 
+  // A hand is only swapped when its own player asks, and then once, and with no move.
+  claim before Game.swap(_, seat) { action is :swap and (old @members)[seat].client == client }
+  claim Game.swap.calls.size <= 1
+  claim if action is :swap { Room.make never called }
+  claim if succeeds and action is :swap {
+    Game.swap returned _
+      and old @game is some(earlier)
+      and @game is some(later)
+      and later.has_same_table(earlier)
+  }
+
   // A move that's accepted has been made.
   claim if succeeds and action is :make(asked) { Room.make(move: asked) returned _ }
 
@@ -333,6 +346,7 @@ pub fn Room.act(edit self, client: ClientId, action: Action, now: MonotonicTime)
 pub fn Room.time_out(edit self, now: MonotonicTime) -> List<Message> {
   proved require not @is_deserted(), @turn_time() is some(limit) and now - @waiting_since >= limit
   claim never uses Game.make except [Room.make]
+  claim never uses Game.swap
   claim before Room.make(room, seat, move) { room.is_best_for_a_person(seat, move) }
   claim before Room.make(room, seat, move) { room.is_own_choice_for_a_computer(seat, move) }
 
@@ -421,6 +435,12 @@ fn Room.make(edit self, seat: Voice, move: Move) -> List<Message> fails Refusal 
 
 // Gives a player a new hand. Everyone is told that it happened, and only they are shown the cards.
 fn Room.swap(edit self, seat: Voice, client: ClientId) -> List<Message> fails Refusal {
+  claim if succeeds {
+    @game is some(later)
+      and @announce_swap(later, seat, client) returns _
+      and result == @announce_swap(later, seat, client)
+  }
+
   edit state = @game else fail no_game()
   state.swap(seat) catch reason { fail refused(reason) }
   @announce_swap(@current_game(), seat, client)

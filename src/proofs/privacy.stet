@@ -81,6 +81,28 @@ proof fn welcomes_are_alike(
   if client == viewer { view_is_alike(a, b, one.names(), seat) }
 }
 
+proof fn swap_news_is_alike(
+  one: Room,
+  other: Room,
+  viewer: ClientId,
+  a: Game,
+  b: Game,
+  seat: Voice,
+  client: ClientId,
+) {
+  require have_same_people(one, other, viewer), a.has_same_table(b), seat < one.members.size
+  require a.swaps_left == b.swaps_left, client != viewer or a.has_same_hand(b, seat)
+  require one.announce_swap(a, seat, client) returns _
+  require other.announce_swap(b, seat, client) returns _
+  claim sound_alike(
+    one.announce_swap(a, seat, client),
+    other.announce_swap(b, seat, client),
+    viewer,
+  )
+
+  if client == viewer { view_is_alike(a, b, one.names(), seat) }
+}
+
 proof fn keys_are_alike(one: Room, other: Room, viewer: ClientId) {
   require have_same_people(one, other, viewer)
   claim sound_alike(one.key_messages(), other.key_messages(), viewer)
