@@ -7,6 +7,10 @@ can empty the deck too, and then nobody could play a card and draw another (rule
 
 For now, a swap is refused if the tune could need those five cards, so **with three or more players,
 a person may not get both swaps.** Two players always do, and so does one person among computers.
+In 2,000 games of each size where players swapped only when every card lost points, a swap was
+refused in none with three players, under 1% with four, and 4% with five. Where they swapped
+whenever they could, a game had about six swaps with three or four players, and five with five.
+
 To promise everyone two, something else has to give. Which would you like?
 - A bigger deck, which changes the odds even when nobody swaps.
 - Dealing played cards again. After ten swaps only two would be going round, so everyone could tell

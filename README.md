@@ -127,9 +127,10 @@ swap, and the server never swaps for anyone.
 
 The deck is too small for three or more people to be sure of both swaps. It keeps back as many cards
 as the tune could still take, and a swap that would need those gets
-`! The deck can't spare five cards just now.` You keep that swap, and longer notes and rests may free
-the cards for it later. At the deal, the deck can spare four swaps with two or three players, three
-with four, and two with five. So two players always have theirs, as does one person among computers.
+`! The deck can't spare five cards just now.` You keep that swap, and longer notes and rests may
+free the cards for it later. At the deal, the deck can spare four swaps with two or three players,
+three with four, and two with five. Two players always have theirs, as does one person among
+computers.
 
 ## What's proved, and what's tested
 These are proved of the game's rules, for every game:
@@ -141,11 +142,15 @@ These are proved of the game's rules, for every game:
 - Every voice sings the same tune, exactly its delay after the first.
 - No note crosses a bar line, and each beat that's been written has exactly one note or rest.
 - Until the tune is complete, the player whose turn it is has a legal move. Each move lengthens the
-  tune, and the deck never runs out.
+  tune, and the deck never runs out, however players swap.
 - A move is accepted just when it's that player's turn, and they hold the card and it fits, or they
   rest with no card that fits. A refused move changes nothing.
 - Each card of the deck is dealt to one place. The card that you play leaves your hand, the deck's
   top card takes its place, and your other cards stay. A rest keeps them all.
+- A swap is accepted just when it's that player's turn, they have one left, and the deck can spare
+  the cards. Their hand becomes the deck's top five, and the old one doesn't go back in the deck.
+  The other hands, the tune, the scores and the turn stay. A refused swap changes nothing.
+- Each seat is dealt two swaps. A swap uses one of its player's, and no move gives one back.
 - Another player's move never changes your hand or lowers your score.
 - The pitches that clash are those in the table above.
 - For each beat on which any voice has something written, the sheet finds every clashing pair that's
@@ -155,21 +160,26 @@ These are proved of the game's rules, for every game:
 These are proved of a room:
 - A move that's accepted is made, and a player's command makes no other move for them. Nobody moves
   in another player's seat.
+- A hand is only swapped when its own player asks, and no move is made with it. Nobody's is swapped
+  by a time-out, leaving, rejoining or another's command, so a computer's never is.
 - Leaving a game empties your own seat and no other. While anyone is connected, a game never waits
   for a player who has left. No move is made while nobody is, not even for the last to go.
 - The server only plays for a person if their seat is empty, or once if their time is up, and then
   they keep their seat. Its move scores as much as any legal one.
-- A turn's clock starts at the deal, after a move, and when a kept game resumes. A question, a
-  refusal, leaving on another's turn and rejoining don't restart it while anyone is connected.
+- A turn's clock starts at the deal, after a move, and when a kept game resumes. A swap, a
+  question, a refusal, leaving on another's turn and rejoining don't restart it while anyone is
+  connected.
 - During a game, a seat's key gives you that seat, and any other key is refused. The game and the
   other seats stay as they were, except that a kept game moves on if it resumes on another's turn.
   If that ends the game, it's only tested that you have your seat.
 - What you're told doesn't depend on the deck, or on another player's cards or key. src/privacy.stet
   proves that of joining, `add`, `remove`, announcing a deal that a person opens, `hand`, `try`,
-  `sheet`, refusing or announcing a move, prompting the next player, ending the game, leaving on
-  another's turn, and rejoining, unless that resumes a kept game on another's turn. Moves are
-  public, so a rest shows that none of a player's cards fitted, and the server's or a normal
-  computer's choice shows that none scored more. The proof says nothing of timing.
+  `sheet`, refusing or announcing a move or a swap, prompting the next player, ending the game,
+  leaving on another's turn, and rejoining, unless that resumes a kept game on another's turn. Moves
+  are public, so a rest shows that none of a player's cards fitted, and the server's or a normal
+  computer's choice shows that none scored more. Whether the deck can spare a swap depends on its
+  size and on the one-beat cards that have been played, which are public too. The proof says nothing
+  of timing.
 
 These are proved of computers:
 - Each move that's made for a computer is the one that its level chose. With the same luck, that
@@ -198,6 +208,8 @@ These are only tested:
   each level wins. Computers' names, and finding the one that `remove` names.
 - That each person is answered within a second when a hundred of them each play four hard computers
   on the built server.
+- How many swaps the deck can spare at the deal, and that it always has both for two players, or for
+  one person among computers.
 - That a turn does end within a second of its limit, with one move even if the player's own arrives
   just then, and that a room is given the right time and limits.
 - Which games are kept, for how long, and which one closes when there are too many.
@@ -207,5 +219,6 @@ These are only tested:
   winners that it shows. The printed sheet is read back after every move of random games.
 - That a command never changes anything without being answered, even as its connection is closing.
 - Reading commands, keeping each client in one room and one seat, and dropped connections, including
-  players who act at the same time, and a hundred five-player games at once on the built server.
-  That server is also given 1,001 games to keep, and 200 turns that run out together.
+  players who act at the same time, and a hundred five-player games at once on the built server,
+  with and without swaps. That server is also given 1,001 games to keep, and 200 turns that run out
+  together.
