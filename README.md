@@ -136,9 +136,9 @@ computers.
 These are proved of the game's rules, for every game:
 - A note is judged against every written note that another voice sings during it, and no other,
   including where the tune loops.
-- Each ruling has the right interval, beats and weight, and a move changes each score by just what
-  its rulings say. That's the same as applying the table above to every pair of voices on every beat
-  of the loop, traps included. The winners are those with the highest score.
+- A move changes each score by just what the table above gives, for every pair of voices on every
+  beat of the loop, traps included. Each ruling, which is one line under a move, has the right
+  interval, beats and weight. The winners are those with the highest score.
 - Every voice sings the same tune, exactly its delay after the first.
 - No note crosses a bar line, and each beat that's been written has exactly one note or rest.
 - Until the tune is complete, the player whose turn it is has a legal move. Each move lengthens the
@@ -158,8 +158,9 @@ These are proved of the game's rules, for every game:
   for each beat and a column for each voice, is only tested.
 
 These are proved of a room:
-- A move that's accepted is made, and a player's command makes no other move for them. Nobody moves
-  in another player's seat.
+- Your move or swap is only accepted if the rules above accept it. That the room then keeps its
+  result, with the new tune, scores, hand and count of swaps, is only tested.
+- Nobody moves in another player's seat. When you type a move, no different one is made for you.
 - A hand is only swapped when its own player asks, and no move is made with it. Nobody's is swapped
   by a time-out, leaving, rejoining or another's command, so a computer's never is.
 - Leaving a game empties your own seat and no other. While anyone is connected, a game never waits
@@ -171,15 +172,21 @@ These are proved of a room:
   connected.
 - During a game, a seat's key gives you that seat, and any other key is refused. The game and the
   other seats stay as they were, except that a kept game moves on if it resumes on another's turn.
-  If that ends the game, it's only tested that you have your seat.
-- What you're told doesn't depend on the deck, or on another player's cards or key. src/privacy.stet
-  proves that of joining, `add`, `remove`, announcing a deal that a person opens, `hand`, `try`,
-  `sheet`, refusing or announcing a move or a swap, prompting the next player, ending the game,
-  leaving on another's turn, and rejoining, unless that resumes a kept game on another's turn. Moves
-  are public, so a rest shows that none of a player's cards fitted, and the server's or a normal
-  computer's choice shows that none scored more. Whether the deck can spare a swap depends on its
-  size and on the one-beat cards that have been played, which are public too. The proof says nothing
-  of timing.
+
+What's proved of people's seats stops when the game ends. That those who are connected still have
+theirs afterwards is only tested.
+
+These are proved to give away nothing of another player's cards or key, and nothing of the deck but
+the cards that you draw (src/privacy.stet):
+- The answers to `join`, `add`, `remove`, `hand`, `try` and `sheet`.
+- The news of a deal that a person opens, the news or refusal of a move or a swap, the next player's
+  prompt, and the end of the game.
+- Leaving on another's turn, and rejoining, unless that resumes a kept game on another's turn.
+
+Moves are public, so a rest shows that none of a player's cards fitted, and the server's or a normal
+computer's choice shows that none scored more. Whether the deck can spare a swap depends on its size
+and on the one-beat cards that have been played, which are public too. The proof says nothing of how
+long an answer takes.
 
 These are proved of computers:
 - Each move that's made for a computer is the one that its level chose. With the same luck, that
@@ -190,12 +197,16 @@ These are proved of computers:
 - `add` gives a computer the next seat, if there's one free and no game is on. `remove` takes away
   one computer, and never a person. The end of a game leaves each computer in the room, at its
   level.
-- People are sent their keys before a computer opens.
+- A deal's announcement has people's keys before a computer's opening move. That `start` sends it
+  in that order is only tested.
 - A turn never runs out in a game that has just one person, counting any who have left. With
-  more, it's overdue once its time is up.
+  more, it's due to end once its time is up.
 
-The proofs are about calls that return, and don't rule out a panic, which would end one connection,
-or be logged and leave one turn overdue. Random sessions look for panics, in every event of a game.
+The proofs don't cover connections. Someone in your room can flood you with notices until the server
+hangs up on you, and between games that costs you your seat (REVIEWS.md).
+
+Nor do they rule out a step that never finishes, or a panic. A panic would end one connection, or be
+logged and leave one turn unplayed. Random sessions look for panics, in every event of a game.
 Guards check at run time that indexes and sums are in range, and that a name is 1 to 12 letters or
 digits.
 
