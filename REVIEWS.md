@@ -62,3 +62,50 @@ caught each one, so README.md now calls these things tested.
 - The room does the same with a swap, so a player's swaps never run out.
 - The end of a game takes the seats of people who are still connected.
 - `start` sends its messages in reverse, so a computer's opening move comes before the keys.
+
+## 2027-01-07, at 9445ae3
+A second look at the same code, where the first didn't go. No new bug was found. The flood above
+hasn't been fixed, and its five questions are still open.
+
+### For the owner to decide
+Each follows from a rule or a limit in README.md or NOTES.md, and was seen on the built server.
+1. **Two friends who add computers can use up each other's swaps.** ann and bob added three
+   computers. ann opened with two swaps and a D1, and bob's first `swap` got
+   `! The deck can't spare five cards just now.` When both swapped whenever they could, a swap was
+   refused in 199 of 200 games with three computers, 113 with two, and none with one. When they only
+   swapped hands in which every card lost points, none was refused in 1,000 games of each size. This
+   is NOTES.md's open question, but README.md says that it takes "three or more people".
+2. **If your connection dies before your first deal, you can't get into that game.** A key is only
+   sent with the cards. ann's connection went silent, and bob typed `start`, so her key went where
+   she couldn't read it. Her new connection's `join` got `! That room is in the middle of a game.`
+   bob couldn't remove her, and when he left to start afresh, his own `join` was refused too. The
+   room stayed shut until 13 of her turns had run out. That was with `--turn-time 1`. At the usual
+   120 seconds it would be 26 minutes, unless the network reported her connection first.
+3. **If you're cut off near the end, you never learn who won.** ann dropped with under three bars to
+   go, and bob finished the game. Her key got `! No game there has a seat with that key.`, just as a
+   mistyped one would. She joined again, and `sheet` got `! There's no game yet. Type start to deal.`
+
+### What was tried
+- What a player is shown on their turn: the bars that are sung with this one, what each counts for,
+  the traps, the cards that don't fit, and the columns. A separate model agreed with 909,773 such
+  prompts, and with the printed tune of all 105,700 games. Some were played shortest card first
+  against hard computers, with swaps, to run the deck low. Openers and dealt cards were even.
+- README.md's figures, on the built server. Each seat's wins were within about a point, in 8,000
+  games of each size, and so were easy's and hard's, in 3,000. The exception is hard with five
+  players, which won 22.6% of 20,000 games. README.md's 25% is what test/levels.stet prints, and
+  looks like a lucky sample. NOTES.md's rates of refused swaps held too.
+- A real hour of silence. Those who had typed nothing, typed half a line, only listened or had their
+  turns played were each closed at 3,600 seconds. A blank line kept a connection open, a lone
+  player's game was kept, and turns of 600 seconds ended on time.
+- 300 rooms at once for 150 seconds, with one-second turns, whose players moved, swapped, left,
+  dropped and rejoined without waiting for each other. In 5,095 games with 11,829 time-outs, each
+  turn had one move, the scores added up, nobody swapped three times, and nothing was logged.
+- Up to 5,000 clients who sent deals against hard computers without waiting for answers, and floods
+  of blank lines and of `rules`. A two-second turn in another room lasted 2.31 seconds at most. One
+  key from 8,000 connections at once didn't cut off a player who was reading at full speed.
+- Games until the server was full, at 14,936 connections (373 MB). A player who's cut off is then
+  turned away like anyone else, if a newcomer has taken their connection's place. 240,000 more
+  connections, each to a new room, didn't raise its memory.
+- A 32 MB limit with 1,000 kept games and clients who never read, a server that was paused past the
+  end of a turn with a card waiting, a kill and a restart, a port in use, IPv6, and first lines that
+  look like HTTP or telnet.
