@@ -400,3 +400,63 @@ test "nothing that a client is sent depends on the deck, or on another player's 
     }
   }
 }
+
+// A reader at 1 Mbit/s takes 360 KB at a time from the network, so her outbox can wait for three
+// seconds. The turns are as short as they can be, and she lets hers run out. The others mostly
+// repeat whichever steps have lately sent her something.
+test "whatever others do without her key, a slow reader keeps her connection and her seat" {
+  var rng = random.new(each(0..6)), tx = Tx.for_test(), now = noon
+  var state = Lobby { limits: TimeLimits { ..limits, turn: 1s } }
+  ann = state.connect()
+  state.run(edit tx, ann, :join("attic", "ann"), now)
+  key = keys_in(state.room_named("attic"))[0]
+  for _ in 0..6 { _ = state.connect() }
+
+  var noisy = List<Step>()
+  for _ in 0..4 {
+    var waiting = "x".repeat(32 << 10)
+    for _ in 0..10_000 {
+      now += 300us
+      step = if rng.below(4) > 0 and rng.choice(noisy.last_items(4)) is some(earlier) {
+        Step { ..earlier, seed: rng.next(), now }
+      } else {
+        state.any_step(now, edit rng)
+      }
+
+      if step.client == ann or not state.clients.has(step.client) { continue }
+      if step.event == :send(:rejoin("attic", key)) { continue }
+
+      state.clients.at_to_edit(ann).outbox.text = waiting
+      heard = state.take_step(step)
+      expect heard.has(ann) and key_of(state.room_named("attic"), ann) == key
+      if heard[ann].size > waiting.size { noisy.push(step) }
+      waiting = heard[ann]
+    }
+  }
+}
+
+fn without_notices(text: Str) -> Text {
+  text.split('\n')
+    .filter(line => line.words().get(1) is not some("joins." | "leaves." | "leaves,"))
+    .filter(line => not line.contains(" is back."))
+    .join("\n")
+}
+
+// Each step is taken again in a twin of the lobby, where output is waiting for everyone.
+test "over 32 KB behind, a client misses others' comings and goings, and nothing else" (seed: u32) {
+  backlog = "x".repeat(each(32 << 10, (32 << 10) + 1))
+  var state = busy_lobby(7, each(false, true)), rng = random.new(seed), tx = Tx.for_test()
+  for now in step_times(edit rng) {
+    step = state.any_step(now, edit rng)
+    var twin = copy state
+    behind = twin.clients.keys()
+    for id in behind { twin.tell(edit tx, id, backlog) }
+
+    heard = state.take_step(step)
+    for id, text in twin.take_step(step) {
+      if not behind.has(id) { continue }
+      is_spared = backlog.size > 32 << 10 and id != step.client
+      expect text[backlog.size..] == if is_spared { without_notices(heard[id]) } else { heard[id] }
+    }
+  }
+}
