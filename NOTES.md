@@ -42,6 +42,7 @@ To promise everyone two, something else has to give. Which would you like?
     clock.
 17. Nobody swaps more than twice in a game.
 18. Nobody else is shown the cards that I put aside or draw.
+19. While I read at 1 Mbit/s or more, nobody without my key can cost me my connection or seat.
 
 ## Other rules
 - A note that clashes is legal, and only costs points.
@@ -68,6 +69,8 @@ To promise everyone two, something else has to give. Which would you like?
   aside still count, or a refusal would give them away.
 - A connection is closed after an hour without input, even while the server is playing its turns,
   on a line of over 256 bytes, or when more than 64 KB of output is waiting for it.
+- Output counts as waiting until the server begins to write it to the network. Notices that were
+  left out are never sent later, and nothing says that any were.
 - Once the server has decided to close a connection, it ignores that connection's commands.
 - A computer is named `bot1`, `bot2` and so on, with the lowest number whose name nobody in the room
   has, ignoring case. Only the "In attic:" lists mark it as a computer.

@@ -71,6 +71,9 @@ closes. The time starts afresh whenever the room empties again. At most 1,000 ga
 for one more, the one that has been empty longest closes.
 
 ### Limits
+- While more than 32 KB is waiting to be sent to you, you aren't told that another player or a
+  computer joins, leaves or is back. Nothing else is left out, and never the answer to your own
+  command. If more than 64 KB is waiting, the server hangs up.
 - A card or a swap that comes too late counts for your next turn, if that has already begun. That
   happens when every other player is away or a computer, since their moves follow your time-out at
   once.
@@ -202,13 +205,10 @@ These are proved of computers:
 - A turn never runs out in a game that has just one person, counting any who have left. With
   more, it's due to end once its time is up.
 
-The proofs don't cover connections. Someone in your room can flood you with notices until the server
-hangs up on you, and between games that costs you your seat (REVIEWS.md).
-
-Nor do they rule out a step that never finishes, or a panic. A panic would end one connection, or be
-logged and leave one turn unplayed. Random sessions look for panics, in every event of a game.
-Guards check at run time that indexes and sums are in range, and that a name is 1 to 12 letters or
-digits.
+The proofs don't cover connections. Nor do they rule out a step that never finishes, or a panic. A
+panic would end one connection, or be logged and leave one turn unplayed. Random sessions look for
+panics, in every event of a game. Guards check at run time that indexes and sums are in range, and
+that a name is 1 to 12 letters or digits.
 
 These are only tested:
 - That secrets are kept by whole commands, including the deal, the server's and computers' runs of
@@ -228,6 +228,8 @@ These are only tested:
   unpredictable bits for any order of the deck.
 - The voices' delays, the cards in the deck, and the text of each message, including the scores and
   winners that it shows. The printed sheet is read back after every move of random games.
+- That nobody without your key can cost you your connection or seat while you read at 1 Mbit/s, and
+  that only notices are left out when you're behind.
 - That a command never changes anything without being answered, even as its connection is closing.
 - Reading commands, keeping each client in one room and one seat, and dropped connections, including
   players who act at the same time, and a hundred five-player games at once on the built server,

@@ -6,6 +6,11 @@ import ./commentary
 import ./room { ClientId, Departure, Message, Room, TimeLimits }
 
 pub const max_outbox_size = 64 << 10  // A client that falls further behind is disconnected.
+
+// Other players can cause any number of notices, so those mustn't be able to fill an outbox. All
+// else that they can cause is limited by the game, which waits for each connected player's turn.
+const max_backlog_for_notices = 32 << 10
+
 pub const output_added = tasks.Notify.new()
 
 pub shared port Shared = SharedState<Lobby>
@@ -60,17 +65,17 @@ pub fn Lobby.run(edit self, edit tx: Tx, id: ClientId, request: Command, now: Mo
     :add(level) => {
       name = @room_of(id)
       messages = @rooms.at_to_edit(name).add_computer(level)
-      @deliver(edit tx, messages)
+      @deliver(edit tx, messages, asker: id)
     }
     :remove(computer) => {
       name = @room_of(id)
       messages = @rooms.at_to_edit(name).remove_computer(computer)
-      @deliver(edit tx, messages)
+      @deliver(edit tx, messages, asker: id)
     }
     :act(action) => {
       name = @room_of(id)
       messages = @rooms.at_to_edit(name).act(id, action, now)
-      @deliver(edit tx, messages)
+      @deliver(edit tx, messages, asker: id)
     }
     :leave => {
       name = @room_of(id)
@@ -89,7 +94,7 @@ pub fn Lobby.run(edit self, edit tx: Tx, id: ClientId, request: Command, now: Mo
 fn Lobby.join(edit self, edit tx: Tx, id: ClientId, name: Name, player: Name) fails Refusal {
   @enter(id, name)
   messages = @rooms.get_or_insert(name, Room(name, @limits)).join(id, player)
-  @deliver(edit tx, messages)
+  @deliver(edit tx, messages, asker: id)
 }
 
 fn Lobby.rejoin(edit self, edit tx: Tx, id: ClientId, name: Name, key: Str, now: MonotonicTime)
@@ -103,7 +108,7 @@ fn Lobby.rejoin(edit self, edit tx: Tx, id: ClientId, name: Name, key: Str, now:
     @dismiss(edit tx, other, "Your seat has moved to another connection.\n")
   }
 
-  @deliver(edit tx, messages)
+  @deliver(edit tx, messages, asker: id)
 }
 
 // If the room then refuses the client, this is undone along with the rest of the change.
@@ -129,7 +134,7 @@ fn Lobby.leave(
     @keep(name)
   }
 
-  @deliver(edit tx, messages)
+  @deliver(edit tx, messages, asker: id)
 }
 
 fn Lobby.keep(edit self, name: Name) {
@@ -153,15 +158,20 @@ pub fn Lobby.expire(edit self, edit tx: Tx, name: Name, now: MonotonicTime) {
   if found.is_deserted() { return @close(name) }
 
   messages = found.time_out(now)
-  @deliver(edit tx, messages)
+  @deliver(edit tx, messages, asker: none)
 }
 
 fn Lobby.room_of(self, id: ClientId) -> Name fails Refusal {
   @clients.at(id).room else fail Refusal { reason: "Join a room first, as in: join attic ann" }
 }
 
-fn Lobby.deliver(edit self, edit tx: Tx, messages: [Message]) {
-  for message in messages { @tell(edit tx, message.to, message.text) }
+// A notice is also the answer to the command that caused it, so the asker always gets theirs.
+fn Lobby.deliver(edit self, edit tx: Tx, messages: [Message], asker: ClientId?) {
+  for message in messages {
+    is_behind = @clients.at(message.to).outbox.text.size > max_backlog_for_notices
+    if message.is_notice and is_behind and message.to != asker { continue }
+    @tell(edit tx, message.to, message.text)
+  }
 }
 
 pub fn Lobby.tell(edit self, edit tx: Tx, id: ClientId, text: Str) {

@@ -13,7 +13,9 @@ import ./sheet
 import ./tune { Voice, max_voices }
 
 pub type ClientId = Int
-pub data Message { to: ClientId, text: Text }
+
+// A notice says that a player joins, leaves or is back.
+pub data Message { to: ClientId, text: Text, is_notice: Bool = false }
 
 // A player goes by choice if they type leave or quit, and is cut off if they go in any other way.
 pub type Departure = by_choice | cut_off
@@ -141,14 +143,14 @@ fn Room.admit(edit self, take member: Member) -> List<Message> fails Refusal {
   }
 
   @members.push(member)
-  @to_everyone("{member.name} joins. {@roll_call()}")
+  @notices("{member.name} joins. {@roll_call()}")
 }
 
 fn Room.free_seat(edit self, seat: Voice) -> List<Message> {
   proved require @game is none
 
   member = @members.remove(seat)
-  @to_everyone("{member.name} leaves. {@roll_call()}")
+  @notices("{member.name} leaves. {@roll_call()}")
 }
 
 // A voice can't drop out of a round, so during a game the seat is kept, and the server plays it
@@ -198,7 +200,7 @@ pub fn Room.leave(
     return []
   }
 
-  notice = @to_everyone("{name} leaves, and the server will play their cards.\n")
+  notice = @notices("{name} leaves, and the server will play their cards.\n")
   if @game?.turn == seat { notice + @carry_on(now) } else { notice }
 }
 
@@ -264,7 +266,7 @@ pub fn Room.rejoin(
 }
 
 fn Room.welcome_back(self, state: Game, seat: Voice, client: ClientId) -> List<Message> {
-  news = @to_everyone("{@members[seat].name} is back.\n")
+  news = @notices("{@members[seat].name} is back.\n")
   view = commentary.scores(state, @names()) + commentary.view(state, @names(), seat)
   news + [Message { to: client, text: view }]
 }
@@ -362,8 +364,8 @@ pub fn Room.time_out(edit self, now: MonotonicTime) -> List<Message> {
 
   state = @game else panic("only a game can be overdue")
   name = @members[state.turn].name
-  notice = @to_everyone("{name} is out of time, and the server plays for them.\n")
-  notice + @make_server_move() + @carry_on(now)
+  news = @to_everyone("{name} is out of time, and the server plays for them.\n")
+  news + @make_server_move() + @carry_on(now)
 }
 
 fn Room.start(edit self, now: MonotonicTime) -> List<Message> fails Refusal {
@@ -584,4 +586,8 @@ fn Member.listing(self) -> Text {
 
 fn Room.to_everyone(self, text: Str) -> List<Message> {
   @members.filter_map(member => Message { to: try member.client, text })
+}
+
+fn Room.notices(self, text: Str) -> List<Message> {
+  @members.filter_map(member => Message { to: try member.client, text, is_notice: true })
 }
