@@ -71,6 +71,8 @@ To promise everyone two, something else has to give. Which would you like?
   on a line of over 256 bytes, or when more than 64 KB of output is waiting for it.
 - Output counts as waiting until the server begins to write it to the network. Notices that were
   left out are never sent later, and nothing says that any were.
+- A player isn't told of moves that are made while they're away. None is made between a `leave` and
+  a `rejoin` that the server reads together.
 - Once the server has decided to close a connection, it ignores that connection's commands.
 - A computer is named `bot1`, `bot2` and so on, with the lowest number whose name nobody in the room
   has, ignoring case. Only the "In attic:" lists mark it as a computer.

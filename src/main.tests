@@ -1089,3 +1089,22 @@ test "a slow reader who is behind on notices is still shown each move, and her t
     expect screen.contains(out_of_time(first.name)) and screen.contains("Your turn")
   })
 }
+
+test "a player who sends leave and rejoin together is told of a move that's made meanwhile"
+    with scenarios {
+  line_end = each("\n", "\r\n")
+  with_server(() => {
+    (first, second) = start_pair()
+    lines = "leave\n{rejoin_line(second.deal)}".replace("\n", line_end)
+    (screen, _) = simulate(
+      only: [],
+      () => tasks.all(
+        () => send(second.name, lines.repeat(20)) + receive(second.name),
+        () => send(first.name, "{first_legal_move(first.deal)}\n"),
+      ),
+    )
+
+    expect screen.count("{second.name} is back.\n") == 20
+    expect movers_in(screen).first() == first.name
+  })
+}

@@ -4,7 +4,7 @@ import net
 import shared_state
 import tasks
 import server/listener
-import ./command { Refusal }
+import ./command { Command, Refusal }
 import ./lobby { Shared }
 import ./room { ClientId }
 
@@ -50,18 +50,27 @@ pub fn handle_connection(edit connection: listener.Connection) {
       () => shared_state.read(Shared, state => state.has_output(visit.id)),
     ) else continue
 
-    handle_line(visit.id, line.utf8_lossy())
+    // Others may act during any send or read_line. If they did so between a leave and a rejoin that
+    // arrived together, this player would miss their move.
+    has_left = handle_line(visit.id, line.utf8_lossy()) is some(:leave)
+    if has_left and connection.buffered().first_items(max_line_size).find('\n') is some(end) {
+      _ = handle_line(visit.id, connection.buffered()[..end].utf8_lossy())
+      connection.skip(end + 1)
+    }
   }
 }
 
 // People mistype, so a bad line doesn't cost them their seat. A refusal drops the change's edits.
-fn handle_line(id: ClientId, line: Str) {
-  if line.is_blank() { return }
+// Returns the command if it's accepted.
+fn handle_line(id: ClientId, line: Str) -> Command? {
+  if line.is_blank() { return none }
   {
     request = command.parse(line)
     shared_state.change(Shared, (state, tx) => state.run(edit tx, id, request, Clock.monotonic()))
+    request
   } catch Refusal(refusal) {
     shared_state.change(Shared, (state, tx) => state.tell(edit tx, id, "! {refusal.reason}\n"))
+    none
   }
 }
 
