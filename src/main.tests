@@ -1035,6 +1035,31 @@ test "a swap that arrives just as time runs out is played from, or else is refus
   })
 }
 
+test "in a room of five, each person has both swaps, and five cards on every turn" with scenarios {
+  names = List.filled_by(each(5, 2), seat => "p{seat}")
+  with_server(() => {
+    for name in names { _ = join(name) }
+    _ = send("p0", "add\n".repeat(5 - names.size))
+    var screens = say(names, 0, "start"), have_swapped = Set<Int>()
+    while whose_turn(screens) is some(seat) {
+      if have_swapped.add(seat) {
+        for left in ["1 swap", "no swaps"] {
+          screens = say(names, seat, "swap")
+          news = swapped(names[seat], left)
+          expect screens[seat].starts_with(news)
+          expect screens.count(screen => screen == news) == names.size - 1
+        }
+      }
+
+      expect send(names[seat], "swap\n") == no_swaps
+      expect screens.all(screen => hands_in(screen).all(hand => hand.words().count() == 5))
+      screens = say(names, seat, first_legal_move(screens[seat]))
+    }
+
+    expect have_swapped.size == names.size and screens[0].contains("The round is complete.")
+  })
+}
+
 test "help and rules tell of swaps" with scenarios {
   with_server(() => {
     expect send("ann", "help\n").contains("\n  swap ")
