@@ -219,6 +219,12 @@ pub fn Game.make(edit self, player: Voice, move: Move) -> Outcome fails Illegal 
 // Puts a player's cards aside for the rest of the game, and draws a new hand. It isn't a move.
 pub fn Game.swap(edit self, player: Voice) fails Illegal {
   claim succeeds == may_swap(old self, player)
+
+  // On my turn, a swap that I have left is never refused.
+  claim if not (old self).is_over() and player == old @turn and (old @swaps_left)[player] > 0 {
+    succeeds
+  }
+
   claim if fails { identical(self, old self) }
 
   // Only the player's own hand and count change, and the new cards are the deck's top five.
