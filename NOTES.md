@@ -1,22 +1,7 @@
 # Notes
 
 ## Open questions
-**What should happen when the deck is too small for everyone's swaps?** Five players leave 52 cards
-after the deal. Their ten swaps would take 50, and the tune can take 38 more. Three or four players
-can empty the deck too, and then nobody could play a card and draw another (rule 4).
-
-For now, a swap is refused if the tune could need those five cards, so **with three or more players,
-a person may not get both swaps.** Two players always do, and so does one person among computers.
-In 2,000 games of each size where players swapped only when every card lost points, a swap was
-refused in none with three players, under 1% with four, and 4% with five. Where they swapped
-whenever they could, a game had about six swaps with three or four players, and five with five.
-
-To promise everyone two, something else has to give. Which would you like?
-- A bigger deck, which changes the odds even when nobody swaps.
-- Dealing played cards again. After ten swaps only two would be going round, so everyone could tell
-  what the others draw (rule 7).
-- Playing on without drawing, so that one person's swaps shrink everyone's hand. A late swap would
-  still find no cards.
+None.
 
 ## Rules that must always hold
 1. My note is judged against every note that overlaps it, and no other, even where the tune loops
@@ -41,8 +26,11 @@ To promise everyone two, something else has to give. Which would you like?
 16. A swap changes only my own hand and count, and never the tune, the scores, the turn or its
     clock.
 17. Nobody swaps more than twice in a game.
-18. Nobody else is shown the cards that I put aside or draw.
+18. Nobody else is shown the cards that I put aside or draw. Someone may later draw one that I put
+    aside, but isn't told whose it was.
 19. While I read at 1 Mbit/s or more, nobody without my key can cost me my connection or seat.
+20. On my turn, a swap that I have left is never refused. There's always a card to draw, and no card
+    is in two places.
 
 ## Other rules
 - A note that clashes is legal, and only costs points.
@@ -63,10 +51,7 @@ To promise everyone two, something else has to give. Which would you like?
 - A move or a swap that arrives once time is up still counts, if the server hasn't yet played that
   turn.
 - A swap's refusals come in this order: anything after the word, then no room, no game or another's
-  turn, then no swaps left, and last a deck that can't spare the cards.
-- The deck keeps back a card for each note that the tune could still take, if every one-beat card
-  that hasn't been played were, and two-beat cards filled the rest. One-beat cards that were put
-  aside still count, or a refusal would give them away.
+  turn, and last no swaps left.
 - A connection is closed after an hour without input, even while the server is playing its turns,
   on a line of over 256 bytes, or when more than 64 KB of output is waiting for it.
 - Output counts as waiting until the server begins to write it to the network. Notices that were

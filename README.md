@@ -119,21 +119,19 @@ On the sheet, `|` holds the note above, `z` is a rest, and a dot is yet to be wr
         4  G       |       B       third G-B
 
 ### Swapping a hand
-On your turn, before you move, `swap` puts your five cards aside, face down, for the rest of the
-game, and draws five new ones. Each deal gives you two swaps, which you may use in one turn, and
-they stay with your seat if you leave and rejoin. Everyone is told that you swapped and how many you
-have left, but not the cards.
+On your turn, before you move, `swap` draws five new cards, and then puts your old ones aside, face
+down. Each deal gives you two swaps, which you may use in one turn, and they stay with your seat if
+you leave and rejoin. Everyone is told that you swapped and how many you have left, but not the
+cards.
 
 A swap is free, and isn't a move. It's still your turn, and its clock runs on. Whether you may rest
 depends on your new cards, and the server plays from them if your time runs out. Computers never
 swap, and the server never swaps for anyone.
 
-The deck is too small for three or more people to be sure of both swaps. It keeps back as many cards
-as the tune could still take, and a swap that would need those gets
-`! The deck can't spare five cards just now.` You keep that swap, and longer notes and rests may
-free the cards for it later. At the deal, the deck can spare four swaps with two or three players,
-three with four, and two with five. Two players always have theirs, as does one person among
-computers.
+Everyone can have both swaps. When a card has to be drawn and the deck is empty, and only then, all
+the cards that lie aside are shuffled into a new deck, and nobody is told. So with three or more
+players you may draw a card that someone put aside, though never in the swap that puts it there.
+Played cards never return.
 
 ## What's proved, and what's tested
 These are proved of the game's rules, for every game:
@@ -145,14 +143,16 @@ These are proved of the game's rules, for every game:
 - Every voice sings the same tune, exactly its delay after the first.
 - No note crosses a bar line, and each beat that's been written has exactly one note or rest.
 - Until the tune is complete, the player whose turn it is has a legal move. Each move lengthens the
-  tune, and the deck never runs out, however players swap.
+  tune, and there's always a card to draw, however players swap.
 - A move is accepted just when it's that player's turn, and they hold the card and it fits, or they
   rest with no card that fits. A refused move changes nothing.
-- Each card of the deck is dealt to one place. The card that you play leaves your hand, the deck's
+- Each card of the deck is dealt to one place. The card that you play leaves the game, the deck's
   top card takes its place, and your other cards stay. A rest keeps them all.
-- A swap is accepted just when it's that player's turn, they have one left, and the deck can spare
-  the cards. Their hand becomes the deck's top five, and the old one doesn't go back in the deck.
-  The other hands, the tune, the scores and the turn stay. A refused swap changes nothing.
+- A swap is accepted just when it's that player's turn and they have one left. Their hand becomes
+  the next five cards, and the old one then goes aside. The other hands, the tune, the scores and
+  the turn stay. A refused swap changes nothing.
+- The cards that lie aside become the deck just when a draw finds it empty. No move or swap loses a
+  card, or puts one in two places.
 - Each seat is dealt two swaps. A swap uses one of its player's, and no move gives one back.
 - Another player's move never changes your hand or lowers your score.
 - The pitches that clash are those in the table above.
@@ -187,9 +187,8 @@ the cards that you draw (src/privacy.stet):
 - Leaving on another's turn, and rejoining, unless that resumes a kept game on another's turn.
 
 Moves are public, so a rest shows that none of a player's cards fitted, and the server's or a normal
-computer's choice shows that none scored more. Whether the deck can spare a swap depends on its size
-and on the one-beat cards that have been played, which are public too. The proof says nothing of how
-long an answer takes.
+computer's choice shows that none scored more. A card that you draw may be one that another player put
+aside. The proof says nothing of how long an answer takes.
 
 These are proved of computers:
 - Each move that's made for a computer is the one that its level chose. With the same luck, that
@@ -219,8 +218,7 @@ These are only tested:
   each level wins. Computers' names, and finding the one that `remove` names.
 - That each person is answered within a second when a hundred of them each play four hard computers
   on the built server.
-- How many swaps the deck can spare at the deal, and that it always has both for two players, or for
-  one person among computers.
+- That the cards that lie aside come back in a random order, and never in a game of two.
 - That a turn does end within a second of its limit, with one move even if the player's own arrives
   just then, and that a room is given the right time and limits.
 - Which games are kept, for how long, and which one closes when there are too many.

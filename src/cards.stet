@@ -24,10 +24,44 @@ const full_deck: List<Card> =
 pub type Deck = List<Card> where it.size == 77
 
 // A Fisher-Yates shuffle. `below(n)` draws a number from 0 to n - 1.
+fn shuffle(edit pile: [Card], below: fn(Int) -> Int) {
+  claim is_permutation(pile, old pile)
+
+  for last in reverse 1..pile.size { pile.swap(last, below(last + 1)) }
+}
+
 pub fn shuffled_deck(below: fn(Int) -> Int) -> Deck {
   var deck = copy full_deck
-  for last in reverse 1..deck.size { deck.swap(last, below(last + 1)) }
+  shuffle(edit deck, below)
   deck
+}
+
+// The cards that aren't in a hand or the tune. The deck's top card is its last. `aside` is shuffled
+// whenever it grows, so that it's ready to be the next deck, and drawing needs no luck.
+pub type Stock { pub readonly deck: List<Card>, pub readonly aside: List<Card> = [] }
+
+pub fn Stock.new(take deck: List<Card>) -> Stock { Stock { deck } }
+
+pub fn Stock.size(self) -> Int { @deck.size + @aside.size }
+
+// Every card, with the next to be drawn last.
+pub spec fn Stock.in_order(self) -> [Card] { @aside + @deck }
+
+// The cards that lie aside become a new deck just when the old one can't give all that are asked.
+pub fn Stock.draw(edit self, count: Size) -> List<Card> {
+  proved require count <= @size()
+  claim result.size == count and (old self).in_order() == @in_order() + result
+  claim @aside == if count <= old @deck.size { old @aside } else { [] }
+
+  if @deck.size < count { @deck = replace(edit @aside, []) + @deck }
+  @deck.split_off(@deck.size - count)
+}
+
+pub fn Stock.put_aside(edit self, hand: [Card], below: fn(Int) -> Int) {
+  claim @deck == old @deck and is_permutation(@aside, old @aside + hand)
+
+  @aside.extend(hand)
+  shuffle(edit @aside, below)
 }
 
 // The deck's cards, less one copy for each of these.

@@ -27,3 +27,14 @@ test "a shuffle keeps every card" (seed: u32) {
     expect counts == [4, 4, 2, 1]
   }
 }
+
+test "cards that are put aside are as likely to come back in any order" {
+  var rng = random.new(1), counts = [0; 10]
+  for _ in 0..1000 {
+    var stock = Stock([])
+    for hand in full_deck[1..11].chunks(5) { stock.put_aside(hand, n => rng.below(n)) }
+    counts[stock.draw(10).find(Card { pitch: :c, length: 4 }) else panic("it's lost")] += 1
+  }
+
+  expect counts.all(count => 50 <= count <= 150)
+}

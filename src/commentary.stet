@@ -15,10 +15,10 @@ pub fn rules(turn_time: Duration, keep_time: Duration) -> Text {
     On your turn, play one of your five cards and draw another. E2 is an E that lasts two beats. A
     note has to fit in what's left of the bar. If none of yours does, you rest for a beat.
 
-    Twice in a game, you may type swap before you move. Your five cards are put aside for the rest
-    of the game, and you draw five new ones. It's free, it's still your turn, and your time runs on.
-    With three or more players, a swap is refused while the tune could need the cards that it would
-    draw. Computers never swap, and the server never swaps for you.
+    Twice in a game, you may type swap before you move. You draw five new cards, and your old ones
+    are put aside. It's free, it's still your turn, and your time runs on. If the deck runs out, the
+    cards that lie aside are shuffled into a new one, but played cards never return. Computers never
+    swap, and the server never swaps for you.
 
     Your note scores against each written note that it overlaps, for each beat that they share:
       +2  third    two letters apart: C-E D-F E-G F-A G-B A-C B-D (a sixth is the same)
@@ -142,7 +142,6 @@ pub table objection(reason: Illegal) -> Str {
   :too_long      => "That note would cross the bar line."
   :has_a_note    => "You may only rest when none of your cards fits."
   :no_swaps_left => "You have no swaps left."
-  :deck_is_low   => "The deck can't spare five cards just now."
 }
 
 fn label(note: Note) -> Text {

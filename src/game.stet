@@ -1,22 +1,15 @@
 // Turns, hands and scores.
-import ./cards { Card, Deck }
+import ./cards { Card, Deck, Stock }
 import ./judge { Ruling, earnings, gain, judge, notes_score_as_they_sound }
 import ./round { Round, VoiceCount }
-import ./tune { Note, Voice, beat_count }
+import ./tune { Note, Voice }
 
 pub const hand_size = 5
 const swaps_per_game = 2
 
 pub type Move = play(Card) | rest
 
-pub type Illegal =
-  | game_is_over
-  | out_of_turn
-  | not_in_hand
-  | too_long
-  | has_a_note
-  | no_swaps_left
-  | deck_is_low
+pub type Illegal = game_is_over | out_of_turn | not_in_hand | too_long | has_a_note | no_swaps_left
 
 // A move as it was made, or as it would be.
 pub data Outcome { note: Note, rulings: List<Ruling> }
@@ -27,22 +20,14 @@ pub type Game {
   pub readonly scores: List<Int>,
   pub readonly swaps_left: List<Int>,
   hands: List<List<Card>>,
-  deck: List<Card>,
-  // How many one-beat cards haven't been played, which anyone can tell from the tune.
-  unplayed_shorts: Int,
+  stock: Stock,
 }
   claim @turn < @round.voice_count
   claim @scores.size == @round.voice_count and @hands.size == @round.voice_count
   claim @swaps_left.size == @round.voice_count and every left in @swaps_left { 0 <= left <= 2 }
   claim every hand in @hands { hand.size == hand_size }
-  claim @unplayed_shorts >= shorts_in(@deck) + @hands.sum(hand => shorts_in(hand))
-  // The deck can't run out, even if the tune takes as many notes as it can.
-  claim @deck.size >= most_notes(beat_count - @round.tune.beats_written, @unplayed_shorts)
-
-fn shorts_in(pile: [Card]) -> Int { pile.count(card => card.length == 1) }
-
-// How many notes fit in these beats, if only `shorts` of them can be shorter than two beats.
-fn most_notes(beats: Int, shorts: Int) -> Int { min(beats, (beats + shorts) / 2) }
+  // Five hands leave 52 cards, and a move uses one at most, so even the last beat has five to draw.
+  claim @stock.size() >= 52 - @round.tune.beats_written
 
 pub fn Game.new(voice_count: VoiceCount, deck: Deck, opener: Voice) -> Game {
   require opener < voice_count
@@ -52,8 +37,7 @@ pub fn Game.new(voice_count: VoiceCount, deck: Deck, opener: Voice) -> Game {
 
   // Each card of the deck goes to one place.
   claim every seat in 0..voice_count { result.hands[seat] == deck[5 * seat..5 * seat + 5] }
-  claim result.deck == deck[5 * voice_count..]
-  claim result.unplayed_shorts == deck.count(card => card.length == 1)
+  claim result.stock.deck == deck[5 * voice_count..] and result.stock.aside.is_empty()
 
   Game {
     round: Round { voice_count },
@@ -61,8 +45,7 @@ pub fn Game.new(voice_count: VoiceCount, deck: Deck, opener: Voice) -> Game {
     scores: List.filled(voice_count, 0),
     swaps_left: List.filled(voice_count, swaps_per_game),
     hands: List.filled_by(voice_count, seat => copy deck[seat * hand_size..(seat + 1) * hand_size]),
-    deck: copy deck[voice_count * hand_size..],
-    unplayed_shorts: shorts_in(deck),
+    stock: Stock(deck[voice_count * hand_size..]),
   }
 }
 
@@ -70,7 +53,7 @@ pub fn Game.is_over(self) -> Bool { @round.tune.is_complete() }
 
 pub fn Game.hand(self, player: Voice) -> [Card] { @hands[player] }
 
-// Whether two games differ only in the hands and the deck.
+// Whether two games differ only in the hands, the swaps and the stock.
 pub spec fn Game.has_same_table(self, other: Game) -> Bool {
   identical(@round, other.round) and @turn == other.turn and @scores == other.scores
 }
@@ -79,17 +62,9 @@ pub spec fn Game.has_same_hand(self, other: Game, seat: Int) -> Bool {
   @hands.get(seat) == other.hands.get(seat)
 }
 
-pub spec fn Game.has_same_top_card(self, other: Game) -> Bool { @deck.last() == other.deck.last() }
-
-// These counts follow from the moves and swaps that everyone has been told of.
-pub spec fn Game.has_same_counts(self, other: Game) -> Bool {
-  @swaps_left == other.swaps_left
-    and @deck.size == other.deck.size
-    and @unplayed_shorts == other.unplayed_shorts
-}
-
-pub spec fn Game.has_same_top_five(self, other: Game) -> Bool {
-  @deck.last_items(5) == other.deck.last_items(5)
+// Whether the next `count` cards to be drawn are the same.
+pub spec fn Game.has_same_draws(self, other: Game, count: Size) -> Bool {
+  @stock.in_order().last_items(count) == other.stock.in_order().last_items(count)
 }
 
 // Returns why a move isn't allowed, or none if it is.
@@ -125,9 +100,9 @@ spec fn is_legal(game: Game, player: Voice, move: Move) -> Bool {
 }
 
 // However many swaps there have been, a player who may play a card has one to draw.
-pub proof fn the_deck_never_runs_out(game: Game, card: Card) {
+pub proof fn there_is_always_a_card_to_draw(game: Game, card: Card) {
   require is_legal(game, game.turn, :play(card))
-  claim game.deck.size > 0
+  claim game.stock.size() > 0
 }
 
 // Says what a move would do, without making it.
@@ -167,19 +142,17 @@ pub fn Game.make(edit self, player: Voice, move: Move) -> Outcome fails Illegal 
       and @round.voice_count == old @round.voice_count
   }
 
-  // The card that's played leaves the hand, the deck's top card comes in, and the others stay.
+  // The card that's played leaves the game, the next card comes in, and the others stay.
   claim if succeeds and move is :play(card) {
     (old @hands)[player].find(card) is some(at)
-      and (old @deck).last() is some(drawn)
-      and old @deck == @deck + [drawn]
+      and (old @stock).in_order().last() is some(drawn)
+      and (old @stock).in_order() == @stock.in_order() + [drawn]
+      and @stock.aside == if (old @stock).deck.is_empty() { [] } else { (old @stock).aside }
       and @hands[player] == (old @hands)[player].with_item_at(at, drawn)
   }
 
-  claim if move is :rest { @hands == old @hands and @deck == old @deck }
+  claim if move is :rest { @hands == old @hands and @stock == old @stock }
   claim @swaps_left == old @swaps_left
-  claim if succeeds {
-    @unplayed_shorts == old @unplayed_shorts - Int(move is :play(card) and card.length == 1)
-  }
 
   // Each score moves by just what the rulings say, and that's what the voices sound like.
   claim if succeeds {
@@ -202,8 +175,7 @@ pub fn Game.make(edit self, player: Voice, move: Move) -> Outcome fails Illegal 
   outcome = @preview(player, move)
   if move is :play(card) {
     at = @hands[player].find(card) else panic("a legal card is in its player's hand")
-    @hands[player][at] = @deck.pop() else panic("the deck outlasts the tune")
-    if card.length == 1 { @unplayed_shorts -= 1 }
+    @hands[player][at] = @stock.draw(1)[0]
   }
 
   for someone in 0..@round.voice_count {
@@ -216,46 +188,40 @@ pub fn Game.make(edit self, player: Voice, move: Move) -> Outcome fails Illegal 
   outcome
 }
 
-// Puts a player's cards aside for the rest of the game, and draws a new hand. It isn't a move.
-pub fn Game.swap(edit self, player: Voice) fails Illegal {
-  claim succeeds == may_swap(old self, player)
-
+// Draws a new hand for a player, and then puts their old one aside. It isn't a move. `below(n)`
+// draws a number from 0 to n - 1.
+pub fn Game.swap(edit self, player: Voice, below: fn(Int) -> Int) fails Illegal {
   // On my turn, a swap that I have left is never refused.
-  claim if not (old self).is_over() and player == old @turn and (old @swaps_left)[player] > 0 {
-    succeeds
-  }
-
+  claim succeeds
+    == (not (old self).is_over() and player == old @turn and (old @swaps_left)[player] > 0)
   claim if fails { identical(self, old self) }
 
-  // Only the player's own hand and count change, and the new cards are the deck's top five.
-  claim @has_same_table(old self) and @unplayed_shorts == old @unplayed_shorts
+  // Only the player's own hand and count change.
+  claim @has_same_table(old self)
   claim if succeeds {
-    old @deck == @deck + @hands[player]
-      and @hands == (old @hands).with_item_at(player, @hands[player])
+    @hands == (old @hands).with_item_at(player, @hands[player])
       and @swaps_left == (old @swaps_left).with_item_at(player, (old @swaps_left)[player] - 1)
+  }
+
+  // The new cards come from the deck, and from those that lay aside only if it runs out. The old
+  // hand goes aside afterwards, so no card is lost or doubled, and none comes straight back.
+  claim if succeeds and (old @stock).deck.size >= 5 {
+    (old @stock).deck == @stock.deck + @hands[player]
+      and is_permutation(@stock.aside, (old @stock).aside + (old @hands)[player])
+  }
+
+  claim if succeeds and (old @stock).deck.size < 5 {
+    (old @stock).in_order() == @stock.deck + @hands[player]
+      and is_permutation(@stock.aside, (old @hands)[player])
   }
 
   if @is_over() { fail Illegal.game_is_over }
   if player != @turn { fail Illegal.out_of_turn }
   if @swaps_left[player] == 0 { fail Illegal.no_swaps_left }
 
-  // Three players or more have enough swaps to take the cards that the tune needs.
-  needed = most_notes(beat_count - @round.tune.beats_written, @unplayed_shorts)
-  if @deck.size - hand_size < needed { fail Illegal.deck_is_low }
-
-  @hands[player] = @deck.split_off(@deck.size - hand_size)
+  old_hand = replace(edit @hands[player], @stock.draw(hand_size))
+  @stock.put_aside(old_hand, below)
   @swaps_left[player] -= 1
-}
-
-// The cards that stay in the deck have to cover the beats that are left, either one beat at a time,
-// or with every one-beat card and then two beats at a time.
-spec fn may_swap(game: Game, player: Voice) -> Bool {
-  beats = 48 - game.round.tune.beats_written
-  kept = game.deck.size - 5
-  beats > 0
-    and player == game.turn
-    and game.swaps_left[player] > 0
-    and (kept >= beats or 2 * kept + 1 >= beats + game.unplayed_shorts)
 }
 
 // The move that scores most at once, for the player whose turn it is.

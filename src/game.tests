@@ -63,19 +63,9 @@ test "no card is lost or doubled in a game" (voice_count: VoiceCount, seed: u32)
   while rng.choice(game.legal_moves()) is some(move) {
     _ = game.make(game.turn, move)
     if move is :play(laid) { played.push(laid) }
-    everywhere = played + game.deck + game.hands.flat_map(hand => copy hand)
+    everywhere = played + game.stock.deck + game.hands.flat_map(hand => copy hand)
     expect everywhere.map(one => one.label()).sorted() == deck.map(one => one.label()).sorted()
   }
-}
-
-test "a tune takes 38 notes at most, and fewer as its beats and its one-beat cards are used" {
-  var rng = random.new(1)
-  expect Game(5, seeded_deck(edit rng), 0).unplayed_shorts == 28
-  expect most_notes(48, 28) == 38 and most_notes(47, 28) == 37 and most_notes(20, 28) == 20
-
-  var game = dealt(2, "E2 E2 G1 A1 B1  D2 F1 G3 A4 B4")
-  play(edit game, "G1 F1 E2")
-  expect game.unplayed_shorts == 2
 }
 
 test "a game of any legal moves ends with twelve full bars" (voice_count: VoiceCount, seed: u32) {
@@ -92,10 +82,13 @@ test "a game of any legal moves ends with twelve full bars" (voice_count: VoiceC
 
 fn labels_of(pile: [Card]) -> Text { pile.map(held => held.label()).sorted().join(" ") }
 
+// For a swap after which the order of the cards that lie aside doesn't matter.
+fn unlucky(_count: Int) -> Int { 0 }
+
 test "a swap takes the deck's top five cards, and leaves the table and the other hand alone" {
   var game = dealt(2, "C1 C2 D1 E3 G4  D2 F1 G3 A4 B4", next: "A1 A2 B2 F1 F3 E1")
   before = copy game
-  game.swap(0)
+  game.swap(0, unlucky)
   expect labels_of(game.hand(0)) == "A1 A2 B2 F1 F3" and game.hand(1) == before.hand(1)
   expect game.round == before.round and game.turn == 0 and game.scores == [0, 0]
   expect game.swaps_left == [1, 2]
@@ -106,24 +99,19 @@ test "a swap takes the deck's top five cards, and leaves the table and the other
 
 test "each player has two swaps, for their own turns" {
   var game = dealt(2, "")
-  for _ in 0..2 { game.swap(0) }
-  expect game.swap(0) fails :no_swaps_left
-  expect game.swap(1) fails :out_of_turn
+  for _ in 0..2 { game.swap(0, unlucky) }
+  expect game.swap(0, unlucky) fails :no_swaps_left
+  expect game.swap(1, unlucky) fails :out_of_turn
   play(edit game, "C4")
-  expect game.swap(0) fails :out_of_turn
-  game.swap(1)
+  expect game.swap(0, unlucky) fails :out_of_turn
+  game.swap(1, unlucky)
   play(edit game, "C4 ".repeat(11))
-  expect game.swap(0) fails :game_is_over
+  expect game.swap(0, unlucky) fails :game_is_over
 }
 
-// Swaps for the player whose turn it is, for as long as that's allowed. Returns what's put aside.
-fn Game.swap_greedily(edit self) -> List<Card> {
-  var aside = List<Card>()
-  loop {
-    hand = copy @hand(@turn)
-    @swap(@turn) catch _ { return aside }
-    aside += hand
-  }
+// Uses the swaps that are left to the player whose turn it is.
+fn Game.swap_greedily(edit self, edit rng: random.Rng) {
+  while @swaps_left[@turn] > 0 { @swap(@turn, n => rng.below(n)) }
 }
 
 // The move that uses up the deck fastest.
@@ -132,80 +120,94 @@ fn Game.shortest_move(self) -> Move {
     else panic("a player is stuck")
 }
 
-test "the deck spares just the cards that the tune can't need" {
-  (voice_count, spared) = each((2, 4), (3, 4), (4, 3), (5, 2))
-  var rng = random.new(1)
-  var game = Game(voice_count, seeded_deck(edit rng), 0)
-  for seat in 0..voice_count {
-    game.turn = seat
-    _ = game.swap_greedily()
+test "the tenth swap draws the deck's last three cards, and two that were put aside before it" (
+  seed: u32,
+) {
+  var rng = random.new(seed), sizes = List<Int>()
+  var game = dealt(5, "", others: "C1", next: "D1 ".repeat(44) + "G4 E1 E1 E1 E1  A1 A2 A3")
+  for _ in 0..4 {
+    game.swap_greedily(edit rng)
+    play(edit game, "D1")
+    sizes.push(game.stock.deck.size)
   }
 
-  expect game.swaps_left.sum(left => 2 - left) == spared
+  expect sizes == [41, 30, 19, 8]
+  game.swap(4, n => rng.below(n))
+  expect labels_of(game.hand(4)) == "E1 E1 E1 E1 G4"
+  expect game.stock.deck.size == 3 and game.stock.aside.size == 45
+
+  game.swap(4, n => rng.below(n))
+  expect labels_of(game.hand(4)) is "A1 A2 A3 C1 C1" | "A1 A2 A3 C1 D1" | "A1 A2 A3 D1 D1"
+  expect game.stock.deck.size == 43 and labels_of(game.stock.aside) == "E1 E1 E1 E1 G4"
+  expect game.swap(4, unlucky) fails :no_swaps_left
 }
 
-test "a swap that the deck can't spare costs nothing, and may be made later" {
-  // As in the real deck, 28 cards have one beat.
-  var game = dealt(5, "C1 C1 C1 C1 C1  C4 C1 C1 C1 C1  C4 C1 C1 C1 C1", next: "C1 ".repeat(15))
-  for _ in 0..2 { game.swap(0) }
-  expect game.swap(0) fails :no_swaps_left
+test "there are cards for both swaps on the last beat, even if every note has had one beat" {
+  var game = dealt(5, "", others: "C1"), rng = random.new(1)
+  play(edit game, "C1 ".repeat(47))
+  game.swap_greedily(edit rng)
   play(edit game, "C1")
-  expect game.swap(1) fails :deck_is_low
-  expect game.swaps_left == [0, 2, 2, 2, 2]
-
-  play(edit game, "C1 C1 rest C4 C1")
-  game.swap(1)
+  expect game.is_over() and game.stock.size() == 4
 }
 
-test "the tune can take all 38 cards that the deck kept back" {
-  // The first player puts aside ten long cards, and the tune gets all 28 that have one beat.
-  var game = dealt(5, "C4 ".repeat(5) + "C1 ".repeat(20), "C2", "C4 ".repeat(5) + "C1 ".repeat(8))
-  _ = game.swap_greedily()
-  while not game.is_over() { _ = game.make(game.turn, game.shortest_move()) }
-  expect game.round.tune.notes.size == 38 and game.deck.size == 4
+// Where the cards are, as the ticket tells it. The order of the deck is left out.
+data Piles { deck: List<Card>, aside: List<Card> = [], has_reshuffled: Bool = false }
+
+fn take_out(edit pile: List<Card>, taken: [Card]) {
+  for one in taken {
+    _ = pile.remove(pile.find(one) else panic("{one.label()} isn't there"))
+  }
 }
 
-test "however greedily players swap, the tune is finished and no card is dealt twice" (
-  voice_count: VoiceCount,
-  seed: u32,
-) {
-  var rng = random.new(seed), gone = List<Card>(), swaps = List.filled(voice_count, 0)
-  deck = seeded_deck(edit rng)
-  var game = Game(voice_count, deck, rng.below(voice_count))
-  while not game.is_over() {
-    aside = game.swap_greedily()
-    gone += aside
-    swaps[game.turn] += aside.size / 5
-
-    move = game.shortest_move()
-    _ = game.make(game.turn, move)
-    if move is :play(laid) { gone.push(laid) }
-    expect labels_of(gone + game.deck + game.hands.flat_map(hand => copy hand)) == labels_of(deck)
+fn Piles.draw(edit self, take drawn: List<Card>) {
+  if drawn.size > @deck.size {
+    take_out(edit drawn, @deck)
+    self = Piles { deck: @aside, has_reshuffled: true }
   }
 
-  expect swaps.all(count => if voice_count == 2 { count == 2 } else { count <= 2 })
+  take_out(edit @deck, drawn)
 }
 
-test "one person among computers has both swaps, whenever they ask" (
+test "whenever players swap, each has two, and cards come back only once the deck is empty" (
   voice_count: VoiceCount,
   seed: u32,
 ) {
-  var rng = random.new(seed)
-  var game = Game(voice_count, seeded_deck(edit rng), rng.below(voice_count))
+  var rng = random.new(seed), played = List<Card>()
+  deck = seeded_deck(edit rng)
+  patience = each(1, 3, 8)
+  var game = Game(voice_count, deck, rng.below(voice_count))
+  var piles = Piles { deck: deck[5 * voice_count..] }, swaps = List.filled(voice_count, 0)
   while not game.is_over() {
-    if game.turn == 0 {
-      var trial = copy game
-      _ = trial.swap_greedily()
-      expect trial.swaps_left[0] == 0
-      if game.swaps_left[0] > 0 and rng.below(4) == 0 { game.swap(0) }
+    seat = game.turn
+    var hand = copy game.hand(seat)
+    if swaps[seat] < 2 and rng.below(patience) == 0 {
+      game.swap(seat, n => rng.below(n))
+      swaps[seat] += 1
+      piles.draw(game.hand(seat))
+      piles.aside += hand
+    } else {
+      if swaps[seat] == 2 { expect game.swap(seat, unlucky) fails :no_swaps_left }
+      move = game.shortest_move()
+      _ = game.make(seat, move)
+      :play(laid) = move else continue
+
+      played.push(laid)
+      take_out(edit hand, [laid])
+      var drawn = copy game.hand(seat)
+      take_out(edit drawn, hand)
+      piles.draw(drawn)
     }
 
-    _ = game.make(game.turn, game.shortest_move())
+    expect labels_of(game.stock.deck) == labels_of(piles.deck)
+    expect labels_of(game.stock.aside) == labels_of(piles.aside)
+    expect labels_of(played + piles.deck + piles.aside + game.hands.join([])) == labels_of(deck)
   }
+
+  expect voice_count > 2 or not piles.has_reshuffled
 }
 
-// Swaps every hand but one for the cards that `hand_of` gives, and changes the deck below its top
-// `kept` cards.
+// Swaps every hand but one for the cards that `hand_of` gives, and changes all but the next
+// `kept` cards to be drawn.
 pub fn disguise(
   edit state: Game,
   shown: Voice?,
@@ -217,6 +219,8 @@ pub fn disguise(
     if seat != shown { state.hands[seat] = hand_of(seat) }
   }
 
+  var pile = state.stock.aside + state.stock.deck
   others = seeded_deck(edit rng)
-  for at in 0..state.deck.size - kept { state.deck[at] = others[at] }
+  for at in 0..pile.size - kept { pile[at] = others[at] }
+  state.stock = Stock(pile)
 }

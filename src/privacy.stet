@@ -46,7 +46,7 @@ spec fn sound_alike(one: [Message], other: [Message], viewer: ClientId) -> Bool 
 }
 
 spec fn draw_alike(one: Room, other: Room) -> Bool {
-  if one.game is some(first) and other.game is some(second) { first.has_same_top_card(second) }
+  if one.game is some(first) and other.game is some(second) { first.has_same_draws(second, 1) }
 }
 
 type Reply = accepted(List<Message>) | refused(Refusal)
@@ -143,7 +143,7 @@ pub fn swapping_keeps_secrets(
 ) -> ProofOnly<Bool> fails nothing {
   proved require look_alike(one, other, viewer), one.members.get(seat)?.client == client
   proved require if one.game is some(a) and other.game is some(b) {
-    a.has_same_counts(b) and (client != viewer or a.has_same_top_five(b))
+    a.swaps_left == b.swaps_left and (client != viewer or a.has_same_draws(b, 5))
   }
 
   claim result

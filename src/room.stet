@@ -288,7 +288,7 @@ pub fn Room.act(edit self, client: ClientId, action: Action, now: MonotonicTime)
   claim before Room.make(room, seat, move) { room.is_own_choice_for_a_computer(seat, move) }
 
   // A hand is only swapped when its own player asks, and then once, and with no move.
-  claim before Game.swap(_, seat) { action is :swap and (old @members)[seat].client == client }
+  claim before Game.swap(_, seat, _) { action is :swap and (old @members)[seat].client == client }
   claim Game.swap.calls.size <= 1
   claim if action is :swap { Room.make never called }
   claim if succeeds and action is :swap {
@@ -444,7 +444,7 @@ fn Room.swap(edit self, seat: Voice, client: ClientId) -> List<Message> fails Re
   }
 
   edit state = @game else fail no_game()
-  state.swap(seat) catch reason { fail refused(reason) }
+  state.swap(seat, n => Random.below(n)) catch reason { fail refused(reason) }
   @announce_swap(@current_game(), seat, client)
 }
 

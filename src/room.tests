@@ -284,6 +284,15 @@ test "whether a player may rest depends on the cards that they swapped for" {
   }
 }
 
+// Ten cards can be ordered in about 2^21.8 ways.
+test "a swap draws enough unpredictable bits for any order of the cards that lie aside" {
+  var attic = room_with(dealt(2, ""))
+  _ = attic.act(0, :swap, noon)
+  before = random_bits_drawn()
+  _ = attic.act(0, :swap, noon)
+  expect random_bits_drawn() - before >= 21.7
+}
+
 test "when time runs out after a swap, the server plays from the new cards" {
   var attic = room_with(dealt(2, "C1 C2 D1 E3 G4", next: "A2 A2 A2 A2 A2"))
   _ = attic.act(0, :swap, noon)

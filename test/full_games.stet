@@ -10,11 +10,6 @@ import server/listener
 const room_count = 100
 const seats = 5
 
-const swap_refusals: List<Text> = [
-  "! You have no swaps left.",
-  "! The deck can't spare five cards just now.",
-]
-
 fn main() {
   program = Env.get("PROGRAM") else panic("PROGRAM isn't set")
   port = settings.port("PORT") else panic("PORT isn't set")
@@ -50,7 +45,7 @@ fn play(port: net.Port, player: Int, tries_swaps: Bool) -> Text {
   var hand = "", swap_count = 0
   loop {
     line = connection.read_line(256).utf8_lossy()
-    if tries_swaps and swap_refusals.has(line) {
+    if tries_swaps and line == "! You have no swaps left." {
       connection.send(first_move(hand))
       continue
     }
@@ -68,7 +63,7 @@ fn play(port: net.Port, player: Int, tries_swaps: Bool) -> Text {
     }
   }
 
-  if tries_swaps and swap_count < 2 { panic("a game had only {swap_count} swaps") }
+  if tries_swaps and swap_count != 2 * seats { panic("a game had {swap_count} swaps") }
 
   var finale = ""
   while not finale.ends_with("play again.\n") {
