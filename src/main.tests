@@ -249,6 +249,8 @@ test "a player comes back to their own hand with their key, and nobody else does
   })
 }
 
+const moved = "Your seat has moved to another connection.\n"
+
 test "when connections claim one seat at once, just one of them is left in it" with scenarios {
   with_server(() => {
     screens = start_game(pair)
@@ -256,7 +258,6 @@ test "when connections claim one seat at once, just one of them is left in it" w
     heard =
       simulate(only: [], () => tasks.map(claimants, name => send(name, rejoin_line(screens[0]))))
 
-    moved = "Your seat has moved to another connection.\n"
     expect receive("ann") == moved
     expect List
         .filled_by(3, i => heard[i] + receive(claimants[i]))
@@ -1131,5 +1132,53 @@ test "a player who sends leave and rejoin together is told of a move that's made
 
     expect screen.count("{second.name} is back.\n") == 20
     expect movers_in(screen).first() == first.name
+  })
+}
+
+test "a player whose connection dies before the deal gets in with the key from joining"
+    with scenarios {
+  with_server(() => {
+    welcome = join("ann")
+    expect welcome.starts_with(
+      "ann joins. In attic: ann.\nIf you're cut off, come back with: rejoin attic "
+    )
+    expect welcome.lines().size == 2
+    _ = join("bob")
+    expect receive("ann") == "bob joins. In attic: ann, bob.\n"
+    _ = send("bob", "start\n")
+
+    _ = receive("new")
+    screen = send("new", rejoin_line(welcome))
+    expect screen == "ann is back.\nScores: ann 0, bob 0.\n" + send("new", "hand\n")
+  })
+}
+
+// Sends ann's key on a new connection while there's no game, and she and bob are in the attic.
+fn move_seat(key: Str, from: Str, to: Str) {
+  _ = receive(to)
+  expect send(to, key) == "ann is back. In attic: ann, bob.\n"
+  expect receive("bob") == "ann is back. In attic: ann, bob.\n"
+  reply = write_bytes(from, "", 1s)
+  expect reply.bytes() == moved and reply.is_closed()
+}
+
+test "a key moves its seat before a game and after it, and the seat keeps its place"
+    with scenarios {
+  with_server(() => {
+    key = rejoin_line(join("ann"))
+    _ = join("bob")
+    _ = receive("ann")
+    move_seat(key, "ann", "second")
+    _ = receive("cy")
+    expect send("cy", "rejoin attic {"0".repeat(32)}\n") == no_seat
+
+    names: List<Text> = ["second", "bob"]
+    var screens = say(names, 1, "start")
+    expect screens[0].contains("ann's voice leads.") and rejoin_line(screens[0]) == key
+    while whose_turn(screens) is some(seat) {
+      screens = say(names, seat, first_legal_move(screens[seat]))
+    }
+
+    move_seat(key, "second", "third")
   })
 }
