@@ -331,6 +331,30 @@ test "a swap is made only by its player, twice at most, and changes nothing else
   }
 }
 
+test "whoever has a seat knows its key, which opens it, and nobody else is shown it" (seed: u32) {
+  var state = Lobby { limits }, rng = random.new(seed), known = Set<(ClientId, Text)>()
+  for _ in 0..each(3, 7) { _ = state.connect() }
+  for now in step_times(edit rng) {
+    step = state.any_step(now, edit rng)
+    if step.event is :send(:rejoin(_, key)) { known.add((step.client, key)) }
+    heard = state.take_step(step)
+    for name in state.rooms.keys() {
+      for key in keys_in(state.rooms.at(name)) {
+        expect state.key_works(name, key, now)
+        for id, text in heard {
+          if not text.contains(key) { continue }
+          expect key_of(state.rooms.at(name), id) == key
+          known.add((id, key))
+        }
+      }
+
+      for id in clients_in(state.rooms.at(name)) {
+        expect key_of(state.rooms.at(name), id) is some(key) and known.has((id, key))
+      }
+    }
+  }
+}
+
 // Whether a new connection that sent this key would get its seat.
 fn Lobby.key_works(self, name: Name, key: Str, now: MonotonicTime) -> Bool {
   var trial = copy self

@@ -212,7 +212,8 @@ pub fn Room.rejoin(
   key: Str,
   now: MonotonicTime,
 ) -> (List<Message>, ClientId?) fails Refusal {
-  claim succeeds == (old @game is not none and (old @members).any(member => member.key == key))
+  // While I have a seat, its key opens it.
+  claim succeeds == (old @members).any(member => member.key == key)
   claim never uses Game.swap
 
   // The game and its clock stay as they were, unless it was being kept.
