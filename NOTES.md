@@ -31,6 +31,7 @@ None.
 19. While I read at 1 Mbit/s or more, nobody without my key can cost me my connection or seat.
 20. On my turn, a swap that I have left is never refused. There's always a card to draw, and no card
     is in two places.
+21. While I have a seat, its key opens it, and nobody else is shown that key.
 
 ## Other rules
 - A note that clashes is legal, and only costs points.
@@ -40,8 +41,6 @@ None.
   points are still that player's, and their seat is freed when the game ends.
 - A player who goes in any way but `leave` or `quit` is cut off, even if it was the server that
   closed their connection.
-- A key works even if the seat still has a connection, which is then closed. It lasts as long as its
-  player stays in the room, but only lets them back in while a game is on or kept.
 - Who plays first is drawn at random, and turns then go in the order that players joined. Players
   who tie share the win.
 - The deck has 77 cards. Each of the seven pitches of C major has four of one beat, four of two, two

@@ -27,8 +27,16 @@ that's hard to guess.
 | `hand` | Shows your cards, and whose turn it is |
 | `sheet` | Shows the voices in columns, with every chord and clash |
 | `leave`, `quit` | Leaves the room, or hangs up. During a game, the server then plays your cards |
-| `rejoin ROOM KEY` | Takes your seat back, with the key that came with your cards |
+| `rejoin ROOM KEY` | Takes your seat back, with the key that you were given on joining |
 | `rules`, `help` | Explains the game, or lists the commands |
+
+### Your key
+When you join, you alone are told `If you're cut off, come back with: rejoin attic KEY`, and each
+deal repeats that line. The key opens your seat for as long as you have it, in a game or between
+games. If the seat still has a connection, that one is closed, and the seat keeps its place.
+
+A seat is freed when its player goes between games, even by being cut off, or is away at the end of
+one. Its key then opens nothing.
 
 ### Computers
 Between games, any person in a room may add or remove a computer. It takes the next seat, counts
@@ -173,11 +181,12 @@ These are proved of a room:
 - A turn's clock starts at the deal, after a move, and when a kept game resumes. A swap, a
   question, a refusal, leaving on another's turn and rejoining don't restart it while anyone is
   connected.
-- During a game, a seat's key gives you that seat, and any other key is refused. The game and the
-  other seats stay as they were, except that a kept game moves on if it resumes on another's turn.
+- Whoever joins gets the next seat, and is told its key.
+- In a game or between games, a seat's key gives you that seat, and any other key is refused. The
+  game and the other seats stay as they were, except that a kept game moves on if it resumes on
+  another's turn.
 
-What's proved of people's seats stops when the game ends. That those who are connected still have
-theirs afterwards is only tested.
+That those who are connected keep their seats and keys when a game ends is only tested.
 
 These are proved to give away nothing of another player's cards or key, and nothing of the deck but
 the cards that you draw (src/privacy.stet):

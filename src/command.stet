@@ -44,7 +44,7 @@ pub const help = """
     hand             show your cards, and whose turn it is
     sheet            show the voices in columns, with every chord and clash
     leave            leave the room
-    rejoin ROOM KEY  take your seat back, with the key that came with your cards
+    rejoin ROOM KEY  take your seat back, with the key that you were given on joining
     rules            explain the game
     help             show this list
     quit             hang up

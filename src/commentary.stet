@@ -34,9 +34,12 @@ pub fn rules(turn_time: Duration, keep_time: Duration) -> Text {
     Each turn has {seconds(turn_time)}. When your time is up, the server makes that one move for
     you, with the card that scores most, and you keep your seat.
 
-    If you're cut off, the server plays your cards until you rejoin with your key. If everyone has
-    gone, the game is kept as it stands for {seconds(keep_time)}, and any of its keys resumes it.
-    It isn't kept if you all went by leave or quit.
+    You're given a key when you join. It moves your seat to a new connection, even between games.
+    Your seat is freed if you go between games, or are away at the end of one.
+
+    If you're cut off in a game, the server plays your cards until you rejoin with your key. If
+    everyone has gone, the game is kept as it stands for {seconds(keep_time)}, and any of its keys
+    resumes it. It isn't kept if you all went by leave or quit.
 
     Between games, add seats a computer and remove sends one away. A computer moves at once, and
     sees no cards but its own. An easy one plays any card that fits, a normal one plays the card

@@ -414,8 +414,9 @@ test "nothing that a client is sent depends on the deck, or on another player's 
         disguise(edit twin.rooms.at_to_edit(name), own_key, draws, text, edit rng)
       }
 
-      // A new key is different too. The deal has a test of its own, in room.tests.
-      if step.event is not :send(:act(:start)) { twin_step.seed = rng.next() }
+      // Another's new key is different too. The deal has a test of its own, in room.tests.
+      joins = viewer == step.client and step.event is :send(:join(_, _))
+      if not joins and step.event is not :send(:act(:start)) { twin_step.seed = rng.next() }
       if step.event is :send(:rejoin(name, key)) {
         twin_step.event = :send(:rejoin(name, disguised_key(key, own_key)))
       }

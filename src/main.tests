@@ -19,9 +19,20 @@ fn send(connection: Str, text: Str) -> Text {
 fn receive(connection: Str) -> Text { send(connection, "") }
 
 // Connects a player to the attic, on a connection that has their name.
-fn join(name: Str) -> Text {
+fn join_for_key(name: Str) -> Text {
   _ = receive(name)
   send(name, "join attic {name}\n")
+}
+
+// The same, but leaves out the line that has their key.
+fn join(name: Str) -> Text { without_key(join_for_key(name), "attic") }
+
+fn without_key(reply: Str, room: Str) -> Text {
+  if reply.starts_with("!") { return reply }
+  (before, rest) = reply.cut_text("If you're cut off, come back with: rejoin {room} ")
+  (key, after) = (rest else panic("there's no key")).cut('\n')
+  expect key.size == 32 and after is not none
+  before + (after else "")
 }
 
 // Starts a game, and returns what each player is told.
@@ -61,7 +72,7 @@ const pair: List<Text> = ["ann", "bob"]
 test "players in a room hear who comes and goes, and those in another don't" with scenarios {
   with_server(() => {
     expect receive("cy").starts_with("A ROUND AGAINST ITSELF\n")
-    expect send("cy", "join cellar cy\r\n") == "cy joins. In cellar: cy.\n"
+    expect without_key(send("cy", "join cellar cy\r\n"), "cellar") == "cy joins. In cellar: cy.\n"
     expect join("ann") == "ann joins. In attic: ann.\n"
     expect join("bob") == "bob joins. In attic: ann, bob.\n"
     expect receive("ann") == "bob joins. In attic: ann, bob.\n"
@@ -267,8 +278,7 @@ test "when connections claim one seat at once, just one of them is left in it" w
   })
 }
 
-test "a key lasts into the next game, but not between games or after its seat is freed"
-    with scenarios {
+test "a key lasts into the next game, but not after its seat is freed" with scenarios {
   names: List<Text> = ["ann", "bob", "cy"]
   with_server(() => {
     keys = start_game(names).map(screen => rejoin_line(screen))
@@ -278,7 +288,7 @@ test "a key lasts into the next game, but not between games or after its seat is
       screens = say(pair, seat, first_legal_move(screens[seat]))
     }
 
-    for key in keys { expect send("cy", key) == no_seat }
+    expect send("cy", keys[2]) == no_seat
     _ = say(pair, 0, "start")
     expect send("cy", keys[2]) == no_seat
     expect send("cy", keys[1]).starts_with("bob is back.\n")
@@ -1138,7 +1148,7 @@ test "a player who sends leave and rejoin together is told of a move that's made
 test "a player whose connection dies before the deal gets in with the key from joining"
     with scenarios {
   with_server(() => {
-    welcome = join("ann")
+    welcome = join_for_key("ann")
     expect welcome.starts_with(
       "ann joins. In attic: ann.\nIf you're cut off, come back with: rejoin attic "
     )
@@ -1165,7 +1175,7 @@ fn move_seat(key: Str, from: Str, to: Str) {
 test "a key moves its seat before a game and after it, and the seat keeps its place"
     with scenarios {
   with_server(() => {
-    key = rejoin_line(join("ann"))
+    key = rejoin_line(join_for_key("ann"))
     _ = join("bob")
     _ = receive("ann")
     move_seat(key, "ann", "second")
@@ -1180,5 +1190,42 @@ test "a key moves its seat before a game and after it, and the seat keeps its pl
     }
 
     move_seat(key, "second", "third")
+  })
+}
+
+test "a seat that's left between games is freed, and its key opens nothing" with scenarios {
+  way = each("leave", "quit", "drop")
+  with_server(() => {
+    key = rejoin_line(join_for_key("ann"))
+    _ = join("bob")
+    if way == "drop" { close("ann") } else { _ = send("ann", "{way}\n") }
+    _ = receive("new")
+    expect send("new", key) == no_seat
+    expect rejoin_line(send("new", "join attic ann\n")) != key
+    _ = receive("other")
+    expect send("other", key) == no_seat
+  })
+}
+
+test "a key that's sent twice as the cards are dealt leaves one connection with the hand"
+    with scenarios {
+  with_server(() => {
+    key = rejoin_line(join_for_key("ann"))
+    _ = join("bob")
+    _ = simulate(
+      only: [],
+      () => tasks.all(() => send("x", key), () => send("y", key), () => send("bob", "start\n")),
+    )
+
+    expect receive("ann").ends_with(moved)
+    for name in ["x", "y"] { _ = receive(name) }
+    expect ["x", "y"].count(name => send(name, "hand\n").contains("Your hand: ")) == 1
+  })
+}
+
+test "help and rules tell of keys" with scenarios {
+  with_server(() => {
+    expect send("ann", "help\n").contains("the key that you were given on joining")
+    expect send("ann", "rules\n").contains("You're given a key when you join.")
   })
 }

@@ -246,6 +246,7 @@ pub fn rejoining_keeps_secrets(
   proof_only(replies_sound_alike(first, second, client, viewer))
 }
 
+// A viewer who joins is told a new key, so that has to be the same in both rooms.
 pub fn joining_keeps_secrets(
   edit one: Room,
   edit other: Room,
@@ -263,7 +264,10 @@ pub fn joining_keeps_secrets(
   prove one.members.map(member => member.listing()) == other.members.map(member => member.listing())
   prove one.members.filter_map(member => member.client)
     == other.members.filter_map(member => member.client)
-  proof_only(first == second)
+
+  if first is :refused(_) or second is :refused(_) { return proof_only(first == second) }
+  has_other_key = client == viewer and one.members.last()?.key != other.members.last()?.key
+  proof_only(has_other_key or replies_sound_alike(first, second, client, viewer))
 }
 
 pub fn adding_keeps_secrets(

@@ -20,7 +20,7 @@ pub data Message { to: ClientId, text: Text, is_notice: Bool = false }
 // A player goes by choice if they type leave or quit, and is cut off if they go in any other way.
 pub type Departure = by_choice | cut_off
 
-// A person has no `client` if they've left in the middle of a game, and `key` lets them back in.
+// A person has no `client` if they've left in the middle of a game. `key` opens their seat.
 // A computer has a `level`, and never a client or a key.
 data Member {
   name: Name,
@@ -89,7 +89,18 @@ fn Room.turn_time(self) -> Duration? {
 }
 
 pub fn Room.join(edit self, client: ClientId, take name: Name) -> List<Message> fails Refusal {
-  @admit(Member { name, client, key: codec.hex(Random.bytes(16)) })
+  // The newcomer takes the next seat, and is told its key at once.
+  claim if succeeds {
+    @members.last() is some(added)
+      and @members == old @members + [added]
+      and added.client == client
+      and added.key is some(own)
+      and result.last() == @key_message(client, own)
+  }
+
+  key = codec.hex(Random.bytes(16))
+  news = @admit(Member { name, client, key })
+  news + [@key_message(client, key)]
 }
 
 pub fn Room.add_computer(edit self, level: Level) -> List<Message> fails Refusal {
@@ -204,8 +215,8 @@ pub fn Room.leave(
   if @game?.turn == seat { notice + @carry_on(now) } else { notice }
 }
 
-// Gives a seat in the current game to whoever has its key. The server may not yet have noticed that
-// the player's old connection is dead, so this also returns any client that held the seat.
+// Gives a seat to whoever has its key. The server may not yet have noticed that the player's old
+// connection is dead, so this also returns any client that held the seat.
 pub fn Room.rejoin(
   edit self,
   client: ClientId,
@@ -239,14 +250,14 @@ pub fn Room.rejoin(
       and result.0 == @welcome_back(state, own, client)
   }
 
-  // Until the game ends, no seat changes hands but the one that has this key.
-  claim if fails or @game is not none {
+  // Unless this ends a game, no seat changes hands but the one that has this key.
+  claim if fails or old @game is none or @game is not none {
     @members.size == old @members.size
       and every seat, member in old @members { member.key == key or @members[seat] == member }
   }
 
   // The client gets that seat, and the key stays as it was.
-  claim if succeeds and @game is not none {
+  claim if succeeds and (old @game is none or @game is not none) {
     any seat, member in old @members {
       member.key == key
         and @members[seat] == Member { ..member, client }
@@ -254,7 +265,6 @@ pub fn Room.rejoin(
     }
   }
 
-  state = @game else fail no_such_seat()
   seat = @members.find_where(
     member => member.key is some(own) and sha256.constant_time_eq(own, key)
   ) else fail no_such_seat()
@@ -262,6 +272,7 @@ pub fn Room.rejoin(
   was_kept = @is_deserted()
   if was_kept { @waiting_since = now }
   displaced = replace(edit @members[seat].client, client)
+  state = @game else return (@welcome_back_between_games(seat), displaced)
   welcome = @welcome_back(state, seat, client)
   (if was_kept and state.turn != seat { welcome + @carry_on(now) } else { welcome }, displaced)
 }
@@ -270,6 +281,10 @@ fn Room.welcome_back(self, state: Game, seat: Voice, client: ClientId) -> List<M
   news = @notices("{@members[seat].name} is back.\n")
   view = commentary.scores(state, @names()) + commentary.view(state, @names(), seat)
   news + [Message { to: client, text: view }]
+}
+
+fn Room.welcome_back_between_games(self, seat: Voice) -> List<Message> {
+  @notices("{@members[seat].name} is back. {@roll_call()}")
 }
 
 pub fn no_such_seat() -> Refusal {
@@ -383,7 +398,7 @@ fn Room.start(edit self, now: MonotonicTime) -> List<Message> fails Refusal {
   @begin(Game(voice_count, deck, Random.below(voice_count)), now)
 }
 
-// Announces a game that has just been dealt, and gives each player their key.
+// Announces a game that has just been dealt, and reminds each player of their key.
 fn Room.begin(edit self, take state: Game, now: MonotonicTime) -> List<Message> {
   require state.round.voice_count == @members.size
 
@@ -413,10 +428,11 @@ fn Room.begin(edit self, take state: Game, now: MonotonicTime) -> List<Message> 
 fn Room.key_messages(self) -> List<Message> {
   claim result.map(message => message.to) == @members.filter_map(member => member.client)
 
-  @members.filter_map(member => Message {
-    to: try member.client,
-    text: "If you're cut off, come back with: rejoin {@name} {try member.key}\n",
-  })
+  @members.filter_map(member => @key_message(try member.client, try member.key))
+}
+
+fn Room.key_message(self, client: ClientId, key: Str) -> Message {
+  Message { to: client, text: "If you're cut off, come back with: rejoin {@name} {key}\n" }
 }
 
 // Makes a move, and tells everyone how it was judged.

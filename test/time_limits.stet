@@ -62,6 +62,7 @@ fn with_players<R>(
 fn drop_game(port: net.Port, room: Str) -> Text {
   with_players(port, room, ann => {
     ann.send("start\n")
+    _ = read_to(edit ann, "The cards are dealt")
     read_to(edit ann, "rejoin").replace("If you're cut off, come back with: ", "")
   })
 }
