@@ -355,6 +355,33 @@ test "whoever has a seat knows its key, which opens it, and nobody else is shown
   }
 }
 
+test "however a game ends, its result can be seen until the next deal or its room closes" (
+  seed: u32,
+) {
+  var state = busy_lobby(each(3, 7), each(false, true)), rng = random.new(seed)
+  var endings = Map<Name, Text>()
+  for now in step_times(edit rng) {
+    heard = state.take_step(state.any_step(now, edit rng))
+    endings.retain((name, _) => state.rooms.has(name) and game_in(state.rooms.at(name)) is none)
+    for id, text in heard {
+      name = state.clients.at(id).room else continue
+      if endings.has(name) { continue }
+      if text.find_bytes("The round is complete.") is some(at) { endings[name] = text[at..] }
+    }
+
+    for name in state.rooms.keys() {
+      var trial = copy state
+      step = Step { client: trial.connect(), event: :send(:rejoin(name, "0")), seed: 0, now }
+      expect trial.take_step(step)[step.client].contains("game is over") == endings.has(name)
+
+      for client in clients_in(state.rooms.at(name)) {
+        answer = trial.take_step(Step { ..step, client, event: :send(:act(:sheet)) })[client]
+        expect endings.get(name) == if answer.contains("is complete") { some(answer) } else { none }
+      }
+    }
+  }
+}
+
 // Whether a new connection that sent this key would get its seat.
 fn Lobby.key_works(self, name: Name, key: Str, now: MonotonicTime) -> Bool {
   var trial = copy self
