@@ -25,7 +25,7 @@ that's hard to guess.
 | `rest` | Is silent for a beat, when none of your cards fits |
 | `swap` | On your turn, trades your five cards for new ones, twice in a game |
 | `hand` | Shows your cards, and whose turn it is |
-| `sheet` | Shows the voices in columns, with every chord and clash |
+| `sheet` | Shows the voices in columns, with every chord and clash, or between games the last result |
 | `leave`, `quit` | Leaves the room, or hangs up. During a game, the server then plays your cards |
 | `rejoin ROOM KEY` | Takes your seat back, with the key that you were given on joining |
 | `rules`, `help` | Explains the game, or lists the commands |
@@ -37,6 +37,12 @@ games. If the seat still has a connection, that one is closed, and the seat keep
 
 A seat is freed when its player goes between games, even by being cut off, or is away at the end of
 one. Its key then opens nothing.
+
+### If you missed the end
+Between games, `sheet` shows anyone in the room the end of its last game, just as it was shown then.
+While a room has that to show, a key that opens no seat there gets
+`! That room's game is over. Join it, and type sheet for the result.` The result goes at the next
+deal, or when the room closes.
 
 ### Computers
 Between games, any person in a room may add or remove a computer. It takes the next seat, counts
@@ -237,6 +243,8 @@ These are only tested:
   winners that it shows. The printed sheet is read back after every move of random games.
 - That nobody without your key can cost you your connection or seat while you read at 1 Mbit/s, and
   that only notices are left out when you're behind.
+- That `sheet` shows the last game's result until the next deal or the room's closing, and which
+  refusal a wrong key gets.
 - That a command never changes anything without being answered, even as its connection is closing.
 - Reading commands, keeping each client in one room and one seat, and dropped connections, including
   players who act at the same time, and a hundred five-player games at once on the built server,

@@ -42,7 +42,7 @@ pub const help = """
     rest             be silent for a beat, when none of your cards fits
     swap             trade your five cards for new ones before you move, twice in a game
     hand             show your cards, and whose turn it is
-    sheet            show the voices in columns, with every chord and clash
+    sheet            show the voices, chords and clashes, or between games the last result
     leave            leave the room
     rejoin ROOM KEY  take your seat back, with the key that you were given on joining
     rules            explain the game

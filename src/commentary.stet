@@ -29,7 +29,8 @@ pub fn rules(turn_time: Duration, keep_time: Duration) -> Text {
     the pair is yours. The last bars also meet the first ones, where the tune loops.
 
     Each note is a trap too: what another player later loses by clashing with it is paid to you.
-    When the last bar is full, the highest score wins.
+    When the last bar is full, the highest score wins. Until the next deal, sheet shows the result
+    to anyone in the room.
 
     Each turn has {seconds(turn_time)}. When your time is up, the server makes that one move for
     you, with the card that scores most, and you keep your seat.

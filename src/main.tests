@@ -288,7 +288,7 @@ test "a key lasts into the next game, but not after its seat is freed" with scen
       screens = say(pair, seat, first_legal_move(screens[seat]))
     }
 
-    expect send("cy", keys[2]) == no_seat
+    expect send("cy", keys[2]) == game_is_over
     _ = say(pair, 0, "start")
     expect send("cy", keys[2]) == no_seat
     expect send("cy", keys[1]).starts_with("bob is back.\n")
@@ -1223,10 +1223,13 @@ test "a key that's sent twice as the cards are dealt leaves one connection with 
   })
 }
 
-test "help and rules tell of keys" with scenarios {
+test "help and rules tell of keys and the last result" with scenarios {
   with_server(() => {
-    expect send("ann", "help\n").contains("the key that you were given on joining")
-    expect send("ann", "rules\n").contains("You're given a key when you join.")
+    help = send("ann", "help\n")
+    expect help.contains("the key that you were given on joining") and help.contains("last result")
+    rules = send("ann", "rules\n")
+    expect rules.contains("You're given a key when you join.")
+    expect rules.contains("Until the next deal, sheet shows the result")
   })
 }
 

@@ -6,11 +6,12 @@
 // that joins those, and the loop of the server's own moves, are only tested, in lobby.tests.
 part of room
 
-// The rooms have the same people, limits, tune, turn and scores, and the viewer has the same cards
-// and key in both. The viewer has one seat at most, and may have none.
+// The rooms have the same people, limits, last result, tune, turn and scores, and the viewer has
+// the same cards and key in both. The viewer has one seat at most, and may have none.
 spec fn look_alike(one: Room, other: Room, viewer: ClientId) -> Bool {
   have_same_people(one, other, viewer)
     and one.limits == other.limits
+    and one.finale == other.finale
     and if one.game is some(first) {
       other.game is some(second) and games_look_alike(first, second, one, viewer)
     } else {
@@ -174,7 +175,7 @@ pub fn carrying_on_keeps_secrets(
   proof prompts_are_alike(one, other, viewer)
   first = one.carry_on(now)
   second = other.carry_on(now)
-  proof_only(sound_alike(first, second, viewer))
+  proof_only(sound_alike(first, second, viewer) and one.finale == other.finale)
 }
 
 // When players leave on their own turn, the server's move does depend on their cards.

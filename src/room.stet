@@ -41,11 +41,13 @@ pub type Room {
   limits: TimeLimits,
   members: List<Member> = [],
   game: Game? = none,
+  finale: Text? = none,  // the end of the last game, as it was shown then
   // When the turn began or resumed. While nobody is connected, it's when the room emptied.
   waiting_since: MonotonicTime = MonotonicTime.distant_past(),
 }
   claim @members.size <= max_voices
   claim if @game is some(state) { state.round.voice_count == @members.size }
+  claim @game is none or @finale is none
   // Only a game keeps a seat for someone who has left.
   claim if @game is none {
     every member in @members { member.client is not none or member.is_computer() }
@@ -267,7 +269,7 @@ pub fn Room.rejoin(
 
   seat = @members.find_where(
     member => member.key is some(own) and sha256.constant_time_eq(own, key)
-  ) else fail no_such_seat()
+  ) else fail if @finale is none { no_such_seat() } else { game_is_over() }
 
   was_kept = @is_deserted()
   if was_kept { @waiting_since = now }
@@ -351,6 +353,7 @@ pub fn Room.act(edit self, client: ClientId, action: Action, now: MonotonicTime)
       commentary.preview(outcome, @names())
     }
     :hand => commentary.view(@current_game(), @names(), seat)
+    :sheet if @finale is some(text) => "{text.trim_start()}"
     :sheet => {
       state = @current_game()
       sheet.voices(state.round, @names()) + commentary.scores(state, @names())
@@ -412,7 +415,7 @@ fn Room.begin(edit self, take state: Game, now: MonotonicTime) -> List<Message> 
   claim if old @game is none
       and not state.is_over()
       and not (old @members)[state.turn].is_computer() {
-    identical(self, Room { ..old self, game: state, waiting_since: now })
+    identical(self, Room { ..old self, game: state, finale: none, waiting_since: now })
       and @views(state) returns _
       and result
         == @to_everyone(commentary.opening(state.round, @names(), @turn_time()))
@@ -421,6 +424,7 @@ fn Room.begin(edit self, take state: Game, now: MonotonicTime) -> List<Message> 
   }
 
   opening = commentary.opening(state.round, @names(), @turn_time())
+  @finale = none
   @game = state
   @to_everyone(opening) + @key_messages() + @carry_on(now)
 }
@@ -480,6 +484,7 @@ fn Room.carry_on(edit self, now: MonotonicTime) -> List<Message> {
   claim if not (old self).awaits_the_server() and old @game is some(state) {
     if state.is_over() {
       result == (old self).to_everyone(commentary.finale(state, (old self).names()))
+        and @finale == commentary.finale(state, (old self).names())
     } else {
       identical(self, Room { ..old self, waiting_since: now })
         and @views(state) returns _
@@ -549,8 +554,10 @@ fn Room.finish(edit self, state: Game) -> List<Message> {
     if member.is_computer() { @members.has(member) }
   }
 
-  messages = @to_everyone(commentary.finale(state, @names()))
+  finale = commentary.finale(state, @names())
+  messages = @to_everyone(finale)
   @game = none
+  @finale = finale
   @members.retain(member => member.client is not none or member.is_computer())
   messages
 }
@@ -578,6 +585,10 @@ fn Room.current_game(self) -> read Game fails Refusal { @game else fail no_game(
 fn refused(reason: Illegal) -> Refusal { Refusal { reason: commentary.objection(reason) } }
 
 fn game_is_on() -> Refusal { Refusal { reason: "That room is in the middle of a game." } }
+
+fn game_is_over() -> Refusal {
+  Refusal { reason: "That room's game is over. Join it, and type sheet for the result." }
+}
 
 fn no_game() -> Refusal {
   Refusal { reason: "There's no game yet. Type start to deal." }
