@@ -54,15 +54,15 @@ scores and wins like anyone, and moves at once. It sees no cards but its own.
 - **Hard** guesses 24 times at the cards that it can't see. For each card of its own, it plays each
   guess twice around the table, and it chooses the card that leaves it furthest ahead.
 
-This is how often each level won when every other player was normal, in 2,000 games of each size.
-Seats and openers were even, and players who tied shared the win. Chance moves each figure by a
-point or two. test/levels.stet prints these rows.
+This is how often each level won when every other player was normal, in 2,000 games of each size,
+or 12,000 with five players. Seats and openers were even, and players who tied shared the win.
+Chance moves each figure by a point or two. test/levels.stet prints these rows.
 
 | Level | 2 players | 3 players | 4 players | 5 players |
 |-|-:|-:|-:|-:|
 | easy | 2% | 3% | 3% | 3% |
-| normal | 50% | 33% | 26% | 19% |
-| hard | 66% | 40% | 28% | 25% |
+| normal | 50% | 33% | 26% | 20% |
+| hard | 66% | 40% | 28% | 23% |
 
 ### If a player doesn't move
 A turn lasts 120 seconds, or as `--turn-time SECONDS` says, from 1 to 600. When the time is up, the

@@ -5,8 +5,6 @@ import ../src/computer { Level }
 import ../src/game { Game }
 import ../src/round { VoiceCount }
 
-const game_count = 2000
-
 fn main() {
   for level in Level.all {
     shares = List.filled_by(4, extra => share_of_wins(level, 2 + extra))
@@ -26,6 +24,8 @@ fn main() {
 
 // One seat has this level, and the rest are normal. Players who tie share the win.
 fn share_of_wins(level: Level, voice_count: VoiceCount) -> F64 {
+  // With five players, hard's lead is as small as the error in a sample of 2,000.
+  game_count = if voice_count == 5 { 12_000 } else { 2000 }
   var rng = random.new(voice_count), wins = 0.0
   for number in 0..game_count {
     seat = number % voice_count
