@@ -82,7 +82,8 @@ between games.
 
 A game is kept for 600 seconds, or as `--keep-time SECONDS` says, from 1 to 3600. Then its room
 closes. The time starts afresh whenever the room empties again. At most 1,000 games are kept, and
-for one more, the one that has been empty longest closes.
+for one more, the one that has been empty longest closes. All players share that limit, so a
+stranger who starts 1,000 games and hangs up can use it up, and close yours early.
 
 ### Limits
 - While more than 32 KB is waiting to be sent to you, you aren't told that another player or a
