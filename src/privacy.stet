@@ -42,7 +42,7 @@ spec fn games_look_alike(one: Game, other: Game, room: Room, viewer: ClientId) -
 
 spec fn sound_alike(one: [Message], other: [Message], viewer: ClientId) -> Bool {
   one.size == other.size and every at, message in one {
-    message.to == other[at].to and (message.to != viewer or message.text == other[at].text)
+    message.to == other[at].to and (message.to != viewer or message == other[at])
   }
 }
 
@@ -195,7 +195,7 @@ pub fn leaving_keeps_secrets(
   first = one.leave(client, departure, now)
   second = other.leave(client, departure, now)
   proof names_are_alike(one, other, viewer)
-  prove every text: Text { one.to_everyone(text) == other.to_everyone(text) }
+  prove every text: Text { one.notices(text) == other.notices(text) }
   prove if one.game is not none { first == second }
   proof_only(first == second)
 }
@@ -236,12 +236,19 @@ pub fn rejoining_keeps_secrets(
   // Neither room has a move to make.
   prove one.is_deserted() == other.is_deserted()
   prove if one.is_deserted() and one.game is some(state) and seat is some(at) { state.turn == at }
+  was_between_games = one.game is none
   first = reply_to(() => one.rejoin(client, key, now).0)
   second = reply_to(() => other.rejoin(client, other_key, now).0)
   if first is :accepted(_) and one.game is some(a) and other.game is some(b) {
     spec at = seat else 0
     prove one.members[at].client == client and other.members[at].client == client
     proof welcomes_are_alike(one, other, viewer, a, b, at, client)
+  }
+
+  if first is :accepted(_) and was_between_games {
+    spec at = seat else 0
+    prove one.members[at].client == client and other.members[at].client == client
+    proof returns_are_alike(one, other, viewer, at)
   }
 
   proof_only(replies_sound_alike(first, second, client, viewer))
@@ -284,6 +291,7 @@ pub fn adding_keeps_secrets(
   second = reply_to(() => other.add_computer(level))
   prove have_same_people(one, other, viewer)
   prove one.roll_call() == other.roll_call()
+  prove every text: Text { one.notices(text) == other.notices(text) }
   proof_only(first == second)
 }
 
@@ -301,6 +309,7 @@ pub fn removing_keeps_secrets(
   second = reply_to(() => other.remove_computer(name))
   prove have_same_people(one, other, viewer)
   prove one.roll_call() == other.roll_call()
+  prove every text: Text { one.notices(text) == other.notices(text) }
   proof_only(first == second)
 }
 

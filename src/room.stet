@@ -252,6 +252,13 @@ pub fn Room.rejoin(
       and result.0 == @welcome_back(state, own, client)
   }
 
+  // Between games, the room is only told who's back.
+  claim if succeeds
+      and old @game is none
+      and (old @members).find_where(member => member.key == key) is some(own) {
+    @welcome_back_between_games(own) returns _ and result.0 == @welcome_back_between_games(own)
+  }
+
   // Unless this ends a game, no seat changes hands but the one that has this key.
   claim if fails or old @game is none or @game is not none {
     @members.size == old @members.size
@@ -570,6 +577,8 @@ fn Room.views(self, state: Game) -> List<Message> {
       member.client == message.to and message.text == commentary.view(state, @names(), seat)
     }
   }
+
+  claim every message in result { not message.is_notice }
 
   var messages = List<Message>()
   for seat, member in @members {

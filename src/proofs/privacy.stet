@@ -32,6 +32,14 @@ proof fn news_is_alike(one: Room, other: Room, viewer: ClientId, text: Str) {
   claim one.to_everyone(text) == other.to_everyone(text)
 }
 
+proof fn notices_are_alike(one: Room, other: Room, viewer: ClientId, text: Str) {
+  about have_same_people(one, other, viewer), one.notices(text)
+
+  require have_same_people(one, other, viewer)
+
+  claim one.notices(text) == other.notices(text)
+}
+
 proof fn views_are_alike(one: Room, other: Room, viewer: ClientId, a: Game, b: Game) {
   require have_same_people(one, other, viewer), games_look_alike(a, b, one, viewer)
   require one.views(a) returns _, other.views(b) returns _
@@ -79,6 +87,13 @@ proof fn welcomes_are_alike(
   claim sound_alike(one.welcome_back(a, seat, client), other.welcome_back(b, seat, client), viewer)
 
   if client == viewer { view_is_alike(a, b, one.names(), seat) }
+}
+
+proof fn returns_are_alike(one: Room, other: Room, viewer: ClientId, seat: Voice) {
+  require have_same_people(one, other, viewer), seat < one.members.size
+  claim one.welcome_back_between_games(seat) == other.welcome_back_between_games(seat)
+
+  prove one.roll_call() == other.roll_call()
 }
 
 proof fn swap_news_is_alike(
