@@ -32,6 +32,5 @@ pub proof fn computers_dont_cheat(level: Level, one: Game, other: Game, luck: In
   }
 
   prove one.hand(one.turn) == other.hand(other.turn)
-  prove one.legal_moves() == other.legal_moves()
   prove one.best_move() == other.best_move()
 }

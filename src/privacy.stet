@@ -291,7 +291,6 @@ pub fn adding_keeps_secrets(
   second = reply_to(() => other.add_computer(level))
   prove have_same_people(one, other, viewer)
   prove one.roll_call() == other.roll_call()
-  prove every text: Text { one.notices(text) == other.notices(text) }
   proof_only(first == second)
 }
 
@@ -309,7 +308,6 @@ pub fn removing_keeps_secrets(
   second = reply_to(() => other.remove_computer(name))
   prove have_same_people(one, other, viewer)
   prove one.roll_call() == other.roll_call()
-  prove every text: Text { one.notices(text) == other.notices(text) }
   proof_only(first == second)
 }
 

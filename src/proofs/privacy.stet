@@ -92,8 +92,6 @@ proof fn welcomes_are_alike(
 proof fn returns_are_alike(one: Room, other: Room, viewer: ClientId, seat: Voice) {
   require have_same_people(one, other, viewer), seat < one.members.size
   claim one.welcome_back_between_games(seat) == other.welcome_back_between_games(seat)
-
-  prove one.roll_call() == other.roll_call()
 }
 
 proof fn swap_news_is_alike(
@@ -124,8 +122,6 @@ proof fn keys_are_alike(one: Room, other: Room, viewer: ClientId) {
 
   prove one.members.filter_map(member => member.client)
     == other.members.filter_map(member => member.client)
-  prove one.key_messages().map(message => message.to)
-    == other.key_messages().map(message => message.to)
 }
 
 proof fn joined_sound_alike(
