@@ -1,7 +1,9 @@
 # Notes
 
 ## Open questions
-None.
+**Should rule 19 cover someone who has connected but typed nothing?** They have no key or seat yet,
+so for now it doesn't: a full server may close that connection to make room for a newcomer.
+Otherwise, connections that never speak could keep players out for an hour.
 
 ## Rules that must always hold
 1. My note is judged against every note that overlaps it, and no other, even where the tune loops

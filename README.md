@@ -203,8 +203,8 @@ the cards that you draw (src/privacy.stet):
 - Leaving on another's turn, and rejoining, unless that resumes a kept game on another's turn.
 
 Moves are public, so a rest shows that none of a player's cards fitted, and the server's or a normal
-computer's choice shows that none scored more. A card that you draw may be one that another player put
-aside. The proof says nothing of how long an answer takes.
+computer's choice shows that none scored more. A card that you draw may be one that another player
+put aside. The proof says nothing of how long an answer takes.
 
 These are proved of computers:
 - Each move that's made for a computer is the one that its level chose. With the same luck, that
@@ -242,8 +242,8 @@ These are only tested:
   unpredictable bits for any order of the deck.
 - The voices' delays, the cards in the deck, and the text of each message, including the scores and
   winners that it shows. The printed sheet is read back after every move of random games.
-- That nobody without your key can cost you your connection or seat while you read at 1 Mbit/s, and
-  that only notices are left out when you're behind.
+- That nobody without your key can cost you your connection or seat once you've joined, while you
+  read at 1 Mbit/s, and that only notices are left out when you're behind.
 - That `sheet` shows the last game's result until the next deal or the room's closing, and which
   refusal a wrong key gets.
 - That a command never changes anything without being answered, even as its connection is closing.
