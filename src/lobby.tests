@@ -152,7 +152,9 @@ fn Lobby.any_step(self, now: MonotonicTime, edit rng: random.Rng) -> Step {
 // Takes a step as talk.stet or timekeeper.stet would, and returns what each client is sent.
 fn Lobby.take_step(edit self, step: Step) -> Map<ClientId, Text> {
   @handle(step)
-  @send_outboxes(step.now)
+
+  // Computers may move once a connection has ended.
+  with Random = FakeRandom { seed: step.seed } { @send_outboxes(step.now) }
 }
 
 fn Lobby.handle(edit self, step: Step) {
