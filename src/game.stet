@@ -195,6 +195,10 @@ pub fn Game.swap(edit self, player: Voice, below: fn(Int) -> Int) fails Illegal 
   claim succeeds
     == (not (old self).is_over() and player == old @turn and (old @swaps_left)[player] > 0)
   claim if fails { identical(self, old self) }
+  claim if fails Illegal(reason) {
+    (reason is :game_is_over) == @is_over()
+      and (@is_over() or reason == if player == @turn { :no_swaps_left } else { :out_of_turn })
+  }
 
   // Only the player's own hand and count change.
   claim @has_same_table(old self)

@@ -465,6 +465,7 @@ fn Room.make(edit self, seat: Voice, move: Move) -> List<Message> fails Refusal 
 
 // Gives a player a new hand. Everyone is told that it happened, and only they are shown the cards.
 fn Room.swap(edit self, seat: Voice, client: ClientId) -> List<Message> fails Refusal {
+  claim identical(self, if succeeds { Room { ..old self, game: @game } } else { old self })
   claim if succeeds {
     @game is some(later)
       and @announce_swap(later, seat, client) returns _
