@@ -54,8 +54,9 @@ fn flood_a_game(port: net.Port, megabits: Int) {
     key = read_to(edit player, "rejoin").replace("If you're cut off, come back with: ", "")
     hand = read_to(edit player, "Your hand: ")
     if read_to(edit player, ".") == "Play a card." {
-      // The server plays for the flooder when they next leave.
-      read_slowly(edit player, megabits, hand.last_bytes(2), [" plays ", " plays ", "Your turn"])
+      // The server moves for the flooder when they next leave, and may have to rest.
+      expected: List<Text> = ["{name} plays ", " plays | rests ", "Your turn"]
+      read_slowly(edit player, megabits, hand.last_bytes(2), expected)
       return
     }
 
@@ -106,14 +107,17 @@ fn flood(edit connection: Connection, lines: Str, reply: Str, pairs_per_write: S
   told_after
 }
 
-// Types `command` one second in, and reads until it has seen each of `expected`, in order. Fails
-// unless the connection outlasts the flood.
+// Types `command` one second in, and reads until it has seen each of `expected`, in order. A `|`
+// separates alternatives. Fails unless the connection outlasts the flood.
 fn read_slowly(edit connection: Connection, megabits: Int, command: Str, expected: [Text]) {
   began = Clock.monotonic()
   var bits = 0, seen = 0, has_typed = false
   while seen < expected.size {
     line = connection.read_line(256).utf8_lossy()
-    if expected.get(seen) is some(text) and line.contains(text) { seen += 1 }
+    if expected.get(seen) is some(choices) and choices.split('|').any(text => line.contains(text)) {
+      seen += 1
+    }
+
     if not has_typed and Clock.monotonic() - began >= 1s {
       connection.send("{command}\n")
       connection.flush()
