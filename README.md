@@ -68,7 +68,7 @@ Chance moves each figure by a point or two. test/levels.stet prints these rows.
 A turn lasts 120 seconds, or as `--turn-time SECONDS` says, from 1 to 600. When the time is up, the
 server makes that one move as it would for an absent player, and the player keeps their seat. Every
 turn gets the full time, and so does the one that's waiting when a kept game resumes. Nothing else
-restarts the clock. A connection is closed after an hour of silence.
+restarts the clock.
 
 A game that's dealt to just one person has no turn clock. One that's dealt to two or more has its
 clock to the end, whoever leaves.
@@ -86,6 +86,10 @@ for one more, the one that has been empty longest closes. All players share that
 stranger who starts 1,000 games and hangs up can use it up, and close yours early.
 
 ### Limits
+- A full server may close a connection that has typed nothing, to make room for a newcomer. Once
+  you've joined a room, it won't close yours for that.
+- The server hangs up on a line of over 256 bytes, and after an hour in which you've typed nothing,
+  even if it has been playing your turns.
 - While more than 32 KB is waiting to be sent to you, you aren't told that another player or a
   computer joins, leaves or is back. Nothing else is left out, and never the answer to your own
   command. If more than 64 KB is waiting, the server hangs up.
