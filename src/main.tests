@@ -6,6 +6,25 @@ import server/scenarios {
   checkpoint, close, move_clock, run_command, send_sigterm, wait, write_bytes,
 }
 
+// Refusals.
+const no_room = "! Join a room first, as in: join attic ann\n"
+const already_in_a_room = "! Leave your room first.\n"
+const room_is_full = "! That room is full.\n"
+const name_is_taken = "! Someone in that room has that name.\n"
+const game_is_on = "! That room is in the middle of a game.\n"
+const no_seat = "! No game there has a seat with that key.\n"
+const missed_the_end = "! That room's game is over. Join it, and type sheet for the result.\n"
+const no_game = "! There's no game yet. Type start to deal.\n"
+const already_started = "! The game has already started.\n"
+const not_your_turn = "! It isn't your turn.\n"
+const may_not_rest = "! You may only rest when none of your cards fits.\n"
+const no_swaps = "! You have no swaps left.\n"
+
+// The last words on a connection that the server closes.
+const seat_has_moved = "Your seat has moved to another connection.\n"
+const silent_too_long = "You've been silent for too long. Goodbye.\n"
+const line_too_long = "That line is too long. Goodbye.\n"
+
 fn with_server(options: Str = "", scenario: fn()) {
   arguments = "--listen 127.0.0.1:8090 {options}"
   scenarios.run(main, settings: arguments.words().list(), scenario)
@@ -89,9 +108,9 @@ test "players in a room hear who comes and goes, and those in another don't" wit
 test "a refused line is explained, and the connection stays open" with scenarios {
   with_server(() => {
     _ = join("ann")
-    expect join("ANN") == "! Someone in that room has that name.\n"
-    expect send("ANN", "leave\n") == "! Join a room first, as in: join attic ann\n"
-    expect send("ann", "join cellar ann\n") == "! Leave your room first.\n"
+    expect join("ANN") == name_is_taken
+    expect send("ANN", "leave\n") == no_room
+    expect send("ann", "join cellar ann\n") == already_in_a_room
     expect send("ann", "\nsing\n") == "! That isn't a command. Type help for a list.\n"
     expect send("ann", "rules\n").starts_with("Together you write one tune")
     expect send("ann", "help\n").starts_with("Commands:\n")
@@ -105,7 +124,7 @@ test "a refused line is explained, and the connection stays open" with scenarios
 test "of six players who join at once, five get a seat" with scenarios {
   with_server(() => {
     replies = simulate(only: [], () => tasks.map_index(6, i => join("p{i}")))
-    expect replies.count(reply => reply == "! That room is full.\n") == 1
+    expect replies.count(reply => reply == room_is_full) == 1
     expect replies.count(reply => reply.contains(" joins.")) == 5
   })
 }
@@ -118,7 +137,7 @@ test "a browser's request and an overlong line are hung up on" with scenarios {
     expect receive("ann") == ""
 
     reply = write_bytes("ann", "x".repeat(300), 1s)
-    expect reply.bytes() == "That line is too long. Goodbye.\n"
+    expect reply.bytes() == line_too_long
     expect reply.is_closed()
   })
 }
@@ -129,7 +148,7 @@ test "a player may sit silent for an hour" with scenarios {
     wait(59m)
     expect receive("ann") == ""
     wait(2m)
-    expect receive("ann") == "You've been silent for too long. Goodbye.\n"
+    expect receive("ann") == silent_too_long
   })
 }
 
@@ -170,12 +189,11 @@ test "a refused move is told only to its player, and changes nothing" with scena
     missing = ["C4", "D4", "E4", "F4", "G4", "A4"].first_where(card => not before.contains(card))
       else panic("a hand has five cards")
 
-    expect send(pair[1 - seat], "{first_legal_move(screens[1 - seat])}\n")
-      == "! It isn't your turn.\n"
+    expect send(pair[1 - seat], "{first_legal_move(screens[1 - seat])}\n") == not_your_turn
     expect send(mover, "{missing}\n") == "! That card isn't in your hand.\n"
-    expect send(mover, "rest\n") == "! You may only rest when none of your cards fits.\n"
-    expect send(mover, "start\n") == "! The game has already started.\n"
-    expect join("cy") == "! That room is in the middle of a game.\n"
+    expect send(mover, "rest\n") == may_not_rest
+    expect send(mover, "start\n") == already_started
+    expect join("cy") == game_is_on
     expect receive(pair[1 - seat]) == ""
     expect send(mover, "hand\nsheet\n") == before
   })
@@ -186,9 +204,7 @@ test "a game needs two players" with scenarios {
     _ = join("ann")
     expect send("ann", "start\n")
       == "! A round needs at least two players. To play the computer, join a room and type add.\n"
-    for line in ["rest\n", "try e2\n", "hand\n", "sheet\n"] {
-      expect send("ann", line) == "! There's no game yet. Type start to deal.\n"
-    }
+    for line in ["rest\n", "try e2\n", "hand\n", "sheet\n"] { expect send("ann", line) == no_game }
   })
 }
 
@@ -199,7 +215,7 @@ test "players who all type start at once get one deal" with scenarios {
     screens =
       simulate(only: [], () => tasks.map(names, name => send(name, "start\n") + receive(name)))
     expect screens.all(screen => screen.count("The cards are dealt") == 1)
-    expect screens.count(screen => screen.contains("! The game has already started.")) == 2
+    expect screens.count(screen => screen.contains(already_started)) == 2
   })
 }
 
@@ -248,7 +264,7 @@ test "a player comes back to their own hand with their key, and nobody else does
       "rejoin attic {"0".repeat(32)}\n",
       rejoin_line(screens[seat]).replace("attic", "cellar"),
     ] {
-      expect send("new", line) == "! No game there has a seat with that key.\n"
+      expect send("new", line) == no_seat
     }
 
     screen = send("new", rejoin_line(screens[seat]))
@@ -260,8 +276,6 @@ test "a player comes back to their own hand with their key, and nobody else does
   })
 }
 
-const moved = "Your seat has moved to another connection.\n"
-
 test "when connections claim one seat at once, just one of them is left in it" with scenarios {
   with_server(() => {
     screens = start_game(pair)
@@ -269,10 +283,10 @@ test "when connections claim one seat at once, just one of them is left in it" w
     heard =
       simulate(only: [], () => tasks.map(claimants, name => send(name, rejoin_line(screens[0]))))
 
-    expect receive("ann") == moved
+    expect receive("ann") == seat_has_moved
     expect List
         .filled_by(3, i => heard[i] + receive(claimants[i]))
-        .count(text => text.contains(moved))
+        .count(text => text.contains(seat_has_moved))
       == 2
     expect receive("bob") == "ann is back.\n".repeat(3)
   })
@@ -288,7 +302,7 @@ test "a key lasts into the next game, but not after its seat is freed" with scen
       screens = say(pair, seat, first_legal_move(screens[seat]))
     }
 
-    expect send("cy", keys[2]) == game_is_over
+    expect send("cy", keys[2]) == missed_the_end
     _ = say(pair, 0, "start")
     expect send("cy", keys[2]) == no_seat
     expect send("cy", keys[1]).starts_with("bob is back.\n")
@@ -360,7 +374,7 @@ test "a game is kept as it stands when everyone is cut off" with scenarios {
     expect first.deal.contains("bob's voice follows 2 bars behind.\nEach turn has 120 seconds.\n")
     cut_off(second)
     cut_off(first)
-    expect join("cy") == "! That room is in the middle of a game.\n"
+    expect join("cy") == game_is_on
 
     screen = rejoin(first)
     expect screen.starts_with(
@@ -437,8 +451,6 @@ test "players who drop at once, and then rejoin at once, all get their seats" wi
     expect names.all(name => send(name, "hand\n").contains("Your hand: "))
   })
 }
-
-const no_seat = "! No game there has a seat with that key.\n"
 
 test "a room closes when its game has been kept for the time that's given" with scenarios {
   with_server("--keep-time 2", () => {
@@ -615,8 +627,7 @@ test "questions, refusals and a new connection don't restart the clock" with sce
   with_server("--turn-time 3", () => {
     (first, second) = start_pair()
     wait_until(first.dealt_at + 1s)
-    expect send(first.name, "hand\n\nrest\n")
-      .ends_with("! You may only rest when none of your cards fits.\n")
+    expect send(first.name, "hand\n\nrest\n").ends_with(may_not_rest)
     wait_until(first.dealt_at + 2s)
     _ = send("new", rejoin_line(first.deal))
     expect receive(second.name) == "{first.name} is back.\n"
@@ -624,7 +635,7 @@ test "questions, refusals and a new connection don't restart the clock" with sce
     turn_began = expect_time_out(second.name, first.name, first.dealt_at + 3s)
     screen = receive("new")
     expect screen.starts_with(out_of_time(first.name)) and moves_in(screen) == 1
-    expect send("new", "{first_legal_move(screen)}\n") == "! It isn't your turn.\n"
+    expect send("new", "{first_legal_move(screen)}\n") == not_your_turn
     _ = expect_time_out(second.name, second.name, turn_began + 3s)
   })
 }
@@ -690,7 +701,7 @@ test "a move that arrives just as time runs out leaves its turn with one move" w
 
     screen = receive(second.name)
     expect moves_in(screen) == 1 and screen.count("Your turn") == 1
-    expect screen.starts_with(out_of_time(first.name)) == reply.contains("! It isn't your turn.\n")
+    expect screen.starts_with(out_of_time(first.name)) == reply.contains(not_your_turn)
   })
 }
 
@@ -699,7 +710,7 @@ test "an hour of silence still cuts a player off, and their game is kept" with s
     (first, second) = start_pair()
     wait(61m)
     for name in pair {
-      expect receive(name).ends_with("You've been silent for too long. Goodbye.\n")
+      expect receive(name).ends_with(silent_too_long)
       close(name)
     }
 
@@ -707,8 +718,6 @@ test "an hour of silence still cuts a player off, and their game is kept" with s
     expect rejoin(first).starts_with("{first.name} is back.\n")
   })
 }
-
-const game_is_on = "! That room is in the middle of a game.\n"
 
 test "computers are seated, listed and removed, and take their voices in order" with scenarios {
   with_server(() => {
@@ -739,18 +748,17 @@ test "a computer takes the lowest free name, and a bad add or remove is refused"
     expect send("ann", "add easy\n") == "bot2 joins. In attic: ann, Bot1, bot2 (easy computer).\n"
     expect send("ann", "remove bot1\nremove zed\nremove\n") == no_computer.repeat(3)
     expect send("ann", "add expert\nadd easy easy\n") == no_level.repeat(2)
-    expect join("BOT2") == "! Someone in that room has that name.\n"
+    expect join("BOT2") == name_is_taken
 
     _ = send("ann", "add\nadd\nremove bot3\n")
     expect send("ann", "add\n").starts_with("bot3 joins.")
-    expect send("ann", "add\n") == "! That room is full.\n"
-    expect join("cy") == "! That room is full.\n"
+    expect send("ann", "add\n") == room_is_full
+    expect join("cy") == room_is_full
 
     _ = send("ann", "start\n")
     expect send("ann", "add\nremove bot2\nremove zed\n") == game_is_on.repeat(3)
     expect send("ann", "add expert\nremove\n") == no_level + no_computer
-    expect send("cy", "add\nremove bot2\n")
-      == "! Join a room first, as in: join attic ann\n".repeat(2)
+    expect send("cy", "add\nremove bot2\n") == no_room.repeat(2)
   })
 }
 
@@ -836,7 +844,7 @@ test "people who add and remove computers at once never overfill a room" with sc
     for name in trio { _ = join(name) }
     for name in trio { _ = receive(name) }
     for (line, news, refusal, accepted) in [
-      ("add\n", " joins.", "! That room is full.", 2),
+      ("add\n", " joins.", room_is_full, 2),
       ("remove bot1\n", " leaves.", "! No computer", 1),
     ] {
       screens = simulate(only: [], () => tasks.map(trio, name => send(name, line) + receive(name)))
@@ -873,7 +881,7 @@ test "an hour of silence still cuts off a person who plays alone, and their game
     join_with_computers()
     key = rejoin_line(send("ann", "start\n"))
     wait(61m)
-    expect receive("ann") == "You've been silent for too long. Goodbye.\n"
+    expect receive("ann") == silent_too_long
     expect send("new", key).contains("ann is back.\n")
   })
 }
@@ -895,19 +903,26 @@ test "a game that's dealt to two people has its clock to the end, whoever leaves
   })
 }
 
-test "the greeting, help and rules tell of computers" with scenarios {
+test "the greeting, help and rules tell of computers, swaps, keys and the last result"
+    with scenarios {
   with_server(() => {
     expect receive("ann").ends_with(" or help.\nTo play the computer, join a room and type add.\n")
+
     help = send("ann", "help\n")
     expect help.contains("\n  add LEVEL ") and help.contains("\n  remove NAME ")
-    expect send("ann", "rules\n").contains("a hard one thinks ahead")
+    expect help.contains("\n  swap ")
+    expect help.contains("the key that you were given on joining")
+    expect help.contains("last result")
+
+    rules = send("ann", "rules\n")
+    expect rules.contains("a hard one thinks ahead")
+    expect rules.contains("Twice in a game, you may type swap before you move.")
+    expect rules.contains("You're given a key when you join.")
+    expect rules.contains("Until the next deal, sheet shows the result")
   })
 }
 
 fn swapped(name: Str, left: Str) -> Text { "{name} swaps their hand, and has {left} left.\n" }
-
-const no_swaps = "! You have no swaps left.\n"
-const not_your_turn = "! It isn't your turn.\n"
 
 test "a person has two swaps in a game, and two again in the next" with scenarios {
   with_server(() => {
@@ -944,11 +959,9 @@ test "a swap is refused with a card, on another's turn, between games and outsid
     expect send(second.name, "swap\n").starts_with(swapped(second.name, "1 swap"))
 
     _ = receive("cy")
-    expect send("cy", "swap E2\nswap\n")
-      == whole_hand + "! Join a room first, as in: join attic ann\n"
+    expect send("cy", "swap E2\nswap\n") == whole_hand + no_room
     _ = send("cy", "join cellar cy\n")
-    expect send("cy", "swap E2\nswap\n")
-      == whole_hand + "! There's no game yet. Type start to deal.\n"
+    expect send("cy", "swap E2\nswap\n") == whole_hand + no_game
   })
 }
 
@@ -1071,20 +1084,11 @@ test "in a room of five, each person has both swaps, and five cards on every tur
   })
 }
 
-test "help and rules tell of swaps" with scenarios {
-  with_server(() => {
-    expect send("ann", "help\n").contains("\n  swap ")
-    expect send("ann", "rules\n").contains("Twice in a game, you may type swap before you move.")
-  })
-}
-
 // Sends these lines 3,000 times, which is more news than the network and an outbox can hold for
 // someone who isn't reading. Returns the replies.
 fn flood(connection: Str, lines: Str) -> Text {
   List.filled_by(6, _ => send(connection, lines.repeat(500))).join("")
 }
-
-const no_game = "! There's no game yet. Type start to deal.\n"
 
 test "a flood of notices between games doesn't cost a slow reader her seat or her answer"
     with scenarios {
@@ -1169,7 +1173,7 @@ fn move_seat(key: Str, from: Str, to: Str) {
   expect send(to, key) == "ann is back. In attic: ann, bob.\n"
   expect receive("bob") == "ann is back. In attic: ann, bob.\n"
   reply = write_bytes(from, "", 1s)
-  expect reply.bytes() == moved and reply.is_closed()
+  expect reply.bytes() == seat_has_moved and reply.is_closed()
 }
 
 test "a key moves its seat before a game and after it, and the seat keeps its place"
@@ -1217,23 +1221,11 @@ test "a key that's sent twice as the cards are dealt leaves one connection with 
       () => tasks.all(() => send("x", key), () => send("y", key), () => send("bob", "start\n")),
     )
 
-    expect receive("ann").ends_with(moved)
+    expect receive("ann").ends_with(seat_has_moved)
     for name in ["x", "y"] { _ = receive(name) }
     expect ["x", "y"].count(name => send(name, "hand\n").contains("Your hand: ")) == 1
   })
 }
-
-test "help and rules tell of keys and the last result" with scenarios {
-  with_server(() => {
-    help = send("ann", "help\n")
-    expect help.contains("the key that you were given on joining") and help.contains("last result")
-    rules = send("ann", "rules\n")
-    expect rules.contains("You're given a key when you join.")
-    expect rules.contains("Until the next deal, sheet shows the result")
-  })
-}
-
-const game_is_over = "! That room's game is over. Join it, and type sheet for the result.\n"
 
 // Has bob finish a game after ann is cut off. Returns her key, and the end as he was shown it.
 fn finish_without_ann() -> (Text, Text) {
@@ -1250,7 +1242,7 @@ test "a player who missed the end of a game is told so, and can see the result" 
     (key, ending) = finish_without_ann()
     expect ending.ends_with("Type start to play again.\n")
     _ = receive("ann")
-    expect send("ann", key) == game_is_over
+    expect send("ann", key) == missed_the_end
     expect send("ann", key.replace("attic", "cellar")) == no_seat
     expect rejoin_line(join_for_key("ann")) != key
     expect receive("bob") == "ann joins. In attic: bob, ann.\n"
