@@ -86,6 +86,34 @@ fn first_legal_move(screen: Str) -> Text {
   "play {card}"
 }
 
+// The seat that made a move, and what each player was then told.
+data Turn { mover: Int, screens: List<Text> }
+
+// Has whoever is prompted make their first legal move, and expects that to finish the game.
+// `before_move` is given the mover's seat, and has to update the screens if it changes their hand.
+fn play_to_end(
+  names: [Text],
+  take screens: List<Text>,
+  before_move: fn(Int, edit List<Text>) = do_nothing,
+) -> List<Turn> {
+  var turns = List<Turn>()
+  while whose_turn(screens) is some(mover) {
+    before_move(mover, edit screens)
+    screens = say(names, mover, first_legal_move(screens[mover]))
+    turns.push(Turn { mover, screens })
+  }
+
+  expect screens.all(screen => screen.contains("The round is complete."))
+  turns
+}
+
+fn do_nothing(_mover: Int, edit _screens: List<Text>) {}
+
+// The same, for the only person who's connected. Returns the reply to each of their moves.
+fn play_alone_to_end(name: Str, screen: Str) -> List<Text> {
+  play_to_end([name], [screen]).map(turn => turn.screens[0])
+}
+
 const pair: List<Text> = ["ann", "bob"]
 
 test "players in a room hear who comes and goes, and those in another don't" with scenarios {
@@ -167,15 +195,15 @@ test "two to five players finish a game, agree on how it went, and can play agai
   player_count = each(2..=5)
   names = List.filled_by(player_count, seat => "p{seat}")
   with_server(() => {
-    var screens = start_game(names)
-    while whose_turn(screens) is some(seat) {
-      expect screens.count(screen => screen.contains("It's p{seat}'s turn.")) == player_count - 1
-      screens = say(names, seat, first_legal_move(screens[seat]))
-      if whose_turn(screens) is some(next) { expect next == (seat + 1) % player_count }
+    turns = play_to_end(names, start_game(names), before_move: (mover, screens) => {
+      expect screens.count(screen => screen.contains("It's p{mover}'s turn.")) == player_count - 1
+    })
+
+    for at in 1..turns.size {
+      expect turns[at].mover == (turns[at - 1].mover + 1) % player_count
     }
 
-    expect screens[0].contains("The round is complete.")
-    expect screens.all(screen => screen == screens[0])
+    expect turns.last() is some(last) and last.screens.all(screen => screen == last.screens[0])
     expect whose_turn(say(names, 1, "start")) is not none
   })
 }
@@ -231,9 +259,7 @@ test "the server plays for a player whose connection drops, and frees the seat a
     expect receive(stayer)
       .starts_with("{pair[gone]} leaves, and the server will play their cards.\n")
 
-    var screen = send(stayer, "hand\n")
-    while screen.contains("Your turn") { screen = send(stayer, "{first_legal_move(screen)}\n") }
-    expect screen.contains("The round is complete.")
+    _ = play_alone_to_end(stayer, send(stayer, "hand\n"))
     expect join("cy") == "cy joins. In attic: {stayer}, cy.\n"
   })
 }
@@ -297,10 +323,7 @@ test "a key lasts into the next game, but not after its seat is freed" with scen
   with_server(() => {
     keys = start_game(names).map(screen => rejoin_line(screen))
     _ = say(names, 2, "leave")
-    var screens = pair.map(name => send(name, "hand\n"))
-    while whose_turn(screens) is some(seat) {
-      screens = say(pair, seat, first_legal_move(screens[seat]))
-    }
+    _ = play_to_end(pair, pair.map(name => send(name, "hand\n")))
 
     expect send("cy", keys[2]) == missed_the_end
     _ = say(pair, 0, "start")
@@ -768,19 +791,16 @@ test "a person plays a computer to the end, and it stays for the next game" with
     _ = join("ann")
     _ = send("ann", "add {level}\n")
     for _ in 0..4 {
-      var screen = send("ann", "start\n")
+      screen = send("ann", "start\n")
       expect screen.count("come back with: ") == 1
       (before_key, after_key) = screen.cut_text("come back with: ")
       expect moves_in(before_key) == 0 and moves_in(screen) == screen.count("\nbot1 plays ") <= 1
       expect after_key is some(rest) and rest.contains("Your turn")
 
-      while screen.contains("Your turn") {
-        screen = send("ann", "{first_legal_move(screen)}\n")
-        movers = movers_in(screen)
-        expect movers == ["ann", "bot1"] or (movers == ["ann"] and not screen.contains("Your turn"))
+      for reply in play_alone_to_end("ann", screen) {
+        movers = movers_in(reply)
+        expect movers == ["ann", "bot1"] or (movers == ["ann"] and not reply.contains("Your turn"))
       }
-
-      expect screen.contains("The round is complete.")
     }
 
     expect join("cy") == "cy joins. In attic: ann, bot1 ({level} computer), cy.\n"
@@ -860,16 +880,14 @@ test "a game that's dealt to one person has no clock, but the next may have" wit
   with_server("--turn-time 1", () => {
     _ = join("ann")
     _ = send("ann", "add hard\n")
-    var screen = send("ann", "start\n")
+    screen = send("ann", "start\n")
     expect screen.contains(" bars behind.\nTurns have no time limit.\n")
     expect not screen.contains("Each turn has")
-    while screen.contains("Your turn") {
+    _ = play_to_end(["ann"], [screen], before_move: (_, _) => {
       wait(3s)
       expect receive("ann") == ""
-      screen = send("ann", "{first_legal_move(screen)}\n")
-    }
+    })
 
-    expect screen.contains("The round is complete.")
     _ = join("bob")
     expect send("ann", "start\n").contains("\nEach turn has 1 second.\n")
   })
@@ -937,9 +955,7 @@ test "a person has two swaps in a game, and two again in the next" with scenario
     names: List<Text> = [first.name, second.name]
     var screens = say(names, 0, first_legal_move(screen))
     expect send(first.name, "swap\n") == not_your_turn
-    while whose_turn(screens) is some(seat) {
-      screens = say(names, seat, first_legal_move(screens[seat]))
-    }
+    _ = play_to_end(names, screens)
 
     screens = say(names, 0, "start")
     if whose_turn(screens) == 1 { _ = say(names, 1, first_legal_move(screens[1])) }
@@ -990,15 +1006,10 @@ test "a seat keeps its swaps and its new cards while its player is away" with sc
     cut_off(first)
     expect hands_in(rejoin(first)) == hands_in(after_swap)
 
-    var screen = send(first.name, "swap\n")
+    screen = send(first.name, "swap\n")
     expect screen.starts_with(swapped(first.name, "no swaps"))
     expect send(first.name, "swap\n") == no_swaps
-    while screen.contains("Your turn") {
-      screen = send(first.name, "{first_legal_move(screen)}\n")
-      expect not screen.contains(" swaps ")
-    }
-
-    expect screen.contains("The round is complete.")
+    expect play_alone_to_end(first.name, screen).all(reply => not reply.contains(" swaps "))
   })
 }
 
@@ -1014,12 +1025,8 @@ test "a computer waits through a swap, and never makes one" with scenarios {
       heard += screen
     }
 
-    while screen.contains("Your turn") {
-      screen = send("ann", "{first_legal_move(screen)}\n")
-      heard += screen
-    }
-
-    expect screen.contains("The round is complete.") and not heard.contains("bot1 swaps")
+    heard += play_alone_to_end("ann", screen).join("")
+    expect not heard.contains("bot1 swaps")
   })
 }
 
@@ -1064,8 +1071,8 @@ test "in a room of five, each person has both swaps, and five cards on every tur
   with_server(() => {
     for name in names { _ = join(name) }
     _ = send("p0", "add\n".repeat(5 - names.size))
-    var screens = say(names, 0, "start"), have_swapped = Set<Int>()
-    while whose_turn(screens) is some(seat) {
+    var have_swapped = Set<Int>()
+    _ = play_to_end(names, say(names, 0, "start"), before_move: (seat, screens) => {
       if have_swapped.add(seat) {
         for left in ["1 swap", "no swaps"] {
           screens = say(names, seat, "swap")
@@ -1077,10 +1084,9 @@ test "in a room of five, each person has both swaps, and five cards on every tur
 
       expect send(names[seat], "swap\n") == no_swaps
       expect screens.all(screen => hands_in(screen).all(hand => hand.words().count() == 5))
-      screens = say(names, seat, first_legal_move(screens[seat]))
-    }
+    })
 
-    expect have_swapped.size == names.size and screens[0].contains("The round is complete.")
+    expect have_swapped.size == names.size
   })
 }
 
@@ -1187,11 +1193,9 @@ test "a key moves its seat before a game and after it, and the seat keeps its pl
     expect send("cy", "rejoin attic {"0".repeat(32)}\n") == no_seat
 
     names: List<Text> = ["second", "bob"]
-    var screens = say(names, 1, "start")
+    screens = say(names, 1, "start")
     expect screens[0].contains("ann's voice leads.") and rejoin_line(screens[0]) == key
-    while whose_turn(screens) is some(seat) {
-      screens = say(names, seat, first_legal_move(screens[seat]))
-    }
+    _ = play_to_end(names, screens)
 
     move_seat(key, "second", "third")
   })
@@ -1232,8 +1236,7 @@ fn finish_without_ann() -> (Text, Text) {
   key = rejoin_line(start_game(pair)[0])
   close("ann")
   _ = receive("bob")
-  var screen = send("bob", "hand\n")
-  while screen.contains("Your turn") { screen = send("bob", "{first_legal_move(screen)}\n") }
+  screen = play_alone_to_end("bob", send("bob", "hand\n")).join("")
   (key, screen[screen.find_bytes("The round is complete.") else panic("it isn't over")..])
 }
 
