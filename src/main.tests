@@ -5,116 +5,18 @@ import tasks
 import server/scenarios {
   checkpoint, close, move_clock, run_command, send_sigterm, wait, write_bytes,
 }
+import ./scenes/helpers {
+  already_in_a_room, already_started, cut_off, elapsed, expect_time_out, first_legal_move,
+  game_is_on, hands_in, join, join_for_key, line_too_long, may_not_rest, missed_the_end, movers_in,
+  moves_in, name_is_taken, no_game, no_room, no_seat, no_swaps, not_your_turn, out_of_time, pair,
+  play_alone_to_end, play_to_end, receive, rejoin, rejoin_line, room_is_full, say, seat_has_moved,
+  send, silent_too_long, start_game, start_pair, trio, wait_until, whose_turn, without_key,
+}
 
-// Refusals.
-const no_room = "! Join a room first, as in: join attic ann\n"
-const already_in_a_room = "! Leave your room first.\n"
-const room_is_full = "! That room is full.\n"
-const name_is_taken = "! Someone in that room has that name.\n"
-const game_is_on = "! That room is in the middle of a game.\n"
-const no_seat = "! No game there has a seat with that key.\n"
-const missed_the_end = "! That room's game is over. Join it, and type sheet for the result.\n"
-const no_game = "! There's no game yet. Type start to deal.\n"
-const already_started = "! The game has already started.\n"
-const not_your_turn = "! It isn't your turn.\n"
-const may_not_rest = "! You may only rest when none of your cards fits.\n"
-const no_swaps = "! You have no swaps left.\n"
-
-// The last words on a connection that the server closes.
-const seat_has_moved = "Your seat has moved to another connection.\n"
-const silent_too_long = "You've been silent for too long. Goodbye.\n"
-const line_too_long = "That line is too long. Goodbye.\n"
-
-fn with_server(options: Str = "", scenario: fn()) {
+pub fn with_server(options: Str = "", scenario: fn()) {
   arguments = "--listen 127.0.0.1:8090 {options}"
   scenarios.run(main, settings: arguments.words().list(), scenario)
 }
-
-// Sends text on the named connection, which stays open, and returns what arrives within a second.
-fn send(connection: Str, text: Str) -> Text {
-  write_bytes(connection, text, 1s).bytes().utf8_lossy()
-}
-
-fn receive(connection: Str) -> Text { send(connection, "") }
-
-// Connects a player to the attic, on a connection that has their name.
-fn join_for_key(name: Str) -> Text {
-  _ = receive(name)
-  send(name, "join attic {name}\n")
-}
-
-// The same, but leaves out the line that has their key.
-fn join(name: Str) -> Text { without_key(join_for_key(name), "attic") }
-
-fn without_key(reply: Str, room: Str) -> Text {
-  if reply.starts_with("!") { return reply }
-  (before, rest) = reply.cut_text("If you're cut off, come back with: rejoin {room} ")
-  (key, after) = (rest else panic("there's no key")).cut('\n')
-  expect key.size == 32 and after is not none
-  before + (after else "")
-}
-
-// Starts a game, and returns what each player is told.
-fn start_game(names: [Text]) -> List<Text> {
-  for name in names { _ = join(name) }
-  for name in names { _ = receive(name) }
-  say(names, 0, "start")
-}
-
-// Has one player send a line, and returns what each player is told.
-fn say(names: [Text], speaker: Int, line: Str) -> List<Text> {
-  reply = send(names[speaker], "{line}\n")
-  List.filled_by(names.size, seat => if seat == speaker {
-    copy reply
-  } else {
-    receive(names[seat])
-  })
-}
-
-fn whose_turn(screens: [Text]) -> Int? {
-  screens.find_where(screen => screen.contains("Your turn"))
-}
-
-// The hands that a player has been shown.
-fn hands_in(screen: Str) -> List<Str> {
-  screen.lines().filter_map(line => line.strip_prefix("Your hand: "))
-}
-
-fn first_legal_move(screen: Str) -> Text {
-  card =
-    hands_in(screen)[0].words().first_where(word => not word.starts_with("(")) else return "rest"
-  "play {card}"
-}
-
-// The seat that made a move, and what each player was then told.
-data Turn { mover: Int, screens: List<Text> }
-
-// Has whoever is prompted make their first legal move, and expects that to finish the game.
-// `before_move` is given the mover's seat, and has to update the screens if it changes their hand.
-fn play_to_end(
-  names: [Text],
-  take screens: List<Text>,
-  before_move: fn(Int, edit List<Text>) = do_nothing,
-) -> List<Turn> {
-  var turns = List<Turn>()
-  while whose_turn(screens) is some(mover) {
-    before_move(mover, edit screens)
-    screens = say(names, mover, first_legal_move(screens[mover]))
-    turns.push(Turn { mover, screens })
-  }
-
-  expect screens.all(screen => screen.contains("The round is complete."))
-  turns
-}
-
-fn do_nothing(_mover: Int, edit _screens: List<Text>) {}
-
-// The same, for the only person who's connected. Returns the reply to each of their moves.
-fn play_alone_to_end(name: Str, screen: Str) -> List<Text> {
-  play_to_end([name], [screen]).map(turn => turn.screens[0])
-}
-
-const pair: List<Text> = ["ann", "bob"]
 
 test "players in a room hear who comes and goes, and those in another don't" with scenarios {
   with_server(() => {
@@ -237,11 +139,10 @@ test "a game needs two players" with scenarios {
 }
 
 test "players who all type start at once get one deal" with scenarios {
-  names: List<Text> = ["ann", "bob", "cy"]
   with_server(() => {
-    for name in names { _ = join(name) }
+    for name in trio { _ = join(name) }
     screens =
-      simulate(only: [], () => tasks.map(names, name => send(name, "start\n") + receive(name)))
+      simulate(only: [], () => tasks.map(trio, name => send(name, "start\n") + receive(name)))
     expect screens.all(screen => screen.count("The cards are dealt") == 1)
     expect screens.count(screen => screen.contains(already_started)) == 2
   })
@@ -270,12 +171,6 @@ test "a game ends when all of its players quit at once" with scenarios {
     _ = simulate(only: [], () => tasks.map(pair, name => send(name, "quit\n")))
     expect join("cy") == "cy joins. In attic: cy.\n"
   })
-}
-
-// The command that a player was given for coming back.
-fn rejoin_line(screen: Str) -> Text {
-  line = screen.lines().filter_map(line => line.cut_text("come back with: ").1)[0]
-  "{line}\n"
 }
 
 test "a player comes back to their own hand with their key, and nobody else does" with scenarios {
@@ -319,10 +214,9 @@ test "when connections claim one seat at once, just one of them is left in it" w
 }
 
 test "a key lasts into the next game, but not after its seat is freed" with scenarios {
-  names: List<Text> = ["ann", "bob", "cy"]
   with_server(() => {
-    keys = start_game(names).map(screen => rejoin_line(screen))
-    _ = say(names, 2, "leave")
+    keys = start_game(trio).map(screen => rejoin_line(screen))
+    _ = say(trio, 2, "leave")
     _ = play_to_end(pair, pair.map(name => send(name, "hand\n")))
 
     expect send("cy", keys[2]) == missed_the_end
@@ -361,34 +255,6 @@ test "a game survives two connections that each send its last player's key twice
 
     expect claimants.count(name => send(name, "hand\n").contains("Your hand: ")) == 1
   })
-}
-
-// `deal` is all that the player was told at the deal.
-data Player { name: Text, deal: Text, dealt_at: Duration }
-
-// Starts a game for ann and bob, and returns the one who opens and then the other.
-fn start_pair() -> (Player, Player) {
-  for name in pair { _ = join(name) }
-  _ = receive("ann")
-  dealt_at = elapsed()
-  screens = say(pair, 0, "start")
-  seat = whose_turn(screens) else panic("nobody has the turn")
-  (
-    Player { name: pair[seat], deal: screens[seat], dealt_at },
-    Player { name: pair[1 - seat], deal: screens[1 - seat], dealt_at },
-  )
-}
-
-// Drops a player's connection, and lets a second pass.
-fn cut_off(player: Player) {
-  close(player.name)
-  wait(1s)
-}
-
-// Sends a player's key on a new connection, which has their name.
-fn rejoin(player: Player) -> Text {
-  _ = receive(player.name)
-  send(player.name, rejoin_line(player.deal))
 }
 
 test "a game is kept as it stands when everyone is cut off" with scenarios {
@@ -461,17 +327,16 @@ test "a game is kept for a player who quit, came back and was then cut off" with
 }
 
 test "players who drop at once, and then rejoin at once, all get their seats" with scenarios {
-  names: List<Text> = ["ann", "bob", "cy"]
   with_server(() => {
-    screens = start_game(names)
-    _ = simulate(only: [], () => tasks.map(names, name => close(name)))
+    screens = start_game(trio)
+    _ = simulate(only: [], () => tasks.map(trio, name => close(name)))
     wait(1s)
     _ = simulate(
       only: [],
-      () => tasks.map_index(3, seat => send(names[seat], rejoin_line(screens[seat]))),
+      () => tasks.map_index(3, seat => send(trio[seat], rejoin_line(screens[seat]))),
     )
 
-    expect names.all(name => send(name, "hand\n").contains("Your hand: "))
+    expect trio.all(name => send(name, "hand\n").contains("Your hand: "))
   })
 }
 
@@ -528,17 +393,6 @@ test "a time that isn't a whole number in its range is a bad option" with scenar
   })
 }
 
-fn out_of_time(name: Str) -> Text { "{name} is out of time, and the server plays for them.\n" }
-
-// The name of the player who made each move.
-fn movers_in(screen: Str) -> List<Str> {
-  screen.lines()
-    .filter(line => line.words().get(1) is some("plays" | "rests"))
-    .map(line => line.cut(' ').0)
-}
-
-fn moves_in(screen: Str) -> Int { movers_in(screen).size }
-
 test "the server plays for a connected player who doesn't move for two minutes" with scenarios {
   with_server(() => {
     (first, second) = start_pair()
@@ -552,30 +406,8 @@ test "the server plays for a connected player who doesn't move for two minutes" 
   })
 }
 
-// The time since the scene began.
-fn elapsed() -> Duration { Duration.from_ms(checkpoint().since) }
-
-fn wait_until(time: Duration) { wait(time - elapsed()) }
-
-// A scene's read looks for text about this often, so that's as closely as it can time a message.
-const read_interval = 55ms
-
-// Expects silence until `deadline`, and then a notice within a second. Returns the earliest time
-// that the notice can have been sent.
-fn expect_time_out(connection: Str, name: Str, deadline: Duration) -> Duration {
-  wait_until(deadline - read_interval)
-  expect write_bytes(connection, "", 1ms).bytes() == ""
-  expect receive(connection).starts_with("{out_of_time(name)}\n{name} ")
-  expect elapsed() < deadline + 1s
-
-  // A read goes on for 100 ms after the last text that it sees.
-  elapsed() - 100ms - read_interval
-}
-
 // A game of three, as its players see it. A seat has no connection while its player is away.
 data Sitting { keys: List<Text>, connections: List<Text?>, turn_began: Duration }
-
-const trio: List<Text> = ["ann", "bob", "cy"]
 
 fn Sitting.connection(self, seat: Int) -> Text {
   @connections[seat] else panic("that player is away")
