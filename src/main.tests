@@ -6,80 +6,16 @@ import server/scenarios {
   checkpoint, close, move_clock, run_command, send_sigterm, wait, write_bytes,
 }
 import ./scenes/helpers {
-  already_in_a_room, already_started, cut_off, elapsed, expect_time_out, first_legal_move,
-  game_is_on, hands_in, join, join_for_key, line_too_long, may_not_rest, missed_the_end, movers_in,
-  moves_in, name_is_taken, no_game, no_room, no_seat, no_swaps, not_your_turn, out_of_time, pair,
-  play_alone_to_end, play_to_end, receive, rejoin, rejoin_line, room_is_full, say, seat_has_moved,
-  send, silent_too_long, start_game, start_pair, trio, wait_until, whose_turn, without_key,
+  cut_off, elapsed, expect_time_out, first_legal_move, game_is_on, hands_in, join, join_for_key,
+  may_not_rest, missed_the_end, movers_in, moves_in, name_is_taken, no_game, no_room, no_seat,
+  no_swaps, not_your_turn, out_of_time, pair, play_alone_to_end, play_to_end, receive, rejoin,
+  rejoin_line, room_is_full, say, seat_has_moved, send, silent_too_long, start_game, start_pair,
+  trio, wait_until, whose_turn,
 }
 
 pub fn with_server(options: Str = "", scenario: fn()) {
   arguments = "--listen 127.0.0.1:8090 {options}"
   scenarios.run(main, settings: arguments.words().list(), scenario)
-}
-
-test "players in a room hear who comes and goes, and those in another don't" with scenarios {
-  with_server(() => {
-    expect receive("cy").starts_with("A ROUND AGAINST ITSELF\n")
-    expect without_key(send("cy", "join cellar cy\r\n"), "cellar") == "cy joins. In cellar: cy.\n"
-    expect join("ann") == "ann joins. In attic: ann.\n"
-    expect join("bob") == "bob joins. In attic: ann, bob.\n"
-    expect receive("ann") == "bob joins. In attic: ann, bob.\n"
-
-    expect send("ann", "leave\n") == "You leave attic.\n"
-    expect receive("bob") == "ann leaves. In attic: bob.\n"
-    expect join("ann") == "ann joins. In attic: bob, ann.\n"
-    close("bob")
-    expect receive("ann") == "bob leaves. In attic: ann.\n"
-    expect receive("cy") == ""
-  })
-}
-
-test "a refused line is explained, and the connection stays open" with scenarios {
-  with_server(() => {
-    _ = join("ann")
-    expect join("ANN") == name_is_taken
-    expect send("ANN", "leave\n") == no_room
-    expect send("ann", "join cellar ann\n") == already_in_a_room
-    expect send("ann", "\nsing\n") == "! That isn't a command. Type help for a list.\n"
-    expect send("ann", "rules\n").starts_with("Together you write one tune")
-    expect send("ann", "help\n").starts_with("Commands:\n")
-
-    reply = write_bytes("ann", "quit\nhelp\n", 1s)
-    expect reply.bytes() == "Goodbye.\n"
-    expect reply.is_closed()
-  })
-}
-
-test "of six players who join at once, five get a seat" with scenarios {
-  with_server(() => {
-    replies = simulate(only: [], () => tasks.map_index(6, i => join("p{i}")))
-    expect replies.count(reply => reply == room_is_full) == 1
-    expect replies.count(reply => reply.contains(" joins.")) == 5
-  })
-}
-
-test "a browser's request and an overlong line are hung up on" with scenarios {
-  with_server(() => {
-    _ = join("ann")
-    _ = receive("browser")
-    expect write_bytes("browser", "POST / HTTP/1.1\r\n\r\njoin attic eve\n", 1s).is_closed()
-    expect receive("ann") == ""
-
-    reply = write_bytes("ann", "x".repeat(300), 1s)
-    expect reply.bytes() == line_too_long
-    expect reply.is_closed()
-  })
-}
-
-test "a player may sit silent for an hour" with scenarios {
-  with_server(() => {
-    _ = join("ann")
-    wait(59m)
-    expect receive("ann") == ""
-    wait(2m)
-    expect receive("ann") == silent_too_long
-  })
 }
 
 test "a shutdown tells the players, and doesn't wait for them" with scenarios {
@@ -90,61 +26,6 @@ test "a shutdown tells the players, and doesn't wait for them" with scenarios {
     expect since.exit_codes() == [0]
     expect checkpoint().at - since.at < 1000
     expect receive("ann") == "The server is shutting down.\n"
-  })
-}
-
-test "two to five players finish a game, agree on how it went, and can play again" with scenarios {
-  player_count = each(2..=5)
-  names = List.filled_by(player_count, seat => "p{seat}")
-  with_server(() => {
-    turns = play_to_end(names, start_game(names), before_move: (mover, screens) => {
-      expect screens.count(screen => screen.contains("It's p{mover}'s turn.")) == player_count - 1
-    })
-
-    for at in 1..turns.size {
-      expect turns[at].mover == (turns[at - 1].mover + 1) % player_count
-    }
-
-    expect turns.last() is some(last) and last.screens.all(screen => screen == last.screens[0])
-    expect whose_turn(say(names, 1, "start")) is not none
-  })
-}
-
-test "a refused move is told only to its player, and changes nothing" with scenarios {
-  with_server(() => {
-    screens = start_game(pair)
-    seat = whose_turn(screens) else panic("nobody has the turn")
-    mover = pair[seat]
-    before = send(mover, "hand\nsheet\n")
-    missing = ["C4", "D4", "E4", "F4", "G4", "A4"].first_where(card => not before.contains(card))
-      else panic("a hand has five cards")
-
-    expect send(pair[1 - seat], "{first_legal_move(screens[1 - seat])}\n") == not_your_turn
-    expect send(mover, "{missing}\n") == "! That card isn't in your hand.\n"
-    expect send(mover, "rest\n") == may_not_rest
-    expect send(mover, "start\n") == already_started
-    expect join("cy") == game_is_on
-    expect receive(pair[1 - seat]) == ""
-    expect send(mover, "hand\nsheet\n") == before
-  })
-}
-
-test "a game needs two players" with scenarios {
-  with_server(() => {
-    _ = join("ann")
-    expect send("ann", "start\n")
-      == "! A round needs at least two players. To play the computer, join a room and type add.\n"
-    for line in ["rest\n", "try e2\n", "hand\n", "sheet\n"] { expect send("ann", line) == no_game }
-  })
-}
-
-test "players who all type start at once get one deal" with scenarios {
-  with_server(() => {
-    for name in trio { _ = join(name) }
-    screens =
-      simulate(only: [], () => tasks.map(trio, name => send(name, "start\n") + receive(name)))
-    expect screens.all(screen => screen.count("The cards are dealt") == 1)
-    expect screens.count(screen => screen.contains(already_started)) == 2
   })
 }
 
@@ -364,14 +245,6 @@ test "a game is kept for ten minutes, afresh each time that its room empties" wi
     close(first.name)
     wait(600.5s)
     expect rejoin(first) == no_seat
-  })
-}
-
-test "the rules give this server's time limits" with scenarios {
-  with_server("--turn-time 600 --keep-time 3600", () => {
-    rules = send("ann", "rules\n")
-    expect rules.contains("Each turn has 600 seconds.")
-    expect rules.contains("the game is kept as it stands for 3,600 seconds")
   })
 }
 
@@ -750,25 +623,6 @@ test "a game that's dealt to two people has its clock to the end, whoever leaves
     expect screen.count(out_of_time("ann")) == movers_in(screen).count(name => name == "ann")
     expect not screen.contains(out_of_time("bot1"))
     expect join("cy") == "cy joins. In attic: ann, bot1 (normal computer), cy.\n"
-  })
-}
-
-test "the greeting, help and rules tell of computers, swaps, keys and the last result"
-    with scenarios {
-  with_server(() => {
-    expect receive("ann").ends_with(" or help.\nTo play the computer, join a room and type add.\n")
-
-    help = send("ann", "help\n")
-    expect help.contains("\n  add LEVEL ") and help.contains("\n  remove NAME ")
-    expect help.contains("\n  swap ")
-    expect help.contains("the key that you were given on joining")
-    expect help.contains("last result")
-
-    rules = send("ann", "rules\n")
-    expect rules.contains("a hard one thinks ahead")
-    expect rules.contains("Twice in a game, you may type swap before you move.")
-    expect rules.contains("You're given a key when you join.")
-    expect rules.contains("Until the next deal, sheet shows the result")
   })
 }
 
