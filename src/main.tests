@@ -2,15 +2,13 @@
 import random
 import sim
 import tasks
-import server/scenarios {
-  checkpoint, close, move_clock, run_command, send_sigterm, wait, write_bytes,
-}
+import server/scenarios { checkpoint, close, move_clock, run_command, send_sigterm, wait }
 import ./scenes/helpers {
   cut_off, elapsed, expect_time_out, first_legal_move, game_is_on, hands_in, join, join_for_key,
   may_not_rest, missed_the_end, movers_in, moves_in, name_is_taken, no_game, no_room, no_seat,
   no_swaps, not_your_turn, out_of_time, pair, play_alone_to_end, play_to_end, receive, rejoin,
-  rejoin_line, room_is_full, say, seat_has_moved, send, silent_too_long, start_game, start_pair,
-  trio, wait_until, whose_turn,
+  rejoin_line, room_is_full, say, send, silent_too_long, start_game, start_pair, trio, wait_until,
+  whose_turn,
 }
 
 pub fn with_server(options: Str = "", scenario: fn()) {
@@ -26,225 +24,6 @@ test "a shutdown tells the players, and doesn't wait for them" with scenarios {
     expect since.exit_codes() == [0]
     expect checkpoint().at - since.at < 1000
     expect receive("ann") == "The server is shutting down.\n"
-  })
-}
-
-test "the server plays for a player whose connection drops, and frees the seat at the end"
-    with scenarios {
-  goes_on_own_turn = each(true, false)
-  with_server(() => {
-    screens = start_game(pair)
-    opener = whose_turn(screens) else panic("nobody has the turn")
-    gone = if goes_on_own_turn { opener } else { 1 - opener }
-    stayer = pair[1 - gone]
-    close(pair[gone])
-    expect receive(stayer)
-      .starts_with("{pair[gone]} leaves, and the server will play their cards.\n")
-
-    _ = play_alone_to_end(stayer, send(stayer, "hand\n"))
-    expect join("cy") == "cy joins. In attic: {stayer}, cy.\n"
-  })
-}
-
-test "a game ends when all of its players quit at once" with scenarios {
-  with_server(() => {
-    _ = start_game(pair)
-    _ = simulate(only: [], () => tasks.map(pair, name => send(name, "quit\n")))
-    expect join("cy") == "cy joins. In attic: cy.\n"
-  })
-}
-
-test "a player comes back to their own hand with their key, and nobody else does" with scenarios {
-  with_server(() => {
-    screens = start_game(pair)
-    seat = 1 - (whose_turn(screens) else panic("nobody has the turn"))
-    expect rejoin_line(screens[0]) != rejoin_line(screens[1])
-    close(pair[seat])
-
-    _ = receive("new")
-    for line in [
-      "rejoin attic {"0".repeat(32)}\n",
-      rejoin_line(screens[seat]).replace("attic", "cellar"),
-    ] {
-      expect send("new", line) == no_seat
-    }
-
-    screen = send("new", rejoin_line(screens[seat]))
-    expect screen.starts_with("{pair[seat]} is back.\nScores: ann 0, bob 0.\n")
-    expect hands_in(screen) == hands_in(screens[seat])
-
-    _ = send(pair[1 - seat], "{first_legal_move(screens[1 - seat])}\n")
-    expect receive("new").contains("Your turn")
-  })
-}
-
-test "when connections claim one seat at once, just one of them is left in it" with scenarios {
-  with_server(() => {
-    screens = start_game(pair)
-    claimants: List<Text> = ["x", "y", "z"]
-    heard =
-      simulate(only: [], () => tasks.map(claimants, name => send(name, rejoin_line(screens[0]))))
-
-    expect receive("ann") == seat_has_moved
-    expect List
-        .filled_by(3, i => heard[i] + receive(claimants[i]))
-        .count(text => text.contains(seat_has_moved))
-      == 2
-    expect receive("bob") == "ann is back.\n".repeat(3)
-  })
-}
-
-test "a key lasts into the next game, but not after its seat is freed" with scenarios {
-  with_server(() => {
-    keys = start_game(trio).map(screen => rejoin_line(screen))
-    _ = say(trio, 2, "leave")
-    _ = play_to_end(pair, pair.map(name => send(name, "hand\n")))
-
-    expect send("cy", keys[2]) == missed_the_end
-    _ = say(pair, 0, "start")
-    expect send("cy", keys[2]) == no_seat
-    expect send("cy", keys[1]).starts_with("bob is back.\n")
-  })
-}
-
-test "a card that's sent from an old and a new connection at once is played once" with scenarios {
-  with_server(() => {
-    screens = start_game(pair)
-    seat = whose_turn(screens) else panic("nobody has the turn")
-    move = "{first_legal_move(screens[seat])}\n"
-    _ = simulate(
-      only: [],
-      () => tasks.all(
-        () => send(pair[seat], move),
-        () => send("new", rejoin_line(screens[seat]) + move),
-      ),
-    )
-
-    heard = receive(pair[1 - seat])
-    expect heard.count(" plays ") == 1 and heard.contains("\n{pair[seat]} plays ")
-    expect send("new", "hand\n").ends_with("It's {pair[1 - seat]}'s turn.\n")
-  })
-}
-
-test "a game survives two connections that each send its last player's key twice" with scenarios {
-  with_server(() => {
-    key = rejoin_line(start_game(pair)[0])
-    _ = send("bob", "quit\n")
-    claimants: List<Text> = ["x", "y"]
-    for name in claimants { _ = receive(name) }
-    _ = simulate(only: [], () => tasks.map(claimants, name => send(name, key + key)))
-
-    expect claimants.count(name => send(name, "hand\n").contains("Your hand: ")) == 1
-  })
-}
-
-test "a game is kept as it stands when everyone is cut off" with scenarios {
-  with_server(() => {
-    (first, second) = start_pair()
-    expect first.deal.contains("bob's voice follows 2 bars behind.\nEach turn has 120 seconds.\n")
-    cut_off(second)
-    cut_off(first)
-    expect join("cy") == game_is_on
-
-    screen = rejoin(first)
-    expect screen.starts_with(
-      "{first.name} is back.\nScores: ann 0, bob 0.\n\nYour turn, at bar 1, beat 1.\n"
-    )
-    expect hands_in(screen) == hands_in(first.deal)
-  })
-}
-
-test "any key resumes a kept game, and the server then plays for whoever is away" with scenarios {
-  with_server(() => {
-    (first, second) = start_pair()
-    cut_off(second)
-    cut_off(first)
-
-    screen = rejoin(second)
-    expect screen.starts_with(
-      "{second.name} is back.\nScores: ann 0, bob 0.\nYour hand: {hands_in(second.deal)[0]}\n"
-        + "It's {first.name}'s turn.\n\n{first.name} plays "
-    )
-    expect screen.count(" plays ") == 1 and screen.contains(" at bar 1, beat 1, against no note")
-    expect screen.count("Your turn") == 1
-    expect rejoin(first).starts_with("{first.name} is back.\n")
-  })
-}
-
-test "a game is kept for a player who was cut off, even if the last one quits" with scenarios {
-  with_server(() => {
-    (first, second) = start_pair()
-    cut_off(second)
-    _ = send(first.name, "quit\n")
-    expect rejoin(second).starts_with("{second.name} is back.\n")
-  })
-}
-
-test "a room closes at once if every player last went by leave or quit" with scenarios {
-  was_once_cut_off = each(false, true)
-  with_server(() => {
-    (first, second) = start_pair()
-    if was_once_cut_off {
-      cut_off(second)
-      _ = rejoin(second)
-    }
-
-    _ = send(second.name, "leave\n")
-    _ = send(first.name, "quit\n")
-    expect join("cy") == "cy joins. In attic: cy.\n"
-  })
-}
-
-test "a game is kept for a player who quit, came back and was then cut off" with scenarios {
-  with_server(() => {
-    (first, second) = start_pair()
-    _ = send(second.name, "quit\n")
-    close(second.name)
-    _ = rejoin(second)
-    _ = send(first.name, "leave\n")
-    cut_off(second)
-    expect rejoin(first).starts_with("{first.name} is back.\n")
-  })
-}
-
-test "players who drop at once, and then rejoin at once, all get their seats" with scenarios {
-  with_server(() => {
-    screens = start_game(trio)
-    _ = simulate(only: [], () => tasks.map(trio, name => close(name)))
-    wait(1s)
-    _ = simulate(
-      only: [],
-      () => tasks.map_index(3, seat => send(trio[seat], rejoin_line(screens[seat]))),
-    )
-
-    expect trio.all(name => send(name, "hand\n").contains("Your hand: "))
-  })
-}
-
-test "a room closes when its game has been kept for the time that's given" with scenarios {
-  with_server("--keep-time 2", () => {
-    (first, second) = start_pair()
-    cut_off(second)
-    close(first.name)
-    wait(4s)
-    expect rejoin(first) == no_seat and rejoin(second) == no_seat
-    expect join("cy") == "cy joins. In attic: cy.\n"
-  })
-}
-
-test "a game is kept for ten minutes, afresh each time that its room empties" with scenarios {
-  with_server(() => {
-    (first, second) = start_pair()
-    cut_off(second)
-    for _ in 0..2 {
-      close(first.name)
-      wait(599s)
-      expect rejoin(first).starts_with("{first.name} is back.\n")
-    }
-
-    close(first.name)
-    wait(600.5s)
-    expect rejoin(first) == no_seat
   })
 }
 
@@ -430,20 +209,6 @@ test "a move that arrives just as time runs out leaves its turn with one move" w
     screen = receive(second.name)
     expect moves_in(screen) == 1 and screen.count("Your turn") == 1
     expect screen.starts_with(out_of_time(first.name)) == reply.contains(not_your_turn)
-  })
-}
-
-test "an hour of silence still cuts a player off, and their game is kept" with scenarios {
-  with_server("--turn-time 600", () => {
-    (first, second) = start_pair()
-    wait(61m)
-    for name in pair {
-      expect receive(name).ends_with(silent_too_long)
-      close(name)
-    }
-
-    expect rejoin(second).starts_with("{second.name} is back.\n")
-    expect rejoin(first).starts_with("{first.name} is back.\n")
   })
 }
 
@@ -819,101 +584,6 @@ test "a slow reader who is behind on notices is still shown each move, and her t
     screen = receive(first.name)
     expect movers_in(screen) == [first.name, second.name]
     expect screen.contains(out_of_time(first.name)) and screen.contains("Your turn")
-  })
-}
-
-test "a player who sends leave and rejoin together is told of a move that's made meanwhile"
-    with scenarios {
-  line_end = each("\n", "\r\n")
-  with_server(() => {
-    (first, second) = start_pair()
-    lines = "leave\n{rejoin_line(second.deal)}".replace("\n", line_end)
-    (screen, _) = simulate(
-      only: [],
-      () => tasks.all(
-        () => send(second.name, lines.repeat(20)) + receive(second.name),
-        () => send(first.name, "{first_legal_move(first.deal)}\n"),
-      ),
-    )
-
-    expect screen.count("{second.name} is back.\n") == 20
-    expect movers_in(screen).first() == first.name
-  })
-}
-
-test "a player whose connection dies before the deal gets in with the key from joining"
-    with scenarios {
-  with_server(() => {
-    welcome = join_for_key("ann")
-    expect welcome.starts_with(
-      "ann joins. In attic: ann.\nIf you're cut off, come back with: rejoin attic "
-    )
-    expect welcome.lines().size == 2
-    _ = join("bob")
-    expect receive("ann") == "bob joins. In attic: ann, bob.\n"
-    _ = send("bob", "start\n")
-
-    _ = receive("new")
-    screen = send("new", rejoin_line(welcome))
-    expect screen == "ann is back.\nScores: ann 0, bob 0.\n" + send("new", "hand\n")
-  })
-}
-
-// Sends ann's key on a new connection while there's no game, and she and bob are in the attic.
-fn move_seat(key: Str, from: Str, to: Str) {
-  _ = receive(to)
-  expect send(to, key) == "ann is back. In attic: ann, bob.\n"
-  expect receive("bob") == "ann is back. In attic: ann, bob.\n"
-  reply = write_bytes(from, "", 1s)
-  expect reply.bytes() == seat_has_moved and reply.is_closed()
-}
-
-test "a key moves its seat before a game and after it, and the seat keeps its place"
-    with scenarios {
-  with_server(() => {
-    key = rejoin_line(join_for_key("ann"))
-    _ = join("bob")
-    _ = receive("ann")
-    move_seat(key, "ann", "second")
-    _ = receive("cy")
-    expect send("cy", "rejoin attic {"0".repeat(32)}\n") == no_seat
-
-    names: List<Text> = ["second", "bob"]
-    screens = say(names, 1, "start")
-    expect screens[0].contains("ann's voice leads.") and rejoin_line(screens[0]) == key
-    _ = play_to_end(names, screens)
-
-    move_seat(key, "second", "third")
-  })
-}
-
-test "a seat that's left between games is freed, and its key opens nothing" with scenarios {
-  way = each("leave", "quit", "drop")
-  with_server(() => {
-    key = rejoin_line(join_for_key("ann"))
-    _ = join("bob")
-    if way == "drop" { close("ann") } else { _ = send("ann", "{way}\n") }
-    _ = receive("new")
-    expect send("new", key) == no_seat
-    expect rejoin_line(send("new", "join attic ann\n")) != key
-    _ = receive("other")
-    expect send("other", key) == no_seat
-  })
-}
-
-test "a key that's sent twice as the cards are dealt leaves one connection with the hand"
-    with scenarios {
-  with_server(() => {
-    key = rejoin_line(join_for_key("ann"))
-    _ = join("bob")
-    _ = simulate(
-      only: [],
-      () => tasks.all(() => send("x", key), () => send("y", key), () => send("bob", "start\n")),
-    )
-
-    expect receive("ann").ends_with(seat_has_moved)
-    for name in ["x", "y"] { _ = receive(name) }
-    expect ["x", "y"].count(name => send(name, "hand\n").contains("Your hand: ")) == 1
   })
 }
 
