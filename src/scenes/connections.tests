@@ -2,7 +2,8 @@
 import server/scenarios { wait, write_bytes }
 import ../main { with_server }
 import ./helpers {
-  already_in_a_room, join, line_too_long, name_is_taken, no_room, receive, send, silent_too_long,
+  already_in_a_room, join, join_for_key, last_words, line_too_long, name_is_taken, no_room, receive,
+  rejoin_line, send, silent_too_long, without_key,
 }
 
 test "the greeting, help and rules tell of computers, swaps, keys and the last result"
@@ -41,10 +42,7 @@ test "a refused line is explained, and the connection stays open" with scenarios
     expect send("ann", "\nsing\n") == "! That isn't a command. Type help for a list.\n"
     expect send("ann", "rules\n").starts_with("Together you write one tune")
     expect send("ann", "help\n").starts_with("Commands:\n")
-
-    reply = write_bytes("ann", "quit\nhelp\n", 1s)
-    expect reply.bytes() == "Goodbye.\n"
-    expect reply.is_closed()
+    expect last_words("ann", "quit\nhelp\n") == "Goodbye.\n"
   })
 }
 
@@ -54,10 +52,35 @@ test "a browser's request and an overlong line are hung up on" with scenarios {
     _ = receive("browser")
     expect write_bytes("browser", "POST / HTTP/1.1\r\n\r\njoin attic eve\n", 1s).is_closed()
     expect receive("ann") == ""
+    expect last_words("ann", "x".repeat(300)) == line_too_long
+  })
+}
 
-    reply = write_bytes("ann", "x".repeat(300), 1s)
-    expect reply.bytes() == line_too_long
-    expect reply.is_closed()
+test "the lines that arrive with a leave are answered in order, up to a quit" with scenarios {
+  with_server(() => {
+    key = rejoin_line(join_for_key("ann"))
+    _ = join("bob")
+    _ = receive("ann")
+
+    reply = send("ann", "leave\nhand\njoin attic ann\n")
+    expect without_key(reply, "attic")
+      == "You leave attic.\n{no_room}ann joins. In attic: bob, ann.\n"
+    expect reply.ends_with(rejoin_line(reply)) and rejoin_line(reply) != key
+    expect receive("bob") == "ann leaves. In attic: bob.\nann joins. In attic: bob, ann.\n"
+    expect last_words("ann", "leave\nquit\nhelp\n") == "You leave attic.\nGoodbye.\n"
+  })
+}
+
+test "the line after a leave may have 256 bytes, like any other" with scenarios {
+  size = each(255, 256, 257)
+  lines = "leave\n{"hand".pad_end(size)}\n"
+  with_server(() => {
+    _ = join("ann")
+    if size <= 256 {
+      expect send("ann", lines) == "You leave attic.\n{no_room}"
+    } else {
+      expect last_words("ann", lines) == "You leave attic.\n{line_too_long}"
+    }
   })
 }
 

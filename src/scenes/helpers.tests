@@ -32,6 +32,13 @@ pub fn send(connection: Str, text: Str) -> Text {
 
 pub fn receive(connection: Str) -> Text { send(connection, "") }
 
+// Sends any text, expects the server to close the connection, and returns what it said first.
+pub fn last_words(connection: Str, text: Str = "") -> Text {
+  reply = write_bytes(connection, text, 1s)
+  expect reply.is_closed()
+  reply.bytes().utf8_lossy()
+}
+
 // Has one player send a line, and returns what each player is told.
 pub fn say(names: [Text], speaker: Int, line: Str) -> List<Text> {
   reply = send(names[speaker], "{line}\n")

@@ -1,11 +1,11 @@
 // Taking a seat back with its key, in a game and between games.
 import tasks
-import server/scenarios { close, write_bytes }
+import server/scenarios { close }
 import ../main { with_server }
 import ./helpers {
-  first_legal_move, hands_in, join, join_for_key, missed_the_end, movers_in, no_seat, pair,
-  play_to_end, receive, rejoin_line, say, seat_has_moved, send, start_game, start_pair, trio,
-  whose_turn,
+  already_in_a_room, first_legal_move, game_is_on, hands_in, join, join_for_key, last_words,
+  missed_the_end, movers_in, no_seat, pair, play_to_end, receive, rejoin_line, room_is_full, say,
+  seat_has_moved, send, start_game, start_pair, trio, whose_turn, without_key,
 }
 
 // Sends ann's key on a new connection while there's no game, and she and bob are in the attic.
@@ -13,8 +13,7 @@ fn move_seat(key: Str, from: Str, to: Str) {
   _ = receive(to)
   expect send(to, key) == "ann is back. In attic: ann, bob.\n"
   expect receive("bob") == "ann is back. In attic: ann, bob.\n"
-  reply = write_bytes(from, "", 1s)
-  expect reply.bytes() == seat_has_moved and reply.is_closed()
+  expect last_words(from) == seat_has_moved
 }
 
 test "a player comes back to their own hand with their key, and nobody else does" with scenarios {
@@ -75,6 +74,44 @@ test "a key moves its seat before a game and after it, and the seat keeps its pl
     _ = play_to_end(names, screens)
 
     move_seat(key, "second", "third")
+  })
+}
+
+test "a room's name and a key ignore case, and a player's name keeps its capitals" with scenarios {
+  with_server(() => {
+    for name in ["old", "new"] { _ = receive(name) }
+    welcome = send("old", "join ATTIC Ann\n")
+    expect without_key(welcome, "attic") == "Ann joins. In attic: Ann.\n"
+    expect send("new", rejoin_line(welcome).upper_ascii()) == "Ann is back. In attic: Ann.\n"
+    expect last_words("old") == seat_has_moved
+  })
+}
+
+test "a key opens its seat in a full room, where its player's name doesn't" with scenarios {
+  with_server(() => {
+    key = rejoin_line(join_for_key("ann"))
+    _ = send("ann", "add easy\n".repeat(4))
+    for name in ["second", "third"] { _ = receive(name) }
+    expect send("second", "join attic ann\n") == room_is_full
+    expect send("second", key)
+      == "ann is back. In attic: ann, bot1 (easy computer), bot2 (easy computer), "
+        + "bot3 (easy computer), bot4 (easy computer).\n"
+
+    _ = send("second", "start\n")
+    expect send("third", "join attic ann\n") == game_is_on
+  })
+}
+
+test "a key that's sent from another room, or for another room, changes nothing" with scenarios {
+  with_server(() => {
+    key = rejoin_line(join_for_key("ann"))
+    _ = send("bob", "join den bob\n")
+    expect send("bob", key) == already_in_a_room
+    expect send("bob", "add\n") == "bot1 joins. In den: bob, bot1 (normal computer).\n"
+
+    _ = receive("new")
+    expect send("new", key.replace("attic", "den")) == no_seat
+    expect receive("ann") == ""
   })
 }
 

@@ -2,8 +2,12 @@
 import server/scenarios { close }
 import ../main { with_server }
 import ./helpers {
-  join, join_for_key, missed_the_end, no_game, no_seat, pair, play_alone_to_end, receive,
-  rejoin_line, say, send, start_game,
+  join, join_for_key, missed_the_end, no_game, no_seat, pair, play_alone_to_end, play_to_end,
+  receive, rejoin_line, say, send, start_game,
+}
+
+fn ending_in(screen: Str) -> Text {
+  screen[screen.find_bytes("The round is complete.") else panic("it isn't over")..]
 }
 
 // Has bob finish a game after ann is cut off. Returns her key, and the end as he was shown it.
@@ -11,8 +15,7 @@ fn finish_without_ann() -> (Text, Text) {
   key = rejoin_line(start_game(pair)[0])
   close("ann")
   _ = receive("bob")
-  screen = play_alone_to_end("bob", send("bob", "hand\n")).join("")
-  (key, screen[screen.find_bytes("The round is complete.") else panic("it isn't over")..])
+  (key, ending_in(play_alone_to_end("bob", send("bob", "hand\n")).join("")))
 }
 
 test "a player who missed the end of a game is told so, and can see the result" with scenarios {
@@ -30,6 +33,21 @@ test "a player who missed the end of a game is told so, and can see the result" 
     _ = send("bob", "add\n")
     expect send("bob", "sheet\n") == ending
     expect send("bob", "hand\ntry e2\n") == no_game.repeat(2)
+  })
+}
+
+test "the result is that of the latest game, and outlasts a player who leaves" with scenarios {
+  with_server(() => {
+    screens = start_game(pair)
+    _ = play_to_end(pair, screens)
+    turns = play_to_end(pair, say(pair, 0, "start"))
+    ending = ending_in(turns[turns.size - 1].screens[0])
+    expect send("ann", "sheet\n") == ending
+
+    _ = send("ann", "leave\n")
+    expect send("ann", rejoin_line(screens[0])) == missed_the_end
+    expect receive("bob") == "ann leaves. In attic: bob.\n"
+    expect send("bob", "sheet\n") == ending
   })
 }
 
