@@ -1,28 +1,20 @@
 // Floods a room on the built server for three seconds, in each way that a player can, while someone
-// in it reads slowly. It's run with the program's path in PROGRAM, and a free port in PORT.
-import exec
+// in it reads slowly.
 import net
-import settings
 import tasks
 import server/listener { Connection }
+import ./harness { read_line, read_rejoin_command, read_to, with_connection, with_server }
 
 const flood_time = 3s
 
 fn main() {
-  program = Env.get("PROGRAM") else panic("PROGRAM isn't set")
-  port = settings.port("PORT") else panic("PORT isn't set")
-  command = exec.any_program(program, ["--listen", "127.0.0.1:{port}"])
-  :started(server) = exec.start(command, exec.Start { output: :pipe, error: :inherit })
-    else panic("the server didn't start")
-  if Exec.stream(server, :output)?.next() is none { panic("the server didn't start") }
-
-  for megabits in [10, 1] {
-    flood_between_games(port, megabits, by_newcomer: false)
-    flood_between_games(port, megabits, by_newcomer: true)
-    flood_a_game(port, megabits)
-  }
-
-  if exec.stop(server, :term, 10s) is not :exited(0) { panic("the server didn't stop cleanly") }
+  with_server(port => {
+    for megabits in [10, 1] {
+      flood_between_games(port, megabits, by_newcomer: false)
+      flood_between_games(port, megabits, by_newcomer: true)
+      flood_a_game(port, megabits)
+    }
+  })
 }
 
 fn flood_between_games(port: net.Port, megabits: Int, by_newcomer: Bool) {
@@ -50,8 +42,7 @@ fn flood_between_games(port: net.Port, megabits: Int, by_newcomer: Bool) {
 fn flood_a_game(port: net.Port, megabits: Int) {
   _ = tasks.map(["ann", "bob"], name => with_player(port, "during{megabits}", name, player => {
     if name == "bob" { player.send("start\n") }
-    _ = read_to(edit player, "The cards are dealt")
-    key = read_to(edit player, "rejoin").replace("If you're cut off, come back with: ", "")
+    key = read_rejoin_command(edit player)
     hand = read_to(edit player, "Your hand: ")
     if read_to(edit player, ".") == "Play a card." {
       // The server moves for the flooder when they next leave, and may have to rest.
@@ -69,24 +60,12 @@ fn flood_a_game(port: net.Port, megabits: Int) {
 }
 
 // Joins a room, and lets `play` act once a second player is there.
-fn with_player(
-  port: net.Port,
-  room: Str,
-  name: Str,
-  play: fn(edit Connection) fails listener.EndReason,
-) {
-  socket = net.connect("127.0.0.1", port)
-  var connection = listener.wrap_outgoing(socket.id(), 60s)
-  connection.send("join {room} {name}\n")
-  while not read_to(edit connection, " joins.").contains(", ") {}
-  play(edit connection)
-}
-
-fn read_to(edit connection: Connection, text: Str) -> Text {
-  loop {
-    line = connection.read_line(256).utf8_lossy()
-    if line.contains(text) { return line }
-  }
+fn with_player<E>(port: net.Port, room: Str, name: Str, play: fn(edit Connection) fails E) {
+  with_connection(port, connection => {
+    connection.send("join {room} {name}\n")
+    while not read_to(edit connection, " joins.").contains(", ") {}
+    play(edit connection)
+  })
 }
 
 // Expects a `reply` for each pair of lines. Returns how far into the flood the opening move came.
@@ -97,7 +76,7 @@ fn flood(edit connection: Connection, lines: Str, reply: Str, pairs_per_write: S
     connection.send(lines.repeat(pairs_per_write))
     var replies = 0
     while replies < pairs_per_write {
-      line = connection.read_line(256).utf8_lossy()
+      line = read_line(edit connection)
       if line.starts_with("!") or line.starts_with("ann leaves.") { panic("a flooder got: {line}") }
       if line.contains(" at bar 1, beat 1, against") { told_after = Clock.monotonic() - began }
       if line.contains(reply) { replies += 1 }
@@ -113,7 +92,7 @@ fn read_slowly(edit connection: Connection, megabits: Int, command: Str, expecte
   began = Clock.monotonic()
   var bits = 0, seen = 0, has_typed = false
   while seen < expected.size {
-    line = connection.read_line(256).utf8_lossy()
+    line = read_line(edit connection)
     if expected.get(seen) is some(choices) and choices.split('|').any(text => line.contains(text)) {
       seen += 1
     }

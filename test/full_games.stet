@@ -1,31 +1,25 @@
 // Plays many five-player games at once against the built server, over real sockets and with the
-// longest names. In a second lot of games, everyone swaps whenever they may. It's run with the
-// program's path in PROGRAM, and a free port in PORT.
-import exec
+// longest names. In a second lot of games, everyone swaps whenever they may.
 import net
-import settings
 import tasks
-import server/listener
+import server/listener { Connection }
+import ./harness { first_legal_move, read_line, with_connection, with_server }
 
 const room_count = 100
 const seats = 5
 
 fn main() {
-  program = Env.get("PROGRAM") else panic("PROGRAM isn't set")
-  port = settings.port("PORT") else panic("PORT isn't set")
-  command = exec.any_program(program, ["--listen", "127.0.0.1:{port}"])
-  :started(server) = exec.start(command, exec.Start { output: :pipe, error: :inherit })
-    else panic("the server didn't start")
-  if Exec.stream(server, :output)?.next() is none { panic("the server didn't start") }
-
-  play_rooms(port, 0, tries_swaps: false)
-  play_rooms(port, room_count, tries_swaps: true)
-  if exec.stop(server, :term, 10s) is not :exited(0) { panic("the server didn't stop cleanly") }
+  with_server(port => {
+    play_rooms(port, 0, tries_swaps: false)
+    play_rooms(port, room_count, tries_swaps: true)
+  })
 }
 
 fn play_rooms(port: net.Port, first_room: Int, tries_swaps: Bool) {
-  finales =
-    tasks.map_index(room_count * seats, at => play(port, first_room * seats + at, tries_swaps))
+  finales = tasks.map_index(room_count * seats, at => {
+    with_connection(port, connection => play(edit connection, first_room * seats + at, tries_swaps))
+  })
+
   for room in finales.chunks(seats) {
     if room.any(finale => finale != room[0]) { panic("players disagree on how their game ended") }
     bars = room[0].lines().count(line => line.starts_with("-----"))
@@ -36,17 +30,15 @@ fn play_rooms(port: net.Port, first_room: Int, tries_swaps: Bool) {
 }
 
 // Plays the first card that fits on each turn, and returns what's printed at the end of the game.
-fn play(port: net.Port, player: Int, tries_swaps: Bool) -> Text {
-  socket = net.connect("127.0.0.1", port)
-  var connection = listener.wrap_outgoing(socket.id(), 60s)
+fn play(edit connection: Connection, player: Int, tries_swaps: Bool) -> Text {
   name = "player{player.zero_pad(6)}"
   connection.send("join room{(player / seats).zero_pad(8)} {name}\n")
 
   var hand = "", swap_count = 0
   loop {
-    line = connection.read_line(256).utf8_lossy()
+    line = read_line(edit connection)
     if tries_swaps and line == "! You have no swaps left." {
-      connection.send(first_move(hand))
+      connection.send(first_legal_move(hand))
       continue
     }
 
@@ -59,21 +51,14 @@ fn play(port: net.Port, player: Int, tries_swaps: Bool) -> Text {
     if line.strip_prefix("Your hand: ") is some(cards) { hand = cards }
     if line.contains(" swaps their hand") { swap_count += 1 }
     if line.starts_with("Nothing fits") or line.starts_with("Play a card") {
-      connection.send(if tries_swaps { "swap\n" } else { first_move(hand) })
+      connection.send(if tries_swaps { "swap\n" } else { first_legal_move(hand) })
     }
   }
 
   if tries_swaps and swap_count != 2 * seats { panic("a game had {swap_count} swaps") }
 
   var finale = ""
-  while not finale.ends_with("play again.\n") {
-    finale.add("{connection.read_line(256).utf8_lossy()}\n")
-  }
+  while not finale.ends_with("play again.\n") { finale.add("{read_line(edit connection)}\n") }
 
   finale
-}
-
-fn first_move(hand: Str) -> Text {
-  card = hand.words().first_where(word => not word.starts_with("(")) else return "rest\n"
-  "play {card}\n"
 }
