@@ -39,7 +39,13 @@ test "with the same luck, no choice depends on the deck or on another player's c
   while not state.is_over() {
     var twin = copy state
     spare = seeded_deck(edit rng)
-    game.disguise(edit twin, state.turn, seat => copy spare[5 * seat..5 * seat + 5], 0, edit rng)
+    game.change_hidden_cards(
+      edit twin,
+      state.turn,
+      seat => copy spare[5 * seat..5 * seat + 5],
+      0,
+      edit rng,
+    )
 
     luck = rng.below(1 << 62)
     moves = Level.all.map(level => choose(level, state, luck))

@@ -1,6 +1,41 @@
 import random
 import ./fixtures { card, dealt, play, seeded_deck }
 
+// Changes the cards that `viewer` can't see, for other modules' tests of secrecy. Each other hand
+// becomes what `hand_of` gives, and the stock keeps only the next `kept` cards to be drawn.
+pub fn change_hidden_cards(
+  edit state: Game,
+  viewer: Voice?,
+  hand_of: fn(Voice) -> List<Card>,
+  kept: Size,
+  edit rng: random.Rng,
+) {
+  for seat in 0..state.hands.size {
+    if seat != viewer { state.hands[seat] = hand_of(seat) }
+  }
+
+  var pile = state.stock.aside + state.stock.deck
+  others = seeded_deck(edit rng)
+  for at in 0..pile.size - kept { pile[at] = others[at] }
+  state.stock = Stock(pile)
+}
+
+fn labels_of(pile: [Card]) -> Text { pile.map(held => held.label()).sorted().join(" ") }
+
+// For a swap after which the order of the cards that lie aside doesn't matter.
+fn unlucky(_count: Int) -> Int { 0 }
+
+// Uses the swaps that are left to the player whose turn it is.
+fn Game.swap_greedily(edit self, edit rng: random.Rng) {
+  while @swaps_left[@turn] > 0 { @swap(@turn, n => rng.below(n)) }
+}
+
+// The move that uses up the deck fastest.
+fn Game.shortest_move(self) -> Move {
+  @legal_moves().min_by(move => if move is :play(held) { Int(held.length) } else { 0 })
+    else panic("a player is stuck")
+}
+
 test "a card that's played is replaced, and the turn passes" {
   var game = dealt(2, "E2 E2 G1 A1 B1  D2 F1 G3 A4 B4")
   play(edit game, "E2")
@@ -80,11 +115,6 @@ test "a game of any legal moves ends with twelve full bars" (voice_count: VoiceC
   expect game.make(game.turn, :rest) fails :game_is_over
 }
 
-fn labels_of(pile: [Card]) -> Text { pile.map(held => held.label()).sorted().join(" ") }
-
-// For a swap after which the order of the cards that lie aside doesn't matter.
-fn unlucky(_count: Int) -> Int { 0 }
-
 test "a swap takes the deck's top five cards, and leaves the table and the other hand alone" {
   var game = dealt(2, "C1 C2 D1 E3 G4  D2 F1 G3 A4 B4", next: "A1 A2 B2 F1 F3 E1")
   before = copy game
@@ -107,17 +137,6 @@ test "each player has two swaps, for their own turns" {
   game.swap(1, unlucky)
   play(edit game, "C4 ".repeat(11))
   expect game.swap(0, unlucky) fails :game_is_over
-}
-
-// Uses the swaps that are left to the player whose turn it is.
-fn Game.swap_greedily(edit self, edit rng: random.Rng) {
-  while @swaps_left[@turn] > 0 { @swap(@turn, n => rng.below(n)) }
-}
-
-// The move that uses up the deck fastest.
-fn Game.shortest_move(self) -> Move {
-  @legal_moves().min_by(move => if move is :play(held) { Int(held.length) } else { 0 })
-    else panic("a player is stuck")
 }
 
 test "the tenth swap draws the deck's last three cards, and two that were put aside before it" (
@@ -150,7 +169,8 @@ test "there are cards for both swaps on the last beat, even if every note has ha
   expect game.is_over() and game.stock.size() == 4
 }
 
-// Where the cards are, as the ticket tells it. The order of the deck is left out.
+// A model of where the cards are, which leaves out the order of the deck. Those that lie aside
+// become the deck only when a draw needs more than it has.
 data Piles { deck: List<Card>, aside: List<Card> = [], has_reshuffled: Bool = false }
 
 fn take_out(edit pile: List<Card>, taken: [Card]) {
@@ -204,23 +224,4 @@ test "whenever players swap, each has two, and cards come back only once the dec
   }
 
   expect voice_count > 2 or not piles.has_reshuffled
-}
-
-// Swaps every hand but one for the cards that `hand_of` gives, and changes all but the next
-// `kept` cards to be drawn.
-pub fn disguise(
-  edit state: Game,
-  shown: Voice?,
-  hand_of: fn(Voice) -> List<Card>,
-  kept: Size,
-  edit rng: random.Rng,
-) {
-  for seat in 0..state.hands.size {
-    if seat != shown { state.hands[seat] = hand_of(seat) }
-  }
-
-  var pile = state.stock.aside + state.stock.deck
-  others = seeded_deck(edit rng)
-  for at in 0..pile.size - kept { pile[at] = others[at] }
-  state.stock = Stock(pile)
 }

@@ -5,30 +5,10 @@ import ./computer { Level }
 import ./fixtures { limits, noon, seeded_deck }
 import ./room {
   clients_in, computers_in, disguise, disguised_key, game_in, key_of, keys_in, next_move,
+  next_mover,
 }
 
-test "a room closes with its last client, and a second disconnect does nothing" {
-  var state = Lobby { limits }, tx = Tx.for_test()
-  ann = state.connect()
-  state.run(edit tx, ann, :join("attic", "ann"), noon)
-  expect state.rooms.size() == 1
-
-  state.disconnect(edit tx, ann, noon)
-  state.disconnect(edit tx, ann, noon)
-  expect state.rooms.is_empty() and state.clients.is_empty()
-}
-
-test "a client that reads nothing is dropped before its outbox passes the limit" {
-  var state = Lobby { limits }, tx = Tx.for_test()
-  ann = state.connect()
-  state.tell(edit tx, ann, "x".repeat(max_outbox_size))
-  state.tell(edit tx, ann, "one more\n")
-  state.tell(edit tx, ann, "and another\n")
-
-  outbox = state.take_outbox(ann)
-  expect outbox.is_last
-  expect outbox.text[max_outbox_size..] == "You fell too far behind.\n"
-}
+// Examples
 
 data Lineup { people: Size = 2, computers: List<Level> = [] }
 
@@ -52,6 +32,29 @@ fn Lobby.keep_game(edit self, name: Name, now: MonotonicTime, lineup: Lineup = L
   var tx = Tx.for_test()
   for id in @start_game(name, now, lineup) { @disconnect(edit tx, id, now) }
   keys_in(@rooms.at(name))[0]
+}
+
+test "a room closes with its last client, and a second disconnect does nothing" {
+  var state = Lobby { limits }, tx = Tx.for_test()
+  ann = state.connect()
+  state.run(edit tx, ann, :join("attic", "ann"), noon)
+  expect state.rooms.size() == 1
+
+  state.disconnect(edit tx, ann, noon)
+  state.disconnect(edit tx, ann, noon)
+  expect state.rooms.is_empty() and state.clients.is_empty()
+}
+
+test "a client that reads nothing is dropped before its outbox passes the limit" {
+  var state = Lobby { limits }, tx = Tx.for_test()
+  ann = state.connect()
+  state.tell(edit tx, ann, "x".repeat(max_outbox_size))
+  state.tell(edit tx, ann, "one more\n")
+  state.tell(edit tx, ann, "and another\n")
+
+  outbox = state.take_outbox(ann)
+  expect outbox.is_last
+  expect outbox.text[max_outbox_size..] == "You fell too far behind.\n"
 }
 
 test "a game that resumes after it's found to be overdue isn't closed" {
@@ -92,6 +95,8 @@ test "a thousand games are kept, and for one more, the one that has been empty l
   expect state.rooms.size() == 1001 and not state.rooms.has("room1")
 }
 
+// Running a random session
+
 // A client sends a command or drops their connection, or else the timekeeper checks the rooms.
 type Event = send(Command) | drop | tick
 data Step { client: ClientId, event: Event, seed: u64, now: MonotonicTime }
@@ -104,17 +109,6 @@ fn step_times(edit rng: random.Rng) -> List<MonotonicTime> {
     now
   })
 }
-
-// A room that isn't there is taken as an empty one.
-fn Lobby.room_named(self, name: Name?) -> Room {
-  if name is some(known) and @rooms.get(known) is some(found) {
-    found
-  } else {
-    Room("empty", @limits)
-  }
-}
-
-fn Lobby.room_with(self, id: ClientId) -> Room { @room_named(@clients.get(id)?.room) }
 
 // About half of these are legal moves, so that games get finished.
 fn Lobby.any_step(self, now: MonotonicTime, edit rng: random.Rng) -> Step {
@@ -204,6 +198,36 @@ fn busy_lobby(client_count: Int, has_computers: Bool) -> Lobby {
   state
 }
 
+// Looking at a random session
+
+// A room that isn't there is taken as an empty one.
+fn Lobby.room_named(self, name: Name?) -> Room {
+  if name is some(known) and @rooms.get(known) is some(found) {
+    found
+  } else {
+    Room("empty", @limits)
+  }
+}
+
+fn Lobby.room_with(self, id: ClientId) -> Room { @room_named(@clients.get(id)?.room) }
+
+// Whether a new connection that sent this key would get its seat.
+fn Lobby.key_works(self, name: Name, key: Str, now: MonotonicTime) -> Bool {
+  var trial = copy self
+  client = trial.connect()
+  _ = trial.take_step(Step { client, event: :send(:rejoin(name, key)), seed: 0, now })
+  key_of(trial.room_named(name), client) == key
+}
+
+fn without_notices(text: Str) -> Text {
+  text.split('\n')
+    .filter(line => line.words().get(1) is not some("joins." | "leaves." | "leaves,"))
+    .filter(line => not line.contains(" is back."))
+    .join("\n")
+}
+
+// The random sessions
+
 test "each client is in one room at most, and hears nothing from the others" (seed: u32) {
   var state = busy_lobby(each(3, 7), each(false, true)), rng = random.new(seed)
   for now in step_times(edit rng) {
@@ -279,7 +303,7 @@ test "no game waits for a computer, and no seat is lost by what someone else typ
       earlier = before.rooms.at(name)
       later = state.rooms.get(name) else continue
       if not clients_in(later).is_empty() and game_in(later) is not none {
-        expect next_move(later, edit rng) is not none
+        expect next_mover(later) is not none
       }
 
       // A person who plays alone is never moved for.
@@ -384,14 +408,6 @@ test "however a game ends, its result can be seen until the next deal or its roo
   }
 }
 
-// Whether a new connection that sent this key would get its seat.
-fn Lobby.key_works(self, name: Name, key: Str, now: MonotonicTime) -> Bool {
-  var trial = copy self
-  client = trial.connect()
-  _ = trial.take_step(Step { client, event: :send(:rejoin(name, key)), seed: 0, now })
-  key_of(trial.room_named(name), client) == key
-}
-
 // Lines can be handled while outboxes wait, so a client may act after its last words are queued.
 test "a command that gets no answer changes nothing" (seed: u32) {
   var state = busy_lobby(each(3, 7), each(false, true)), rng = random.new(seed)
@@ -431,7 +447,7 @@ test "nothing that a client is sent depends on the deck, or on another player's 
       own_key =
         key_of(before.room_with(viewer), viewer) else key_of(state.room_with(viewer), viewer)
       moves = if step.event is :tick {
-        next_move(before.room_with(viewer), edit rng) is some((mover, _)) and mover == viewer
+        next_mover(before.room_with(viewer)) == viewer
       } else {
         viewer == step.client and step.event is :send(:act(:make(_)))
       }
@@ -487,13 +503,6 @@ test "whatever others do without her key, a slow reader keeps her connection and
       waiting = heard[ann]
     }
   }
-}
-
-fn without_notices(text: Str) -> Text {
-  text.split('\n')
-    .filter(line => line.words().get(1) is not some("joins." | "leaves." | "leaves,"))
-    .filter(line => not line.contains(" is back."))
-    .join("\n")
 }
 
 // Each step is taken again in a twin of the lobby, where output is waiting for everyone.

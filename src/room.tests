@@ -4,6 +4,70 @@ import ./cards { Card }
 import ./game
 import ./fixtures { card, dealt, limits, noon, play, seeded_deck }
 
+// Helpers that lobby.tests shares. They're here because a room's fields are private.
+
+pub fn game_in(attic: Room) -> Game? { attic.game }
+
+pub fn keys_in(attic: Room) -> List<Text> { attic.members.filter_map(member => member.key) }
+
+pub fn clients_in(attic: Room) -> List<ClientId> {
+  attic.members.filter_map(member => member.client)
+}
+
+pub fn computers_in(attic: Room) -> List<(Name, Level)> {
+  attic.members.filter_map(member => (member.name, try member.level))
+}
+
+pub fn key_of(attic: Room, client: ClientId) -> Text? {
+  attic.members.first_where(member => member.client == client)?.key
+}
+
+// The client whose turn it is. A game mustn't be left waiting for a seat that has none.
+pub fn next_mover(attic: Room) -> ClientId? {
+  if attic.is_deserted() { return none }
+  state = try attic.game
+  attic.members[state.turn].client else panic("the room is waiting for someone who has left")
+}
+
+// That client, and a move that they may make.
+pub fn next_move(attic: Room, edit rng: random.Rng) -> (ClientId, Move)? {
+  state = try attic.game
+  (try next_mover(attic), try rng.choice(state.legal_moves()))
+}
+
+// Changes every key but `own_key`, and every card but those that its seat holds or `draws`. Other
+// players are given cards that lead to the moves that `heard` reports.
+pub fn disguise(edit attic: Room, own_key: Text?, draws: Size, heard: Str, edit rng: random.Rng) {
+  shown = attic.members
+    .find_where(member => own_key is not none and member.key == own_key)
+    .map(seat => Voice(seat))
+  for edit member in attic.members {
+    member.key = member.key.map(key => disguised_key(key, own_key))
+  }
+
+  spare = seeded_deck(edit rng)
+  hands = List.filled_by(attic.members.size, seat => {
+    name = attic.members[seat].name
+    if heard.cut_text("\n{name} plays ").1 is some(rest) { return List.filled(5, card(rest[..2])) }
+    others = copy spare[5 * seat..5 * seat + 5]
+    if heard.contains("\n{name} rests ") {
+      others.map(held => Card { ..held, length: 4 })
+    } else {
+      others
+    }
+  })
+
+  if edit attic.game is some(state) {
+    game.change_hidden_cards(edit state, shown, seat => hands[seat], draws, edit rng)
+  }
+}
+
+pub fn disguised_key(key: Str, own_key: Text?) -> Text {
+  if key == own_key { key } else { codec.hex(sha256.sha256(key)[..16]) }
+}
+
+// Helpers for this file
+
 // The client ids are the seats.
 fn room_with(take state: Game) -> Room {
   var attic = Room("attic", limits)
@@ -12,9 +76,29 @@ fn room_with(take state: Game) -> Room {
   attic
 }
 
+fn started(voice_count: VoiceCount) -> Room {
+  var attic = Room("attic", limits)
+  for seat in 0..voice_count { _ = attic.join(seat, "p{seat}") }
+  _ = attic.act(0, :start, noon)
+  attic
+}
+
 fn told(messages: [Message], client: ClientId) -> Text {
   messages.filter(message => message.to == client).map(message => message.text).join("")
 }
+
+fn Game.score_after(self, move: Move) -> Int {
+  var trial = copy self
+  _ = trial.make(@turn, move)
+  trial.scores[@turn]
+}
+
+fn random_bits_drawn() -> F64 {
+  Random.below.calls.sum(call => F64(call.args.n).log2())
+    + Random.bytes.calls.sum(call => F64(8 * call.args.n))
+}
+
+// Tests
 
 test "what a player is told doesn't depend on the cards that another holds" {
   var one = room_with(dealt(2, "C2 E2 G3 A4 A4  D2 G4 F4 F4 F4"))
@@ -152,19 +236,6 @@ test "the server's moves may finish a game that resumes, which frees the empty s
   expect attic.game is none and attic.names() == ["p0"] and clients_in(attic) == [7]
 }
 
-fn Game.score_after(self, move: Move) -> Int {
-  var trial = copy self
-  _ = trial.make(@turn, move)
-  trial.scores[@turn]
-}
-
-fn started(voice_count: VoiceCount) -> Room {
-  var attic = Room("attic", limits)
-  for seat in 0..voice_count { _ = attic.join(seat, "p{seat}") }
-  _ = attic.act(0, :start, noon)
-  attic
-}
-
 test "each game has its own deal and keys, and any seat is as likely to open" {
   voice_count: VoiceCount = each(2..=5)
   rooms = List.filled_by(200 * voice_count, _ => started(voice_count))
@@ -202,11 +273,6 @@ test "a deal draws enough unpredictable bits for any order of the deck" {
   before = random_bits_drawn()
   _ = attic.act(0, :start, noon)
   expect random_bits_drawn() - before >= 305.0
-}
-
-fn random_bits_drawn() -> F64 {
-  Random.below.calls.sum(call => F64(call.args.n).log2())
-    + Random.bytes.calls.sum(call => F64(8 * call.args.n))
 }
 
 test "a key is sixteen unpredictable bytes" {
@@ -297,62 +363,4 @@ test "when time runs out after a swap, the server plays from the new cards" {
   var attic = room_with(dealt(2, "C1 C2 D1 E3 G4", next: "A2 A2 A2 A2 A2"))
   _ = attic.act(0, :swap, noon)
   expect told(attic.time_out(noon + limits.turn), 1).contains("\np0 plays A2 ")
-}
-
-// The rest of this file is shared with the random sessions in lobby.tests.
-
-pub fn game_in(attic: Room) -> Game? { attic.game }
-
-pub fn keys_in(attic: Room) -> List<Text> { attic.members.filter_map(member => member.key) }
-
-pub fn clients_in(attic: Room) -> List<ClientId> {
-  attic.members.filter_map(member => member.client)
-}
-
-pub fn computers_in(attic: Room) -> List<(Name, Level)> {
-  attic.members.filter_map(member => (member.name, try member.level))
-}
-
-pub fn key_of(attic: Room, client: ClientId) -> Text? {
-  attic.members.first_where(member => member.client == client)?.key
-}
-
-// The client whose turn it is, and a move that they may make.
-pub fn next_move(attic: Room, edit rng: random.Rng) -> (ClientId, Move)? {
-  if attic.is_deserted() { return none }
-  state = try attic.game
-  client =
-    attic.members[state.turn].client else panic("the room is waiting for someone who has left")
-  (client, try rng.choice(state.legal_moves()))
-}
-
-// Changes every key but `own_key`, and every card but those that its seat holds or `draws`. Other
-// players are given cards that lead to the moves that `heard` reports.
-pub fn disguise(edit attic: Room, own_key: Text?, draws: Size, heard: Str, edit rng: random.Rng) {
-  shown = attic.members
-    .find_where(member => own_key is not none and member.key == own_key)
-    .map(seat => Voice(seat))
-  for edit member in attic.members {
-    member.key = member.key.map(key => disguised_key(key, own_key))
-  }
-
-  spare = seeded_deck(edit rng)
-  hands = List.filled_by(attic.members.size, seat => {
-    name = attic.members[seat].name
-    if heard.cut_text("\n{name} plays ").1 is some(rest) { return List.filled(5, card(rest[..2])) }
-    others = copy spare[5 * seat..5 * seat + 5]
-    if heard.contains("\n{name} rests ") {
-      others.map(held => Card { ..held, length: 4 })
-    } else {
-      others
-    }
-  })
-
-  if edit attic.game is some(state) {
-    game.disguise(edit state, shown, seat => hands[seat], draws, edit rng)
-  }
-}
-
-pub fn disguised_key(key: Str, own_key: Text?) -> Text {
-  if key == own_key { key } else { codec.hex(sha256.sha256(key)[..16]) }
 }
