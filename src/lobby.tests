@@ -101,14 +101,8 @@ test "a thousand games are kept, and for one more, the one that has been empty l
 type Event = send(Command) | drop | tick
 data Step { client: ClientId, event: Event, seed: u64, now: MonotonicTime }
 
-// The times of a session's steps. Now and then, a pause outlasts a turn or a kept game.
-fn step_times(edit rng: random.Rng) -> List<MonotonicTime> {
-  var now = noon
-  List.filled_by(350, _ => {
-    now += Duration.from_seconds(rng.below(if rng.below(16) == 0 { 700 } else { 5 }))
-    now
-  })
-}
+// What each client is sent.
+type Heard = Map<ClientId, Text>
 
 // About half of these are legal moves, so that games get finished.
 fn Lobby.any_step(self, now: MonotonicTime, edit rng: random.Rng) -> Step {
@@ -143,8 +137,8 @@ fn Lobby.any_step(self, now: MonotonicTime, edit rng: random.Rng) -> Step {
   Step { client, event: :send(request), seed, now }
 }
 
-// Takes a step as talk.stet or timekeeper.stet would, and returns what each client is sent.
-fn Lobby.take_step(edit self, step: Step) -> Map<ClientId, Text> {
+// Takes a step as talk.stet or timekeeper.stet would.
+fn Lobby.take_step(edit self, step: Step) -> Heard {
   @handle(step)
 
   // Computers may move once a connection has ended.
@@ -169,7 +163,7 @@ fn Lobby.handle(edit self, step: Step) {
 }
 
 // A connection that has ended is replaced by a new one.
-fn Lobby.send_outboxes(edit self, now: MonotonicTime) -> Map<ClientId, Text> {
+fn Lobby.send_outboxes(edit self, now: MonotonicTime) -> Heard {
   var tx = Tx.for_test()
   for id in @clients.keys() {
     if @clients.at(id).outbox.is_last {
@@ -196,6 +190,30 @@ fn busy_lobby(client_count: Int, has_computers: Bool) -> Lobby {
   while state.clients.size() < client_count { _ = state.connect() }
   _ = state.send_outboxes(noon)
   state
+}
+
+// A test that calls this is run on a small and a large lobby, with and without computers.
+fn each_busy_lobby() -> Lobby { busy_lobby(each(3, 7), each(false, true)) }
+
+// Draws a session's steps one at a time, for `take_step` to take.
+fn run_session(take state: Lobby, seed: u32, take_step: fn(edit Lobby, Step, edit random.Rng)) {
+  var rng = random.new(seed), now = noon
+  for _ in 0..350 {
+    // Now and then, a pause outlasts a turn or a kept game.
+    now += Duration.from_seconds(rng.below(if rng.below(16) == 0 { 700 } else { 5 }))
+    step = state.any_step(now, edit rng)
+    take_step(edit state, step, edit rng)
+  }
+}
+
+// Takes each step of a session. `check` is given the lobby before it, the step, what it sent and
+// the lobby after it.
+fn check_session(take start: Lobby, seed: u32, check: fn(Lobby, Step, Heard, Lobby)) {
+  run_session(start, seed, (state, step, _) => {
+    before = copy state
+    heard = state.take_step(step)
+    check(before, step, heard, state)
+  })
 }
 
 // Looking at a random session
@@ -229,40 +247,35 @@ fn without_notices(text: Str) -> Text {
 // The random sessions
 
 test "each client is in one room at most, and hears nothing from the others" (seed: u32) {
-  var state = busy_lobby(each(3, 7), each(false, true)), rng = random.new(seed)
-  for now in step_times(edit rng) {
-    step = state.any_step(now, edit rng)
-    before = if step.event is :tick {
-      state.overdue_rooms(now).flat_map(name => clients_in(state.rooms.at(name)))
+  check_session(each_busy_lobby(), seed, (before, step, heard, after) => {
+    audience = if step.event is :tick {
+      before.overdue_rooms(step.now).flat_map(name => clients_in(before.rooms.at(name)))
     } else {
-      [step.client] + clients_in(state.room_with(step.client))
+      [step.client]
+        + clients_in(before.room_with(step.client))
+        + clients_in(after.room_with(step.client))
     }
 
-    heard = state.take_step(step)
-    after = if step.event is :tick { [] } else { clients_in(state.room_with(step.client)) }
-    for id, text in heard { expect text.is_empty() or before.has(id) or after.has(id) }
+    for id, text in heard { expect text.is_empty() or audience.has(id) }
 
-    for name in state.rooms.keys() {
-      seated = clients_in(state.rooms.at(name)).sorted()
-      expect not seated.is_empty() or game_in(state.rooms.at(name)) is not none
-      expect seated == state.clients.keys_where((_, client) => client.room == name).sorted()
+    for name in after.rooms.keys() {
+      seated = clients_in(after.rooms.at(name)).sorted()
+      expect not seated.is_empty() or game_in(after.rooms.at(name)) is not none
+      expect seated == after.clients.keys_where((_, client) => client.room == name).sorted()
     }
 
-    expect state.kept.keys().sorted()
-      == state.rooms.keys_where((_, found) => clients_in(found).is_empty()).sorted()
-  }
+    expect after.kept.keys().sorted()
+      == after.rooms.keys_where((_, found) => clients_in(found).is_empty()).sorted()
+  })
 }
 
 test "a game lasts as long as it should, and stands still while nobody is connected" (seed: u32) {
-  var state = busy_lobby(3, each(false, true)), rng = random.new(seed)
+  start = busy_lobby(3, each(false, true))
 
   // The keys of those who last went without saying so.
-  var cut_off = Set.of(keys_in(state.room_named("cellar")))
-  var last_occupied = Map.of(state.rooms.keys(), name => (name, noon))
-  for now in step_times(edit rng) {
-    step = state.any_step(now, edit rng)
-    before = copy state
-    heard = state.take_step(step)
+  var cut_off = Set.of(keys_in(start.room_named("cellar")))
+  var last_occupied = Map.of(start.rooms.keys(), name => (name, noon))
+  check_session(start, seed, (before, step, heard, after) => {
     if key_of(before.room_with(step.client), step.client) is some(key) {
       if step.event is :drop { cut_off.add(key) }
       if step.event is :send(:leave | :quit) { cut_off.swap_remove(key) }
@@ -270,12 +283,12 @@ test "a game lasts as long as it should, and stands still while nobody is connec
 
     for name in before.rooms.keys() {
       earlier = before.rooms.at(name)
-      later = state.room_named(name)
+      later = after.room_named(name)
       if game_in(earlier) is none { continue }
 
-      if not clients_in(earlier).is_empty() { last_occupied[name] = now }
-      has_expired = step.event is :tick and now - last_occupied[name] >= 600s
-      is_crowded_out = state.rooms.any((other, found) => {
+      if not clients_in(earlier).is_empty() { last_occupied[name] = step.now }
+      has_expired = step.event is :tick and step.now - last_occupied[name] >= 600s
+      is_crowded_out = after.rooms.any((other, found) => {
         other != name and clients_in(found).is_empty() and clients_in(earlier).is_empty()
       })
 
@@ -285,23 +298,19 @@ test "a game lasts as long as it should, and stands still while nobody is connec
           and not has_expired
           and not is_crowded_out {
         expect game_in(later) == game_in(earlier)
-        for key in keys_in(earlier) { expect state.key_works(name, key, now) }
+        for key in keys_in(earlier) { expect after.key_works(name, key, step.now) }
       } else {
-        expect not state.rooms.has(name)
+        expect not after.rooms.has(name)
       }
     }
-  }
+  })
 }
 
 test "no game waits for a computer, and no seat is lost by what someone else types" (seed: u32) {
-  var state = busy_lobby(each(3, 7), true), rng = random.new(seed)
-  for now in step_times(edit rng) {
-    step = state.any_step(now, edit rng)
-    before = copy state
-    _ = state.take_step(step)
+  check_session(busy_lobby(each(3, 7), true), seed, (before, step, _, after) => {
     for name in before.rooms.keys() {
       earlier = before.rooms.at(name)
-      later = state.rooms.get(name) else continue
+      later = after.rooms.get(name) else continue
       if not clients_in(later).is_empty() and game_in(later) is not none {
         expect next_mover(later) is not none
       }
@@ -321,98 +330,89 @@ test "no game waits for a computer, and no seat is lost by what someone else typ
         expect computers_in(later).has((computer, level)) != was_removed
       }
     }
-  }
+  })
 }
 
 test "a swap is made only by its player, twice at most, and changes nothing else" (seed: u32) {
-  var state = busy_lobby(each(3, 7), each(false, true)), rng = random.new(seed)
   var swaps_by_key = Map<Text, Int>()
-  for now in step_times(edit rng) {
-    step = state.any_step(now, edit rng)
-    before = copy state
-    heard = state.take_step(step)
+  check_session(each_busy_lobby(), seed, (before, step, heard, after) => {
     earlier = before.room_with(step.client)
-    later = state.room_with(step.client)
+    later = after.room_with(step.client)
     if game_in(earlier) is none and step.event is :send(:act(:start)) {
       for key in keys_in(later) { swaps_by_key[key] = 0 }
     }
 
-    if heard.all((_, text) => not text.contains(" swaps their hand")) { continue }
+    if heard.all((_, text) => not text.contains(" swaps their hand")) { return }
     expect step.event is :send(:act(:swap))
     key = key_of(earlier, step.client) else panic("the swapper has no seat")
     swaps_by_key.increment(key)
     expect swaps_by_key.get(key) is some(1 | 2)
 
     for time in [0s, 60s, 119s, 120s] {
-      expect later.is_overdue(now + time) == earlier.is_overdue(now + time)
+      expect later.is_overdue(step.now + time) == earlier.is_overdue(step.now + time)
     }
 
     for client in clients_in(earlier) {
       for action in [Action.sheet, Action.hand] {
         if client == step.client and action == :hand { continue }
         var one = copy earlier, other = copy later
-        expect one.act(client, action, now) == other.act(client, action, now)
+        expect one.act(client, action, step.now) == other.act(client, action, step.now)
       }
     }
-  }
+  })
 }
 
 test "whoever has a seat knows its key, which opens it, and nobody else is shown it" (seed: u32) {
-  var state = Lobby { limits }, rng = random.new(seed), known = Set<(ClientId, Text)>()
-  for _ in 0..each(3, 7) { _ = state.connect() }
-  for now in step_times(edit rng) {
-    step = state.any_step(now, edit rng)
+  var start = Lobby { limits }, known = Set<(ClientId, Text)>()
+  for _ in 0..each(3, 7) { _ = start.connect() }
+  check_session(start, seed, (_, step, heard, after) => {
     if step.event is :send(:rejoin(_, key)) { known.add((step.client, key)) }
-    heard = state.take_step(step)
-    for name in state.rooms.keys() {
-      for key in keys_in(state.rooms.at(name)) {
-        expect state.key_works(name, key, now)
+    for name in after.rooms.keys() {
+      for key in keys_in(after.rooms.at(name)) {
+        expect after.key_works(name, key, step.now)
         for id, text in heard {
           if not text.contains(key) { continue }
-          expect key_of(state.rooms.at(name), id) == key
+          expect key_of(after.rooms.at(name), id) == key
           known.add((id, key))
         }
       }
 
-      for id in clients_in(state.rooms.at(name)) {
-        expect key_of(state.rooms.at(name), id) is some(key) and known.has((id, key))
+      for id in clients_in(after.rooms.at(name)) {
+        expect key_of(after.rooms.at(name), id) is some(key) and known.has((id, key))
       }
     }
-  }
+  })
 }
 
 test "however a game ends, its result can be seen until the next deal or its room closes" (
   seed: u32,
 ) {
-  var state = busy_lobby(each(3, 7), each(false, true)), rng = random.new(seed)
   var endings = Map<Name, Text>()
-  for now in step_times(edit rng) {
-    heard = state.take_step(state.any_step(now, edit rng))
-    endings.retain((name, _) => state.rooms.has(name) and game_in(state.rooms.at(name)) is none)
+  check_session(each_busy_lobby(), seed, (_, step, heard, after) => {
+    endings.retain((name, _) => after.rooms.has(name) and game_in(after.rooms.at(name)) is none)
     for id, text in heard {
-      name = state.clients.at(id).room else continue
+      name = after.clients.at(id).room else continue
       if endings.has(name) { continue }
       if text.find_bytes("The round is complete.") is some(at) { endings[name] = text[at..] }
     }
 
-    for name in state.rooms.keys() {
-      var trial = copy state
-      step = Step { client: trial.connect(), event: :send(:rejoin(name, "0")), seed: 0, now }
-      expect trial.take_step(step)[step.client].contains("game is over") == endings.has(name)
+    for name in after.rooms.keys() {
+      var trial = copy after
+      late_key = Step { ..step, client: trial.connect(), event: :send(:rejoin(name, "0")) }
+      expect trial.take_step(late_key)[late_key.client].contains("game is over")
+        == endings.has(name)
 
-      for client in clients_in(state.rooms.at(name)) {
+      for client in clients_in(after.rooms.at(name)) {
         answer = trial.take_step(Step { ..step, client, event: :send(:act(:sheet)) })[client]
         expect endings.get(name) == if answer.contains("is complete") { some(answer) } else { none }
       }
     }
-  }
+  })
 }
 
 // Lines can be handled while outboxes wait, so a client may act after its last words are queued.
 test "a command that gets no answer changes nothing" (seed: u32) {
-  var state = busy_lobby(each(3, 7), each(false, true)), rng = random.new(seed)
-  for now in step_times(edit rng) {
-    step = state.any_step(now, edit rng)
+  run_session(each_busy_lobby(), seed, (state, step, rng) => {
     before = copy state
     state.handle(step)
     is_answered = state.clients.at(step.client).outbox != before.clients.at(step.client).outbox
@@ -422,8 +422,8 @@ test "a command that gets no answer changes nothing" (seed: u32) {
       for id in state.clients.keys() { expect state.clients.at(id) == before.clients.at(id) }
     }
 
-    if rng.below(4) == 0 { _ = state.send_outboxes(now) }
-  }
+    if rng.below(4) == 0 { _ = state.send_outboxes(step.now) }
+  })
 }
 
 // Each step is taken again in a twin of the lobby, where all that one client mustn't know is
@@ -431,9 +431,7 @@ test "a command that gets no answer changes nothing" (seed: u32) {
 test "nothing that a client is sent depends on the deck, or on another player's cards or key" (
   seed: u32,
 ) {
-  var state = busy_lobby(each(3, 7), each(false, true)), rng = random.new(seed)
-  for now in step_times(edit rng) {
-    step = state.any_step(now, edit rng)
+  run_session(each_busy_lobby(), seed, (state, step, rng) => {
     before = copy state
     heard = state.take_step(step)
     was_refused = (heard.get(step.client) else "").starts_with("!")
@@ -468,7 +466,7 @@ test "nothing that a client is sent depends on the deck, or on another player's 
 
       expect twin.take_step(twin_step).get(viewer) == text
     }
-  }
+  })
 }
 
 // A reader at 1 Mbit/s takes 360 KB at a time from the network, so her outbox can wait for three
@@ -508,10 +506,8 @@ test "whatever others do without her key, a slow reader keeps her connection and
 // Each step is taken again in a twin of the lobby, where output is waiting for everyone.
 test "over 32 KB behind, a client misses others' comings and goings, and nothing else" (seed: u32) {
   backlog = "x".repeat(each(32 << 10, (32 << 10) + 1))
-  var state = busy_lobby(7, each(false, true)), rng = random.new(seed), tx = Tx.for_test()
-  for now in step_times(edit rng) {
-    step = state.any_step(now, edit rng)
-    var twin = copy state
+  run_session(busy_lobby(7, each(false, true)), seed, (state, step, _) => {
+    var twin = copy state, tx = Tx.for_test()
     behind = twin.clients.keys()
     for id in behind { twin.tell(edit tx, id, backlog) }
 
@@ -521,5 +517,5 @@ test "over 32 KB behind, a client misses others' comings and goings, and nothing
       is_spared = backlog.size > 32 << 10 and id != step.client
       expect text[backlog.size..] == if is_spared { without_notices(heard[id]) } else { heard[id] }
     }
-  }
+  })
 }
