@@ -62,21 +62,9 @@ pub fn Lobby.run(edit self, edit tx: Tx, id: ClientId, request: Command, now: Mo
   match request {
     :join(room_name, player) => @join(edit tx, id, room_name, player)
     :rejoin(room_name, key) => @rejoin(edit tx, id, room_name, key, now)
-    :add(level) => {
-      name = @room_of(id)
-      messages = @rooms.at_to_edit(name).add_computer(level)
-      @deliver(edit tx, messages, asker: id)
-    }
-    :remove(computer) => {
-      name = @room_of(id)
-      messages = @rooms.at_to_edit(name).remove_computer(computer)
-      @deliver(edit tx, messages, asker: id)
-    }
-    :act(action) => {
-      name = @room_of(id)
-      messages = @rooms.at_to_edit(name).act(id, action, now)
-      @deliver(edit tx, messages, asker: id)
-    }
+    :add(level) => @ask_room(edit tx, id, own => own.add_computer(level))
+    :remove(computer) => @ask_room(edit tx, id, own => own.remove_computer(computer))
+    :act(action) => @ask_room(edit tx, id, own => own.act(id, action, now))
     :leave => {
       name = @room_of(id)
       @leave(edit tx, id, name, :by_choice, now)
@@ -89,6 +77,18 @@ pub fn Lobby.run(edit self, edit tx: Tx, id: ClientId, request: Command, now: Mo
       @dismiss(edit tx, id, "Goodbye.\n")
     }
   }
+}
+
+// Runs a client's request in their own room, and delivers what the room says.
+fn Lobby.ask_room(
+  edit self,
+  edit tx: Tx,
+  id: ClientId,
+  request: fn(edit Room) -> List<Message> fails Refusal,
+) fails Refusal {
+  name = @room_of(id)
+  messages = request(edit @rooms.at_to_edit(name))
+  @deliver(edit tx, messages, asker: id)
 }
 
 fn Lobby.join(edit self, edit tx: Tx, id: ClientId, name: Name, player: Name) fails Refusal {
