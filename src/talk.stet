@@ -28,6 +28,9 @@ const greeting = """
 
   """
 
+// A line, as it was understood.
+type Request = blank | command(Command) | malformed(Refusal)
+
 // However the connection ends, its Visit is dropped, and the player's seat is given up.
 unique type Visit { id: ClientId } cleanup disconnect(id)
 
@@ -43,35 +46,54 @@ pub fn handle_connection(edit connection: listener.Connection) {
     connection.send(outbox.text)
     if outbox.is_last { return }
 
-    connection.mark_idle()
-    line = connection.read_line_or(
-      max_line_size,
-      lobby.output_added.derive(visit.id),
-      () => shared_state.read(Shared, state => state.has_output(visit.id)),
-    ) else continue
+    request = read_request(edit connection, visit.id) else continue
 
-    // Others may act during any send or read_line. If they did so between a leave and a rejoin that
-    // arrived together, this player would miss their move.
-    has_left = handle_line(visit.id, line.utf8_lossy()) is some(:leave)
-    if has_left and connection.buffered().first_items(max_line_size).find('\n') is some(end) {
-      _ = handle_line(visit.id, connection.buffered()[..end].utf8_lossy())
-      connection.skip(end + 1)
+    // Others may act during any send or read. If they did so between a leave and a rejoin that
+    // arrived together, this player would miss their move, so both are read before either is run.
+    reads_ahead = request is :command(:leave) and has_whole_line(connection)
+    next = if reads_ahead { read_request(edit connection, visit.id) } else { none }
+    answer(visit.id, request)
+    if next is some(following) { answer(visit.id, following) }
+  }
+}
+
+// Waits for the client's next line. Returns none if there's something to send them first.
+fn read_request(edit connection: listener.Connection, id: ClientId) -> Request? {
+  connection.mark_idle()
+  line = try connection.read_line_or(
+    max_line_size,
+    lobby.output_added.derive(id),
+    () => shared_state.read(Shared, state => state.has_output(id)),
+  )
+
+  text = line.utf8_lossy()
+  if text.is_blank() { return :blank }
+  :command(command.parse(text) catch refusal { return :malformed(refusal) })
+}
+
+// Whether a line has arrived that can be read at once, and isn't too long.
+fn has_whole_line(connection: listener.Connection) -> Bool {
+  connection.buffered().first_items(max_line_size).has('\n')
+}
+
+fn answer(id: ClientId, request: Request) {
+  match request {
+    :blank => {}
+    :malformed(refusal) => refuse(id, refusal)
+    :command(asked) => {
+      // A refusal drops the change's edits.
+      shared_state.change(Shared, (state, tx) => {
+        state.run(edit tx, id, asked, Clock.monotonic())
+      }) catch refusal {
+        refuse(id, refusal)
+      }
     }
   }
 }
 
-// People mistype, so a bad line doesn't cost them their seat. A refusal drops the change's edits.
-// Returns the command if it's accepted.
-fn handle_line(id: ClientId, line: Str) -> Command? {
-  if line.is_blank() { return none }
-  {
-    request = command.parse(line)
-    shared_state.change(Shared, (state, tx) => state.run(edit tx, id, request, Clock.monotonic()))
-    request
-  } catch Refusal(refusal) {
-    shared_state.change(Shared, (state, tx) => state.tell(edit tx, id, "! {refusal.reason}\n"))
-    none
-  }
+// People mistype, so a bad line doesn't cost them their seat.
+fn refuse(id: ClientId, refusal: Refusal) {
+  shared_state.change(Shared, (state, tx) => state.tell(edit tx, id, "! {refusal.reason}\n"))
 }
 
 pub fn send_goodbye(socket: net.Conn, reason: listener.EndReason) {
