@@ -29,6 +29,8 @@ pub type Action = start | make(Move) | swap | preview(Card) | hand | sheet
 // A line that's turned down, with the reason for the player who typed it.
 pub data Refusal { reason: Text }
 
+pub const no_such_computer = Refusal { reason: "No computer in this room has that name." }
+
 pub const computer_hint = "To play the computer, join a room and type add."
 
 pub const help = """
@@ -62,7 +64,7 @@ pub fn parse(line: Str) -> Command fails Refusal {
     ["add", word] if Level.from_name(word) is some(level) => :add(level)
     ["add", ..] => fail Refusal { reason: "A level is easy, normal or hard." }
     ["remove", word] if Name.of(word) is some(name) => :remove(name)
-    ["remove", ..] => fail no_such_computer()
+    ["remove", ..] => fail no_such_computer
     ["start"] => :act(:start)
     ["play", word] => :act(:make(:play(read_card(word))))
     [word] if parse_card(word) is some(card) => :act(:make(:play(card)))
@@ -78,10 +80,6 @@ pub fn parse(line: Str) -> Command fails Refusal {
     ["quit"] => :quit
     else => fail Refusal { reason: "That isn't a command. Type help for a list." }
   }
-}
-
-pub fn no_such_computer() -> Refusal {
-  Refusal { reason: "No computer in this room has that name." }
 }
 
 fn parse_name(word: Str) -> Name fails Refusal {

@@ -3,6 +3,7 @@ import shared_state { KeyQueue, SharedState, Table, Tx, Visitor }
 import tasks
 import ./command { Command, Name, Refusal }
 import ./commentary
+import ./refusals
 import ./room { ClientId, Departure, Message, Room, TimeLimits }
 
 pub const max_outbox_size = 64 << 10  // A client that falls further behind is disconnected.
@@ -100,7 +101,7 @@ fn Lobby.join(edit self, edit tx: Tx, id: ClientId, name: Name, player: Name) fa
 fn Lobby.rejoin(edit self, edit tx: Tx, id: ClientId, name: Name, key: Str, now: MonotonicTime)
     fails Refusal {
   @enter(id, name)
-  edit found = @rooms.get_to_edit(name) else fail room.no_such_seat()
+  edit found = @rooms.get_to_edit(name) else fail refusals.no_such_seat
   (messages, displaced) = found.rejoin(id, key, now)
   @kept.remove(name)
   if displaced is some(other) {
@@ -114,7 +115,7 @@ fn Lobby.rejoin(edit self, edit tx: Tx, id: ClientId, name: Name, key: Str, now:
 // If the room then refuses the client, this is undone along with the rest of the change.
 fn Lobby.enter(edit self, id: ClientId, name: Name) fails Refusal {
   edit client = @clients.at_to_edit(id)
-  if client.room is not none { fail Refusal { reason: "Leave your room first." } }
+  if client.room is not none { fail refusals.already_in_a_room }
   client.room = name
 }
 
@@ -162,7 +163,7 @@ pub fn Lobby.expire(edit self, edit tx: Tx, name: Name, now: MonotonicTime) {
 }
 
 fn Lobby.room_of(self, id: ClientId) -> Name fails Refusal {
-  @clients.at(id).room else fail Refusal { reason: "Join a room first, as in: join attic ann" }
+  @clients.at(id).room else fail refusals.no_room
 }
 
 // A notice is also the answer to the command that caused it, so the asker always gets theirs.

@@ -8,6 +8,7 @@ import ./command { Action, Name, Refusal }
 import ./commentary
 import ./computer { Level }
 import ./game { Game, Illegal, Move }
+import ./refusals
 import ./round { VoiceCount }
 import ./sheet
 import ./tune { Voice, max_voices }
@@ -139,9 +140,9 @@ pub fn Room.remove_computer(edit self, name: Name) -> List<Message> fails Refusa
   // Nobody can remove a person.
   claim every member in old @members { member.is_computer() or @members.has(member) }
 
-  if @game is not none { fail game_is_on() }
-  seat = @seat_named(name) else fail command.no_such_computer()
-  if not @members[seat].is_computer() { fail command.no_such_computer() }
+  if @game is not none { fail refusals.game_is_on }
+  seat = @seat_named(name) else fail refusals.no_such_computer
+  if not @members[seat].is_computer() { fail refusals.no_such_computer }
   @free_seat(seat)
 }
 
@@ -149,11 +150,9 @@ fn Room.admit(edit self, take member: Member) -> List<Message> fails Refusal {
   proved require (member.client is none) == member.is_computer()
   proved require (member.key is none) == member.is_computer()
 
-  if @game is not none { fail game_is_on() }
-  if @members.size >= max_voices { fail Refusal { reason: "That room is full." } }
-  if @seat_named(member.name) is not none {
-    fail Refusal { reason: "Someone in that room has that name." }
-  }
+  if @game is not none { fail refusals.game_is_on }
+  if @members.size >= max_voices { fail refusals.room_is_full }
+  if @seat_named(member.name) is not none { fail refusals.name_is_taken }
 
   @members.push(member)
   @notices("{member.name} joins. {@roll_call()}")
@@ -276,7 +275,7 @@ pub fn Room.rejoin(
 
   seat = @members.find_where(
     member => member.key is some(own) and sha256.constant_time_eq(own, key)
-  ) else fail if @finale is none { no_such_seat() } else { game_is_over() }
+  ) else fail if @finale is none { refusals.no_such_seat } else { refusals.missed_the_end }
 
   was_kept = @is_deserted()
   if was_kept { @waiting_since = now }
@@ -294,10 +293,6 @@ fn Room.welcome_back(self, state: Game, seat: Voice, client: ClientId) -> List<M
 
 fn Room.welcome_back_between_games(self, seat: Voice) -> List<Message> {
   @notices("{@members[seat].name} is back. {@roll_call()}")
-}
-
-pub fn no_such_seat() -> Refusal {
-  Refusal { reason: "No game there has a seat with that key." }
 }
 
 pub fn Room.act(edit self, client: ClientId, action: Action, now: MonotonicTime) -> List<Message>
@@ -354,7 +349,7 @@ pub fn Room.act(edit self, client: ClientId, action: Action, now: MonotonicTime)
     :swap => return @swap(seat, client)
     :preview(card) => {
       outcome = @current_game().preview(seat, :play(card)) catch Illegal(reason) {
-        fail refused(reason)
+        fail refusals.illegal(reason)
       }
 
       commentary.preview(outcome, @names())
@@ -399,9 +394,8 @@ fn Room.start(edit self, now: MonotonicTime) -> List<Message> fails Refusal {
     not @members[state.turn].is_computer()
   }
 
-  if @game is not none { fail Refusal { reason: "The game has already started." } }
-  voice_count = VoiceCount.of(@members.size)
-    else fail Refusal { reason: "A round needs at least two players. {command.computer_hint}" }
+  if @game is not none { fail refusals.already_started }
+  voice_count = VoiceCount.of(@members.size) else fail refusals.too_few_players
 
   // The cards are secret, so they can't come from a seeded generator.
   deck = cards.shuffled_deck(n => Random.below(n))
@@ -455,8 +449,8 @@ fn Room.make(edit self, seat: Voice, move: Move) -> List<Message> fails Refusal 
   claim if succeeds { Game.make returned _ }
 
   names = @names()
-  edit state = @game else fail no_game()
-  outcome = state.make(seat, move) catch reason { fail refused(reason) }
+  edit state = @game else fail refusals.no_game
+  outcome = state.make(seat, move) catch reason { fail refusals.illegal(reason) }
 
   has_scores = not outcome.rulings.is_empty() and not state.is_over()
   scores = if has_scores { commentary.scores(state, names) } else { "" }
@@ -472,8 +466,8 @@ fn Room.swap(edit self, seat: Voice, client: ClientId) -> List<Message> fails Re
       and result == @announce_swap(later, seat, client)
   }
 
-  edit state = @game else fail no_game()
-  state.swap(seat, n => Random.below(n)) catch reason { fail refused(reason) }
+  edit state = @game else fail refusals.no_game
+  state.swap(seat, n => Random.below(n)) catch reason { fail refusals.illegal(reason) }
   @announce_swap(@current_game(), seat, client)
 }
 
@@ -590,19 +584,7 @@ fn Room.views(self, state: Game) -> List<Message> {
   messages
 }
 
-fn Room.current_game(self) -> read Game fails Refusal { @game else fail no_game() }
-
-fn refused(reason: Illegal) -> Refusal { Refusal { reason: commentary.objection(reason) } }
-
-fn game_is_on() -> Refusal { Refusal { reason: "That room is in the middle of a game." } }
-
-fn game_is_over() -> Refusal {
-  Refusal { reason: "That room's game is over. Join it, and type sheet for the result." }
-}
-
-fn no_game() -> Refusal {
-  Refusal { reason: "There's no game yet. Type start to deal." }
-}
+fn Room.current_game(self) -> read Game fails Refusal { @game else fail refusals.no_game }
 
 fn Room.seat_of(self, client: ClientId) -> Voice {
   @members.find_where(member => member.client == client) else panic("the client isn't in this room")
