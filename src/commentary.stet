@@ -133,7 +133,7 @@ pub fn scores(state: Game, names: [Text]) -> Text {
 
 pub fn finale(state: Game, names: [Text]) -> Text {
   winners = state.leaders().map(voice => names[voice])
-  "\nThe round is complete.\n\n{sheet.voices(state.round, names)}"
+  "The round is complete.\n\n{sheet.voices(state.round, names)}"
     + "\nYour tune:\n{sheet.melody(state.round.tune)}\n{scores(state, names)}"
     + "{winners.join(" and ")} {if winners.size == 1 { "wins" } else { "share the win" }}! "
     + "Type start to play again.\n"

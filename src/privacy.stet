@@ -195,7 +195,10 @@ pub fn leaving_keeps_secrets(
   first = one.leave(client, departure, now)
   second = other.leave(client, departure, now)
   proof names_are_alike(one, other, viewer)
-  prove every text: Text { one.notices(text) == other.notices(text) }
+  prove every text: Text {
+    one.to_everyone(text, is_notice: true) == other.to_everyone(text, is_notice: true)
+  }
+
   prove if one.game is not none { first == second }
   proof_only(first == second)
 }

@@ -155,14 +155,14 @@ fn Room.admit(edit self, take member: Member) -> List<Message> fails Refusal {
   if @seat_named(member.name) is not none { fail refusals.name_is_taken }
 
   @members.push(member)
-  @notices("{member.name} joins. {@roll_call()}")
+  @to_everyone("{member.name} joins. {@roll_call()}", is_notice: true)
 }
 
 fn Room.free_seat(edit self, seat: Voice) -> List<Message> {
   proved require @game is none
 
   member = @members.remove(seat)
-  @notices("{member.name} leaves. {@roll_call()}")
+  @to_everyone("{member.name} leaves. {@roll_call()}", is_notice: true)
 }
 
 // A voice can't drop out of a round, so during a game the seat is kept, and the server plays it
@@ -212,7 +212,7 @@ pub fn Room.leave(
     return []
   }
 
-  notice = @notices("{name} leaves, and the server will play their cards.\n")
+  notice = @to_everyone("{name} leaves, and the server will play their cards.\n", is_notice: true)
   if @game?.turn == seat { notice + @carry_on(now) } else { notice }
 }
 
@@ -286,13 +286,13 @@ pub fn Room.rejoin(
 }
 
 fn Room.welcome_back(self, state: Game, seat: Voice, client: ClientId) -> List<Message> {
-  news = @notices("{@members[seat].name} is back.\n")
+  news = @to_everyone("{@members[seat].name} is back.\n", is_notice: true)
   view = commentary.scores(state, @names()) + commentary.view(state, @names(), seat)
   news + [Message { to: client, text: view }]
 }
 
 fn Room.welcome_back_between_games(self, seat: Voice) -> List<Message> {
-  @notices("{@members[seat].name} is back. {@roll_call()}")
+  @to_everyone("{@members[seat].name} is back. {@roll_call()}", is_notice: true)
 }
 
 pub fn Room.act(edit self, client: ClientId, action: Action, now: MonotonicTime) -> List<Message>
@@ -355,7 +355,7 @@ pub fn Room.act(edit self, client: ClientId, action: Action, now: MonotonicTime)
       commentary.preview(outcome, @names())
     }
     :hand => commentary.view(@current_game(), @names(), seat)
-    :sheet if @finale is some(text) => "{text.trim_start()}"
+    :sheet if @finale is some(text) => text
     :sheet => {
       state = @current_game()
       sheet.voices(state.round, @names()) + commentary.scores(state, @names())
@@ -485,7 +485,7 @@ fn Room.carry_on(edit self, now: MonotonicTime) -> List<Message> {
 
   claim if not (old self).awaits_the_server() and old @game is some(state) {
     if state.is_over() {
-      result == (old self).to_everyone(commentary.finale(state, (old self).names()))
+      result == (old self).announce_end(commentary.finale(state, (old self).names()))
         and @finale == commentary.finale(state, (old self).names())
     } else {
       identical(self, Room { ..old self, waiting_since: now })
@@ -557,12 +557,15 @@ fn Room.finish(edit self, state: Game) -> List<Message> {
   }
 
   finale = commentary.finale(state, @names())
-  messages = @to_everyone(finale)
+  messages = @announce_end(finale)
   @game = none
   @finale = finale
   @members.retain(member => member.client is not none or member.is_computer())
   messages
 }
+
+// A blank line sets the finale apart from the last move.
+fn Room.announce_end(self, finale: Str) -> List<Message> { @to_everyone("\n{finale}") }
 
 // Shows each player their own hand, and whose turn it is.
 fn Room.views(self, state: Game) -> List<Message> {
@@ -604,10 +607,6 @@ fn Member.listing(self) -> Text {
   if @level is some(level) { "{@name} ({level.name} computer)" } else { "{@name}" }
 }
 
-fn Room.to_everyone(self, text: Str) -> List<Message> {
-  @members.filter_map(member => Message { to: try member.client, text })
-}
-
-fn Room.notices(self, text: Str) -> List<Message> {
-  @members.filter_map(member => Message { to: try member.client, text, is_notice: true })
+fn Room.to_everyone(self, text: Str, is_notice: Bool = false) -> List<Message> {
+  @members.filter_map(member => Message { to: try member.client, text, is_notice })
 }

@@ -232,7 +232,7 @@ test "the server's moves may finish a game that resumes, which frees the empty s
   expect attic.game == state
 
   (messages, _) = attic.rejoin(7, keys_in(attic)[0], noon)
-  expect told(messages, 7).contains("The round is complete.")
+  expect told(messages, 7).contains("\n\nThe round is complete.")
   expect attic.game is none and attic.names() == ["p0"] and clients_in(attic) == [7]
 }
 

@@ -24,20 +24,12 @@ proof fn names_are_alike(one: Room, other: Room, viewer: ClientId) {
   claim one.names() == other.names()
 }
 
-proof fn news_is_alike(one: Room, other: Room, viewer: ClientId, text: Str) {
-  about have_same_people(one, other, viewer), one.to_everyone(text)
+proof fn news_is_alike(one: Room, other: Room, viewer: ClientId, text: Str, is_notice: Bool) {
+  about have_same_people(one, other, viewer), one.to_everyone(text, is_notice)
 
   require have_same_people(one, other, viewer)
 
-  claim one.to_everyone(text) == other.to_everyone(text)
-}
-
-proof fn notices_are_alike(one: Room, other: Room, viewer: ClientId, text: Str) {
-  about have_same_people(one, other, viewer), one.notices(text)
-
-  require have_same_people(one, other, viewer)
-
-  claim one.notices(text) == other.notices(text)
+  claim one.to_everyone(text, is_notice) == other.to_everyone(text, is_notice)
 }
 
 proof fn views_are_alike(one: Room, other: Room, viewer: ClientId, a: Game, b: Game) {
@@ -55,7 +47,7 @@ proof fn prompts_are_alike(one: Room, other: Room, viewer: ClientId) {
     if first.is_over() {
       if commentary.finale(first, one.names()) returns text
           and commentary.finale(second, other.names()) returns other_text {
-        one.to_everyone(text) == other.to_everyone(other_text)
+        one.announce_end(text) == other.announce_end(other_text)
       }
     } else {
       if one.views(first) returns messages and other.views(second) returns other_messages {
