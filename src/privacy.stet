@@ -24,19 +24,19 @@ spec fn have_same_people(one: Room, other: Room, viewer: ClientId) -> Bool {
     and one.members.size == other.members.size
     and every seat, member in one.members {
       member.name == other.members[seat].name
-        and member.client == other.members[seat].client
-        and member.level == other.members[seat].level
-        and (member.client != viewer or member.key == other.members[seat].key)
+        and member.client() == other.members[seat].client()
+        and member.level() == other.members[seat].level()
+        and (member.client() != viewer or member.key() == other.members[seat].key())
     }
     and every seat, member in one.members {
-      member.client != viewer
-        or every later in seat + 1..one.members.size { one.members[later].client != viewer }
+      member.client() != viewer
+        or every later in seat + 1..one.members.size { one.members[later].client() != viewer }
     }
 }
 
 spec fn games_look_alike(one: Game, other: Game, room: Room, viewer: ClientId) -> Bool {
   one.has_same_table(other) and every seat, member in room.members {
-    member.client != viewer or one.has_same_hand(other, seat)
+    member.client() != viewer or one.has_same_hand(other, seat)
   }
 }
 
@@ -104,7 +104,7 @@ pub fn refusals_keep_secrets(
   seat: Voice,
   move: Move,
 ) -> ProofOnly<Bool> fails nothing {
-  proved require look_alike(one, other, viewer), one.members.get(seat)?.client == viewer
+  proved require look_alike(one, other, viewer), one.members.get(seat)?.client() == viewer
   claim result
 
   first = reply_to(() => one.make(seat, move))
@@ -122,7 +122,7 @@ pub fn announcements_keep_secrets(
   move: Move,
 ) -> ProofOnly<Bool> fails nothing {
   proved require look_alike(one, other, viewer), not one.is_deserted()
-  proved require one.members.get(seat)?.client != viewer or draw_alike(one, other)
+  proved require one.members.get(seat)?.client() != viewer or draw_alike(one, other)
   claim result
 
   first = one.make(seat, move) catch _ { return proof_only(true) }
@@ -142,7 +142,7 @@ pub fn swapping_keeps_secrets(
   seat: Voice,
   client: ClientId,
 ) -> ProofOnly<Bool> fails nothing {
-  proved require look_alike(one, other, viewer), one.members.get(seat)?.client == client
+  proved require look_alike(one, other, viewer), one.members.get(seat)?.client() == client
   proved require if one.game is some(a) and other.game is some(b) {
     a.swaps_left == b.swaps_left and (client != viewer or a.has_same_draws(b, 5))
   }
@@ -188,7 +188,7 @@ pub fn leaving_keeps_secrets(
   now: MonotonicTime,
 ) -> ProofOnly<Bool> fails nothing {
   proved require look_alike(one, other, viewer)
-  proved require if one.game is some(state) { one.members[state.turn].client != client }
+  proved require if one.game is some(state) { one.members[state.turn].client() != client }
   claim result
 
   prove other.seat_of(client) == one.seat_of(client)
@@ -216,25 +216,25 @@ pub fn rejoining_keeps_secrets(
 ) -> ProofOnly<Bool> fails nothing {
   proved require look_alike(one, other, viewer)
   proved require every seat, member in one.members {
-    (member.key == key) == (other.members[seat].key == other_key)
+    (member.key() == key) == (other.members[seat].key() == other_key)
   }
 
   proved require if client == viewer and one.game is some(first) and other.game is some(second) {
-    every seat, member in one.members { member.key != key or first.has_same_hand(second, seat) }
+    every seat, member in one.members { member.key() != key or first.has_same_hand(second, seat) }
   }
 
-  proved require every member in one.members { member.client != client }
+  proved require every member in one.members { member.client() != client }
   proved require client != viewer or key == other_key
   proved require if one.is_deserted() and one.game is some(state) {
-    every seat, member in one.members { member.key != key or seat == state.turn }
+    every seat, member in one.members { member.key() != key or seat == state.turn }
   }
 
   claim result
 
-  spec seat = one.members.find_where(member => member.key == key)
+  spec seat = one.members.find_where(member => member.key() == key)
 
   // Both keys open the same seat.
-  prove other.members.find_where(member => member.key == other_key) == seat
+  prove other.members.find_where(member => member.key() == other_key) == seat
 
   // Neither room has a move to make.
   prove one.is_deserted() == other.is_deserted()
@@ -244,13 +244,13 @@ pub fn rejoining_keeps_secrets(
   second = reply_to(() => other.rejoin(client, other_key, now).0)
   if first is :accepted(_) and one.game is some(a) and other.game is some(b) {
     spec at = seat else 0
-    prove one.members[at].client == client and other.members[at].client == client
+    prove one.members[at].client() == client and other.members[at].client() == client
     proof welcomes_are_alike(one, other, viewer, a, b, at, client)
   }
 
   if first is :accepted(_) and was_between_games {
     spec at = seat else 0
-    prove one.members[at].client == client and other.members[at].client == client
+    prove one.members[at].client() == client and other.members[at].client() == client
     proof returns_are_alike(one, other, viewer, at)
   }
 
@@ -273,11 +273,11 @@ pub fn joining_keeps_secrets(
 
   // These steps keep the search short.
   prove one.members.map(member => member.listing()) == other.members.map(member => member.listing())
-  prove one.members.filter_map(member => member.client)
-    == other.members.filter_map(member => member.client)
+  prove one.members.filter_map(member => member.client())
+    == other.members.filter_map(member => member.client())
 
   if first is :refused(_) or second is :refused(_) { return proof_only(first == second) }
-  has_other_key = client == viewer and one.members.last()?.key != other.members.last()?.key
+  has_other_key = client == viewer and one.members.last()?.key() != other.members.last()?.key()
   proof_only(has_other_key or replies_sound_alike(first, second, client, viewer))
 }
 

@@ -21,17 +21,40 @@ pub data Message { to: ClientId, text: Text, is_notice: Bool = false }
 // A player goes by choice if they type leave or quit, and is cut off if they go in any other way.
 pub type Departure = by_choice | cut_off
 
-// A person has no `client` if they've left in the middle of a game. `key` opens their seat.
-// A computer has a `level`, and never a client or a key.
-data Member {
-  name: Name,
-  client: ClientId?,
-  key: Text?,
-  level: Level? = none,
-  last_departure: Departure? = none,
+type Presence = connected(ClientId) | away(Departure)
+
+// A person's key opens their seat.
+type Player = person(key: Text, presence: Presence) | computer(Level)
+
+data Member { name: Name, player: Player }
+
+fn Member.is_computer(self) -> Bool { @player is :computer(_) }
+
+fn Member.is_away(self) -> Bool { @player is :person(_, :away(_)) }
+
+fn Member.client(self) -> ClientId? {
+  // A computer never counts as connected.
+  claim (result is none) == (@is_computer() or @is_away())
+
+  if @player is :person(_, :connected(client)) { client } else { none }
 }
 
-fn Member.is_computer(self) -> Bool { @level is not none }
+fn Member.key(self) -> Str? {
+  // Every person has a key, and no key opens a computer's seat.
+  claim (result is none) == @is_computer()
+
+  if @player is :person(key, _) { key } else { none }
+}
+
+fn Member.level(self) -> Level? {
+  if @player is :computer(level) { level } else { none }
+}
+
+fn Member.set_presence(edit self, presence: Presence) {
+  proved require not @is_computer()
+
+  if edit @player is :person(_, own) { own = presence }
+}
 
 // How long a turn lasts, and how long a game is kept with nobody connected.
 pub data TimeLimits { turn: Duration, keep: Duration }
@@ -51,25 +74,16 @@ pub type Room {
   claim @game is none or @finale is none
   // Only a game keeps a seat for someone who has left.
   claim if @game is none {
-    every member in @members { member.client is not none or member.is_computer() }
-  }
-  // A computer never counts as connected, and no key opens its seat.
-  claim every member in @members {
-    if member.is_computer() {
-      member.client is none and member.key is none
-    } else {
-      member.key is not none
-    }
+    every member in @members { not member.is_away() }
   }
 
 pub fn Room.new(take name: Name, limits: TimeLimits) -> Room { Room { name, limits } }
 
-pub fn Room.is_deserted(self) -> Bool { @members.all(member => member.client is none) }
+pub fn Room.is_deserted(self) -> Bool { @members.all(member => member.client() is none) }
 
 // Nobody is connected, and nobody is expected back.
 pub fn Room.is_abandoned(self) -> Bool {
-  @is_deserted()
-    and @members.all(member => member.is_computer() or member.last_departure == :by_choice)
+  @members.all(member => member.player is :computer(_) | :person(_, :away(:by_choice)))
 }
 
 // Whether the turn has had all of its time, or the game has been kept for all of its.
@@ -77,7 +91,7 @@ pub fn Room.is_overdue(self, now: MonotonicTime) -> Bool {
   // Someone who has the only key is never hurried. With two keys or more, the clock runs.
   claim if @game is not none and not @is_deserted() {
     result
-      == (@members.count(member => member.key is not none) >= 2
+      == (@members.count(member => member.key() is not none) >= 2
         and now - @waiting_since >= @limits.turn)
   }
 
@@ -96,13 +110,13 @@ pub fn Room.join(edit self, client: ClientId, take name: Name) -> List<Message> 
   claim if succeeds {
     @members.last() is some(added)
       and @members == old @members + [added]
-      and added.client == client
-      and added.key is some(own)
+      and added.client() == client
+      and added.key() is some(own)
       and result.last() == @key_message(client, own)
   }
 
   key = codec.hex(Random.bytes(16))
-  news = @admit(Member { name, client, key })
+  news = @admit(Member { name, player: :person(key, :connected(client)) })
   news + [@key_message(client, key)]
 }
 
@@ -112,10 +126,10 @@ pub fn Room.add_computer(edit self, level: Level) -> List<Message> fails Refusal
 
   // The computer takes the next seat, and nobody else's changes.
   claim if succeeds {
-    @members.last() is some(added) and added.level == level and @members == old @members + [added]
+    @members.last() is some(added) and added.level() == level and @members == old @members + [added]
   }
 
-  @admit(Member { name: computer_name(@names()), client: none, key: none, level })
+  @admit(Member { name: computer_name(@names()), player: :computer(level) })
 }
 
 fn computer_name(taken: [Text]) -> Name {
@@ -147,8 +161,7 @@ pub fn Room.remove_computer(edit self, name: Name) -> List<Message> fails Refusa
 }
 
 fn Room.admit(edit self, take member: Member) -> List<Message> fails Refusal {
-  proved require (member.client is none) == member.is_computer()
-  proved require (member.key is none) == member.is_computer()
+  proved require not member.is_away()
 
   if @game is not none { fail refusals.game_is_on }
   if @members.size >= max_voices { fail refusals.room_is_full }
@@ -173,7 +186,7 @@ pub fn Room.leave(
   departure: Departure,
   now: MonotonicTime,
 ) -> List<Message> {
-  claim before Room.make(room, seat, _) { room.members[seat].client is none }
+  claim before Room.make(room, seat, _) { room.members[seat].client() is none }
   claim before Room.make(room, seat, move) { room.is_own_choice_for_a_computer(seat, move) }
   claim never uses Game.swap
 
@@ -182,12 +195,8 @@ pub fn Room.leave(
 
   // While the game goes on, the client's own seat is empty, and nobody else has lost theirs.
   claim if @game is not none {
-    (old @members).find_where(member => member.client == client) is some(own)
-      and @members == (old @members).with_item_at(own, Member {
-        ..(old @members)[own],
-        client: none,
-        last_departure: departure,
-      })
+    (old @members).find_where(member => member.client() == client) is some(own)
+      and @differs_only_in_presence(old self, own, :away(departure))
   }
 
   // The last to go leaves the game as it stands. Otherwise, only a new turn restarts the clock.
@@ -205,8 +214,7 @@ pub fn Room.leave(
   if @game is none { return @free_seat(seat) }
 
   name = @members[seat].name
-  @members[seat].client = none
-  @members[seat].last_departure = departure
+  @members[seat].set_presence(:away(departure))
   if @is_deserted() {
     @waiting_since = now
     return []
@@ -214,6 +222,14 @@ pub fn Room.leave(
 
   notice = @to_everyone("{name} leaves, and the server will play their cards.\n", is_notice: true)
   if @game?.turn == seat { notice + @carry_on(now) } else { notice }
+}
+
+// Whether the members are as they were earlier, except that one person now has this presence.
+spec fn Room.differs_only_in_presence(self, earlier: Room, seat: Int, presence: Presence) -> Bool {
+  earlier.members.get(seat) is some(member)
+    and member.player is :person(key, _)
+    and @members
+      == earlier.members.with_item_at(seat, Member { ..member, player: :person(key, presence) })
 }
 
 // Gives a seat to whoever has its key. The server may not yet have noticed that the player's old
@@ -225,7 +241,7 @@ pub fn Room.rejoin(
   now: MonotonicTime,
 ) -> (List<Message>, ClientId?) fails Refusal {
   // While I have a seat, its key opens it.
-  claim succeeds == (old @members).any(member => member.key == key)
+  claim succeeds == (old @members).any(member => member.key() == key)
   claim never uses Game.swap
 
   // The game and its clock stay as they were, unless it was being kept.
@@ -238,13 +254,13 @@ pub fn Room.rejoin(
     @waiting_since == now and not @awaits_the_server()
   }
 
-  claim before Room.make(room, seat, _) { room.members[seat].client is none }
+  claim before Room.make(room, seat, _) { room.members[seat].client() is none }
   claim before Room.make(room, seat, move) { room.is_own_choice_for_a_computer(seat, move) }
 
   // If it resumes on the client's own turn, no move is made for them, or for anyone.
   claim if succeeds
       and old @game is some(state)
-      and (old @members).find_where(member => member.key == key) is some(own)
+      and (old @members).find_where(member => member.key() == key) is some(own)
       and (state.turn == own or not (old self).is_deserted()) {
     identical(@game, old @game)
       and @welcome_back(state, own, client) returns _
@@ -254,32 +270,33 @@ pub fn Room.rejoin(
   // Between games, the room is only told who's back.
   claim if succeeds
       and old @game is none
-      and (old @members).find_where(member => member.key == key) is some(own) {
+      and (old @members).find_where(member => member.key() == key) is some(own) {
     @welcome_back_between_games(own) returns _ and result.0 == @welcome_back_between_games(own)
   }
 
   // Unless this ends a game, no seat changes hands but the one that has this key.
   claim if fails or old @game is none or @game is not none {
     @members.size == old @members.size
-      and every seat, member in old @members { member.key == key or @members[seat] == member }
+      and every seat, member in old @members { member.key() == key or @members[seat] == member }
   }
 
   // The client gets that seat, and the key stays as it was.
   claim if succeeds and (old @game is none or @game is not none) {
     any seat, member in old @members {
-      member.key == key
-        and @members[seat] == Member { ..member, client }
-        and result.1 == member.client
+      member.key() == key
+        and @members[seat] == Member { ..member, player: :person(key, :connected(client)) }
+        and result.1 == member.client()
     }
   }
 
   seat = @members.find_where(
-    member => member.key is some(own) and sha256.constant_time_eq(own, key)
+    member => member.key() is some(own) and sha256.constant_time_eq(own, key)
   ) else fail if @finale is none { refusals.no_such_seat } else { refusals.missed_the_end }
 
   was_kept = @is_deserted()
   if was_kept { @waiting_since = now }
-  displaced = replace(edit @members[seat].client, client)
+  displaced = @members[seat].client()
+  @members[seat].set_presence(:connected(client))
   state = @game else return (@welcome_back_between_games(seat), displaced)
   welcome = @welcome_back(state, seat, client)
   (if was_kept and state.turn != seat { welcome + @carry_on(now) } else { welcome }, displaced)
@@ -301,14 +318,14 @@ pub fn Room.act(edit self, client: ClientId, action: Action, now: MonotonicTime)
 
   // A client only moves for their own seat, and the server only for one that has no client.
   claim before Room.make(room, seat, move) {
-    room.members[seat].client is none
-      or (room.members[seat].client == client and action == :make(move))
+    room.members[seat].client() is none
+      or (room.members[seat].client() == client and action == :make(move))
   }
 
   claim before Room.make(room, seat, move) { room.is_own_choice_for_a_computer(seat, move) }
 
   // A hand is only swapped when its own player asks, and then once, and with no move.
-  claim before Game.swap(_, seat, _) { action is :swap and (old @members)[seat].client == client }
+  claim before Game.swap(_, seat, _) { action is :swap and (old @members)[seat].client() == client }
   claim Game.swap.calls.size <= 1
   claim if action is :swap { Room.make never called }
   claim if succeeds and action is :swap {
@@ -376,7 +393,7 @@ pub fn Room.time_out(edit self, now: MonotonicTime) -> List<Message> {
   // The turn that ran out gets its move, and any other move is for a seat with no client.
   claim old @game is some(state) and Room.make(seat: state.turn) returned _
   claim before Room.make(room, seat, _) {
-    room.members[seat].client is none or identical(room.game, old @game)
+    room.members[seat].client() is none or identical(room.game, old @game)
   }
 
   // Everyone keeps their seat, and the next turn has its full time.
@@ -431,9 +448,9 @@ fn Room.begin(edit self, take state: Game, now: MonotonicTime) -> List<Message> 
 }
 
 fn Room.key_messages(self) -> List<Message> {
-  claim result.map(message => message.to) == @members.filter_map(member => member.client)
+  claim result.map(message => message.to) == @members.filter_map(member => member.client())
 
-  @members.filter_map(member => @key_message(try member.client, try member.key))
+  @members.filter_map(member => @key_message(try member.client(), try member.key()))
 }
 
 fn Room.key_message(self, client: ClientId, key: Str) -> Message {
@@ -518,7 +535,7 @@ fn Room.make_server_move(edit self) -> List<Message> {
   claim before computer.choose(_, _, luck) { Random.below returned luck }
 
   state = @game else panic("there's a game to carry on")
-  move = if @members[state.turn].level is some(level) {
+  move = if @members[state.turn].level() is some(level) {
     computer.choose(level, state, Random.below(Int.max_value()))
   } else {
     state.best_move()
@@ -529,7 +546,7 @@ fn Room.make_server_move(edit self) -> List<Message> {
 
 // Whether a move is what its level chose in this game, if it's made for a computer.
 spec fn Room.is_own_choice_for_a_computer(self, seat: Voice, move: Move) -> Bool {
-  if @members.get(seat)?.level is some(level) and @game is some(state) {
+  if @members.get(seat)?.level() is some(level) and @game is some(state) {
     computer.choose(level, state, _) returned move
   }
 }
@@ -546,7 +563,7 @@ spec fn Room.is_best_for_a_person(self, seat: Voice, move: Move) -> Bool {
 fn Room.awaits_the_server(self) -> Bool {
   @game is some(state)
     and not state.is_over()
-    and @members[state.turn].client is none
+    and @members[state.turn].client() is none
     and not @is_deserted()
 }
 
@@ -560,7 +577,7 @@ fn Room.finish(edit self, state: Game) -> List<Message> {
   messages = @announce_end(finale)
   @game = none
   @finale = finale
-  @members.retain(member => member.client is not none or member.is_computer())
+  @members.retain(member => not member.is_away())
   messages
 }
 
@@ -569,10 +586,10 @@ fn Room.announce_end(self, finale: Str) -> List<Message> { @to_everyone("\n{fina
 
 // Shows each player their own hand, and whose turn it is.
 fn Room.views(self, state: Game) -> List<Message> {
-  claim result.map(message => message.to) == @members.filter_map(member => member.client)
+  claim result.map(message => message.to) == @members.filter_map(member => member.client())
   claim every message in result {
     any seat, member in @members {
-      member.client == message.to and message.text == commentary.view(state, @names(), seat)
+      member.client() == message.to and message.text == commentary.view(state, @names(), seat)
     }
   }
 
@@ -580,7 +597,7 @@ fn Room.views(self, state: Game) -> List<Message> {
 
   var messages = List<Message>()
   for seat, member in @members {
-    client = member.client else continue
+    client = member.client() else continue
     messages.push(Message { to: client, text: commentary.view(state, @names(), seat) })
   }
 
@@ -590,7 +607,8 @@ fn Room.views(self, state: Game) -> List<Message> {
 fn Room.current_game(self) -> read Game fails Refusal { @game else fail refusals.no_game }
 
 fn Room.seat_of(self, client: ClientId) -> Voice {
-  @members.find_where(member => member.client == client) else panic("the client isn't in this room")
+  @members.find_where(member => member.client() == client)
+    else panic("the client isn't in this room")
 }
 
 fn Room.seat_named(self, name: Str) -> Int? {
@@ -604,9 +622,9 @@ fn Room.roll_call(self) -> Text {
 }
 
 fn Member.listing(self) -> Text {
-  if @level is some(level) { "{@name} ({level.name} computer)" } else { "{@name}" }
+  if @player is :computer(level) { "{@name} ({level.name} computer)" } else { "{@name}" }
 }
 
 fn Room.to_everyone(self, text: Str, is_notice: Bool = false) -> List<Message> {
-  @members.filter_map(member => Message { to: try member.client, text, is_notice })
+  @members.filter_map(member => Message { to: try member.client(), text, is_notice })
 }

@@ -8,25 +8,25 @@ import ./fixtures { card, dealt, limits, noon, play, seeded_deck }
 
 pub fn game_in(attic: Room) -> Game? { attic.game }
 
-pub fn keys_in(attic: Room) -> List<Text> { attic.members.filter_map(member => member.key) }
+pub fn keys_in(attic: Room) -> List<Text> { attic.members.filter_map(member => member.key()) }
 
 pub fn clients_in(attic: Room) -> List<ClientId> {
-  attic.members.filter_map(member => member.client)
+  attic.members.filter_map(member => member.client())
 }
 
 pub fn computers_in(attic: Room) -> List<(Name, Level)> {
-  attic.members.filter_map(member => (member.name, try member.level))
+  attic.members.filter_map(member => (member.name, try member.level()))
 }
 
 pub fn key_of(attic: Room, client: ClientId) -> Text? {
-  attic.members.first_where(member => member.client == client)?.key
+  attic.members.first_where(member => member.client() == client)?.key()
 }
 
 // The client whose turn it is. A game mustn't be left waiting for a seat that has none.
 pub fn next_mover(attic: Room) -> ClientId? {
   if attic.is_deserted() { return none }
   state = try attic.game
-  attic.members[state.turn].client else panic("the room is waiting for someone who has left")
+  attic.members[state.turn].client() else panic("the room is waiting for someone who has left")
 }
 
 // That client, and a move that they may make.
@@ -39,10 +39,10 @@ pub fn next_move(attic: Room, edit rng: random.Rng) -> (ClientId, Move)? {
 // players are given cards that lead to the moves that `heard` reports.
 pub fn disguise(edit attic: Room, own_key: Text?, draws: Size, heard: Str, edit rng: random.Rng) {
   shown = attic.members
-    .find_where(member => own_key is not none and member.key == own_key)
+    .find_where(member => own_key is not none and member.key() == own_key)
     .map(seat => Voice(seat))
   for edit member in attic.members {
-    member.key = member.key.map(key => disguised_key(key, own_key))
+    if edit member.player is :person(key, _) { key = disguised_key(key, own_key) }
   }
 
   spare = seeded_deck(edit rng)
@@ -280,7 +280,7 @@ test "a key is sixteen unpredictable bytes" {
   Random.bytes.answer_next(List.filled_by(16, at => u8(17 * at)))
   _ = attic.join(0, "ann")
   expect Random.bytes.calls[0].args.n == 16
-  expect attic.members[0].key == "00112233445566778899aabbccddeeff"
+  expect attic.members[0].key() == "00112233445566778899aabbccddeeff"
 }
 
 test "each computer plays at its own level, with new luck for each move" {

@@ -37,8 +37,8 @@ proof fn views_are_alike(one: Room, other: Room, viewer: ClientId, a: Game, b: G
   require one.views(a) returns _, other.views(b) returns _
   claim sound_alike(one.views(a), other.views(b), viewer)
 
-  prove one.members.filter_map(member => member.client)
-    == other.members.filter_map(member => member.client)
+  prove one.members.filter_map(member => member.client())
+    == other.members.filter_map(member => member.client())
 }
 
 proof fn prompts_are_alike(one: Room, other: Room, viewer: ClientId) {
@@ -112,8 +112,8 @@ proof fn keys_are_alike(one: Room, other: Room, viewer: ClientId) {
   require have_same_people(one, other, viewer)
   claim sound_alike(one.key_messages(), other.key_messages(), viewer)
 
-  prove one.members.filter_map(member => member.client)
-    == other.members.filter_map(member => member.client)
+  prove one.members.filter_map(member => member.client())
+    == other.members.filter_map(member => member.client())
 }
 
 proof fn joined_sound_alike(
