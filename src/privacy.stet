@@ -231,27 +231,20 @@ pub fn rejoining_keeps_secrets(
 
   claim result
 
-  spec seat = one.members.find_where(member => member.key() == key)
+  spec seat = one.seat_opened_by(key)
 
   // Both keys open the same seat.
-  prove other.members.find_where(member => member.key() == other_key) == seat
+  prove other.seat_opened_by(other_key) == seat
 
   // Neither room has a move to make.
   prove one.is_deserted() == other.is_deserted()
   prove if one.is_deserted() and one.game is some(state) and seat is some(at) { state.turn == at }
-  was_between_games = one.game is none
   first = reply_to(() => one.rejoin(client, key, now).0)
   second = reply_to(() => other.rejoin(client, other_key, now).0)
-  if first is :accepted(_) and one.game is some(a) and other.game is some(b) {
+  if first is :accepted(_) {
     spec at = seat else 0
     prove one.members[at].client() == client and other.members[at].client() == client
-    proof welcomes_are_alike(one, other, viewer, a, b, at, client)
-  }
-
-  if first is :accepted(_) and was_between_games {
-    spec at = seat else 0
-    prove one.members[at].client() == client and other.members[at].client() == client
-    proof returns_are_alike(one, other, viewer, at)
+    proof welcomes_are_alike(one, other, viewer, at, client)
   }
 
   proof_only(replies_sound_alike(first, second, client, viewer))

@@ -240,76 +240,68 @@ pub fn Room.rejoin(
   key: Str,
   now: MonotonicTime,
 ) -> (List<Message>, ClientId?) fails Refusal {
-  // While I have a seat, its key opens it.
+  // While I have a seat, its key opens it. Any other key changes nothing.
   claim succeeds == (old @members).any(member => member.key() == key)
-  claim never uses Game.swap
+  claim if fails { identical(self, old self) }
 
-  // The game and its clock stay as they were, unless it was being kept.
-  claim if fails or not (old self).is_deserted() {
-    identical(@game, old @game) and @waiting_since == old @waiting_since
+  // The client gets that seat, and no other changes hands, unless a game's end frees some.
+  claim if succeeds and not @has_ended_a_game_since(old self) {
+    (old self).seat_opened_by(key) is some(own)
+      and @differs_only_in_presence(old self, own, :connected(client))
+      and result.1 == (old @members)[own].client()
   }
 
-  // A kept game resumes with a full turn, and the server only plays for those who are still away.
+  // A kept game resumes with a full turn. Any other game's clock runs on.
   claim if succeeds and (old self).is_deserted() {
     @waiting_since == now and not @awaits_the_server()
+  } else {
+    @waiting_since == old @waiting_since
   }
 
-  claim before Room.make(room, seat, _) { room.members[seat].client() is none }
-  claim before Room.make(room, seat, move) { room.is_own_choice_for_a_computer(seat, move) }
-
-  // If it resumes on the client's own turn, no move is made for them, or for anyone.
+  // No move is made, and the welcome is all that's said, unless a kept game is waiting for another.
   claim if succeeds
-      and old @game is some(state)
-      and (old @members).find_where(member => member.key() == key) is some(own)
-      and (state.turn == own or not (old self).is_deserted()) {
+      and (old self).seat_opened_by(key) is some(own)
+      and not (old self).is_kept_on_another_turn(own) {
     identical(@game, old @game)
-      and @welcome_back(state, own, client) returns _
-      and result.0 == @welcome_back(state, own, client)
+      and @welcome_back(own, client) returns _
+      and result.0 == @welcome_back(own, client)
   }
 
-  // Between games, the room is only told who's back.
-  claim if succeeds
-      and old @game is none
-      and (old @members).find_where(member => member.key() == key) is some(own) {
-    @welcome_back_between_games(own) returns _ and result.0 == @welcome_back_between_games(own)
-  }
-
-  // Unless this ends a game, no seat changes hands but the one that has this key.
-  claim if fails or old @game is none or @game is not none {
-    @members.size == old @members.size
-      and every seat, member in old @members { member.key() == key or @members[seat] == member }
-  }
-
-  // The client gets that seat, and the key stays as it was.
-  claim if succeeds and (old @game is none or @game is not none) {
-    any seat, member in old @members {
-      member.key() == key
-        and @members[seat] == Member { ..member, player: :person(key, :connected(client)) }
-        and result.1 == member.client()
-    }
+  // Even then, the server only plays for seats that have no client, and never swaps.
+  claim never uses Game.swap
+  claim before Room.make(room, seat, move) {
+    room.members[seat].client() is none and room.is_own_choice_for_a_computer(seat, move)
   }
 
   seat = @members.find_where(
     member => member.key() is some(own) and sha256.constant_time_eq(own, key)
   ) else fail if @finale is none { refusals.no_such_seat } else { refusals.missed_the_end }
 
-  was_kept = @is_deserted()
-  if was_kept { @waiting_since = now }
+  has_moves_to_make = @is_deserted() and @game?.turn != seat
   displaced = @members[seat].client()
+  if @is_deserted() { @waiting_since = now }
   @members[seat].set_presence(:connected(client))
-  state = @game else return (@welcome_back_between_games(seat), displaced)
-  welcome = @welcome_back(state, seat, client)
-  (if was_kept and state.turn != seat { welcome + @carry_on(now) } else { welcome }, displaced)
+  welcome = @welcome_back(seat, client)
+  (if has_moves_to_make { welcome + @carry_on(now) } else { welcome }, displaced)
 }
 
-fn Room.welcome_back(self, state: Game, seat: Voice, client: ClientId) -> List<Message> {
-  news = @to_everyone("{@members[seat].name} is back.\n", is_notice: true)
+spec fn Room.seat_opened_by(self, key: Str) -> Int? {
+  @members.find_where(member => member.key() == key)
+}
+
+spec fn Room.has_ended_a_game_since(self, earlier: Room) -> Bool {
+  earlier.game is not none and @game is none
+}
+
+spec fn Room.is_kept_on_another_turn(self, seat: Int) -> Bool {
+  @game is some(state) and @is_deserted() and state.turn != seat
+}
+
+fn Room.welcome_back(self, seat: Voice, client: ClientId) -> List<Message> {
+  name = @members[seat].name
+  state = @game else return @to_everyone("{name} is back. {@roll_call()}", is_notice: true)
   view = commentary.scores(state, @names()) + commentary.view(state, @names(), seat)
-  news + [Message { to: client, text: view }]
-}
-
-fn Room.welcome_back_between_games(self, seat: Voice) -> List<Message> {
-  @to_everyone("{@members[seat].name} is back. {@roll_call()}", is_notice: true)
+  @to_everyone("{name} is back.\n", is_notice: true) + [Message { to: client, text: view }]
 }
 
 pub fn Room.act(edit self, client: ClientId, action: Action, now: MonotonicTime) -> List<Message>

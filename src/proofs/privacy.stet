@@ -68,22 +68,24 @@ proof fn welcomes_are_alike(
   one: Room,
   other: Room,
   viewer: ClientId,
-  a: Game,
-  b: Game,
   seat: Voice,
   client: ClientId,
 ) {
-  require have_same_people(one, other, viewer), a.has_same_table(b), seat < one.members.size
-  require client != viewer or a.has_same_hand(b, seat)
-  require one.welcome_back(a, seat, client) returns _, other.welcome_back(b, seat, client) returns _
-  claim sound_alike(one.welcome_back(a, seat, client), other.welcome_back(b, seat, client), viewer)
-
-  if client == viewer { view_is_alike(a, b, one.names(), seat) }
-}
-
-proof fn returns_are_alike(one: Room, other: Room, viewer: ClientId, seat: Voice) {
   require have_same_people(one, other, viewer), seat < one.members.size
-  claim one.welcome_back_between_games(seat) == other.welcome_back_between_games(seat)
+  require (one.game is none) == (other.game is none)
+  require if one.game is some(a) and other.game is some(b) {
+    a.has_same_table(b) and (client != viewer or a.has_same_hand(b, seat))
+  }
+
+  require one.welcome_back(seat, client) returns _, other.welcome_back(seat, client) returns _
+  claim sound_alike(one.welcome_back(seat, client), other.welcome_back(seat, client), viewer)
+  claim if one.game is none {
+    one.welcome_back(seat, client) == other.welcome_back(seat, client)
+  }
+
+  if client == viewer and one.game is some(a) and other.game is some(b) {
+    view_is_alike(a, b, one.names(), seat)
+  }
 }
 
 proof fn swap_news_is_alike(
