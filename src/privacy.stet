@@ -11,11 +11,11 @@ part of room
 spec fn look_alike(one: Room, other: Room, viewer: ClientId) -> Bool {
   have_same_people(one, other, viewer)
     and one.limits == other.limits
-    and one.finale == other.finale
-    and if one.game is some(first) {
-      other.game is some(second) and games_look_alike(first, second, one, viewer)
+    and one.finale() == other.finale()
+    and if one.game() is some(first) {
+      other.game() is some(second) and games_look_alike(first, second, one, viewer)
     } else {
-      other.game is none
+      other.game() is none
     }
 }
 
@@ -47,7 +47,7 @@ spec fn sound_alike(one: [Message], other: [Message], viewer: ClientId) -> Bool 
 }
 
 spec fn draw_alike(one: Room, other: Room) -> Bool {
-  if one.game is some(first) and other.game is some(second) { first.has_same_draws(second, 1) }
+  if one.game() is some(first) and other.game() is some(second) { first.has_same_draws(second, 1) }
 }
 
 type Reply = accepted(List<Message>) | refused(Refusal)
@@ -80,7 +80,7 @@ pub fn questions_keep_secrets(
 
   // The viewer has the same seat in both rooms.
   prove other.seat_of(viewer) == seat
-  if one.game is some(a) and other.game is some(b) {
+  if one.game() is some(a) and other.game() is some(b) {
     // This lemma and the next keep the search short.
     proof view_is_alike(a, b, one.names(), seat)
 
@@ -127,7 +127,7 @@ pub fn announcements_keep_secrets(
 
   first = one.make(seat, move) catch _ { return proof_only(true) }
   second = other.make(seat, move) catch _ { return proof_only(true) }
-  prove one.game is some(a) and other.game is some(b) and a.has_same_table(b)
+  prove one.game() is some(a) and other.game() is some(b) and a.has_same_table(b)
   prove look_alike(one, other, viewer)
 
   proof_only(first == second and look_alike(one, other, viewer))
@@ -143,7 +143,7 @@ pub fn swapping_keeps_secrets(
   client: ClientId,
 ) -> ProofOnly<Bool> fails nothing {
   proved require look_alike(one, other, viewer), one.members.get(seat)?.client() == client
-  proved require if one.game is some(a) and other.game is some(b) {
+  proved require if one.game() is some(a) and other.game() is some(b) {
     a.swaps_left == b.swaps_left and (client != viewer or a.has_same_draws(b, 5))
   }
 
@@ -153,7 +153,7 @@ pub fn swapping_keeps_secrets(
   second = reply_to(() => other.swap(seat, client))
   prove (first is :accepted(_)) == (second is :accepted(_))
   prove look_alike(one, other, viewer)
-  if first is :accepted(_) and one.game is some(a) and other.game is some(b) {
+  if first is :accepted(_) and one.game() is some(a) and other.game() is some(b) {
     prove a.swaps_left == b.swaps_left
     proof swap_news_is_alike(one, other, viewer, a, b, seat, client)
   }
@@ -175,7 +175,7 @@ pub fn carrying_on_keeps_secrets(
   proof prompts_are_alike(one, other, viewer)
   first = one.carry_on(now)
   second = other.carry_on(now)
-  proof_only(sound_alike(first, second, viewer) and one.finale == other.finale)
+  proof_only(sound_alike(first, second, viewer) and one.finale() == other.finale())
 }
 
 // When players leave on their own turn, the server's move does depend on their cards.
@@ -188,7 +188,7 @@ pub fn leaving_keeps_secrets(
   now: MonotonicTime,
 ) -> ProofOnly<Bool> fails nothing {
   proved require look_alike(one, other, viewer)
-  proved require if one.game is some(state) { one.members[state.turn].client() != client }
+  proved require if one.game() is some(state) { one.members[state.turn].client() != client }
   claim result
 
   prove other.seat_of(client) == one.seat_of(client)
@@ -199,7 +199,7 @@ pub fn leaving_keeps_secrets(
     one.to_everyone(text, is_notice: true) == other.to_everyone(text, is_notice: true)
   }
 
-  prove if one.game is not none { first == second }
+  prove if one.game() is not none { first == second }
   proof_only(first == second)
 }
 
@@ -219,13 +219,15 @@ pub fn rejoining_keeps_secrets(
     (member.key() == key) == (other.members[seat].key() == other_key)
   }
 
-  proved require if client == viewer and one.game is some(first) and other.game is some(second) {
+  proved require if client == viewer
+      and one.game() is some(first)
+      and other.game() is some(second) {
     every seat, member in one.members { member.key() != key or first.has_same_hand(second, seat) }
   }
 
   proved require every member in one.members { member.client() != client }
   proved require client != viewer or key == other_key
-  proved require if one.is_deserted() and one.game is some(state) {
+  proved require if one.is_deserted() and one.game() is some(state) {
     every seat, member in one.members { member.key() != key or seat == state.turn }
   }
 
@@ -238,7 +240,7 @@ pub fn rejoining_keeps_secrets(
 
   // Neither room has a move to make.
   prove one.is_deserted() == other.is_deserted()
-  prove if one.is_deserted() and one.game is some(state) and seat is some(at) { state.turn == at }
+  prove if one.is_deserted() and one.game() is some(state) and seat is some(at) { state.turn == at }
   first = reply_to(() => one.rejoin(client, key, now).0)
   second = reply_to(() => other.rejoin(client, other_key, now).0)
   if first is :accepted(_) {
@@ -317,7 +319,7 @@ pub fn dealing_keeps_secrets(
   now: MonotonicTime,
 ) -> ProofOnly<Bool> fails nothing {
   proved require look_alike(one, other, viewer), games_look_alike(deal, other_deal, one, viewer)
-  proved require one.game is none, deal.round.voice_count == one.members.size, not deal.is_over()
+  proved require one.game() is none, deal.round.voice_count == one.members.size, not deal.is_over()
   proved require not one.members[deal.turn].is_computer()
   claim result
 

@@ -59,25 +59,57 @@ fn Member.set_presence(edit self, presence: Presence) {
 // How long a turn lasts, and how long a game is kept with nobody connected.
 pub data TimeLimits { turn: Duration, keep: Duration }
 
-// A member's position is their voice. `game` is none between games.
+type Phase =
+  | gathering  // No game has been dealt yet.
+  | playing(game: Game, turn_began: MonotonicTime)
+  | kept(game: Game, emptied_at: MonotonicTime)  // The game stands still until someone is back.
+  | finished(finale: Text)  // This is the end of the last game, as it was shown then.
+
+// A member's position is their seat, and their voice.
 pub type Room {
   name: Name,
   limits: TimeLimits,
   members: List<Member> = [],
-  game: Game? = none,
-  finale: Text? = none,  // the end of the last game, as it was shown then
-  // When the turn began or resumed. While nobody is connected, it's when the room emptied.
-  waiting_since: MonotonicTime = MonotonicTime.distant_past(),
+  phase: Phase = :gathering,
 }
   claim @members.size <= max_voices
-  claim if @game is some(state) { state.round.voice_count == @members.size }
-  claim @game is none or @finale is none
-  // Only a game keeps a seat for someone who has left.
-  claim if @game is none {
-    every member in @members { not member.is_away() }
+  claim if @phase is :playing(state, _) | :kept(state, _) {
+    state.round.voice_count == @members.size
+  }
+  // Only a game keeps a seat for someone who has left, and it's kept just while nobody is
+  // connected.
+  claim match @phase {
+    :gathering | :finished(_) => every member in @members { not member.is_away() }
+    :playing(_, _) => any member in @members { member.client() is not none }
+    :kept(_, _) => every member in @members { member.client() is none }
   }
 
 pub fn Room.new(take name: Name, limits: TimeLimits) -> Room { Room { name, limits } }
+
+fn Room.game(self) -> edit Game? {
+  if edit @phase is :playing(state, _) | :kept(state, _) { state } else { none }
+}
+
+fn Room.finale(self) -> Str? {
+  if @phase is :finished(text) { text } else { none }
+}
+
+fn Phase.restart_turn(edit self, now: MonotonicTime) {
+  if edit self is :playing(_, turn_began) { turn_began = now }
+}
+
+fn Phase.keep(edit self, now: MonotonicTime) {
+  if self is :playing(state, _) { self = :kept(state, now) }
+}
+
+fn Phase.resume(edit self, now: MonotonicTime) {
+  if self is :kept(state, _) { self = :playing(state, now) }
+}
+
+// Whether a turn has just begun with all of its time, unless the game has ended.
+spec fn Room.has_a_full_turn(self, now: MonotonicTime) -> Bool {
+  @phase is :finished(_) or (@phase is :playing(_, turn_began) and turn_began == now)
+}
 
 pub fn Room.is_deserted(self) -> Bool { @members.all(member => member.client() is none) }
 
@@ -89,14 +121,17 @@ pub fn Room.is_abandoned(self) -> Bool {
 // Whether the turn has had all of its time, or the game has been kept for all of its.
 pub fn Room.is_overdue(self, now: MonotonicTime) -> Bool {
   // Someone who has the only key is never hurried. With two keys or more, the clock runs.
-  claim if @game is not none and not @is_deserted() {
+  claim if @phase is :playing(_, turn_began) {
     result
       == (@members.count(member => member.key() is not none) >= 2
-        and now - @waiting_since >= @limits.turn)
+        and now - turn_began >= @limits.turn)
   }
 
-  limit = if @is_deserted() { @limits.keep } else { @turn_time() else return false }
-  @game is not none and now - @waiting_since >= limit
+  match @phase {
+    :playing(_, turn_began) => @turn_time() is some(limit) and now - turn_began >= limit
+    :kept(_, emptied_at) => now - emptied_at >= @limits.keep
+    :gathering | :finished(_) => false
+  }
 }
 
 // A game that's dealt to one person keeps nobody waiting, so it has no clock. People who leave are
@@ -121,7 +156,7 @@ pub fn Room.join(edit self, client: ClientId, take name: Name) -> List<Message> 
 }
 
 pub fn Room.add_computer(edit self, level: Level) -> List<Message> fails Refusal {
-  claim succeeds == (old @game is none and old @members.size < max_voices)
+  claim succeeds == ((old self).game() is none and old @members.size < max_voices)
   claim if fails { identical(self, old self) }
 
   // The computer takes the next seat, and nobody else's changes.
@@ -141,7 +176,7 @@ fn computer_name(taken: [Text]) -> Name {
 pub fn Room.remove_computer(edit self, name: Name) -> List<Message> fails Refusal {
   claim if fails { identical(self, old self) }
   claim succeeds
-    == (old @game is none
+    == ((old self).game() is none
       and (old self).seat_named(name) is some(at)
       and (old @members)[at].is_computer())
 
@@ -154,7 +189,7 @@ pub fn Room.remove_computer(edit self, name: Name) -> List<Message> fails Refusa
   // Nobody can remove a person.
   claim every member in old @members { member.is_computer() or @members.has(member) }
 
-  if @game is not none { fail refusals.game_is_on }
+  if @game() is not none { fail refusals.game_is_on }
   seat = @seat_named(name) else fail refusals.no_such_computer
   if not @members[seat].is_computer() { fail refusals.no_such_computer }
   @free_seat(seat)
@@ -163,7 +198,7 @@ pub fn Room.remove_computer(edit self, name: Name) -> List<Message> fails Refusa
 fn Room.admit(edit self, take member: Member) -> List<Message> fails Refusal {
   proved require not member.is_away()
 
-  if @game is not none { fail refusals.game_is_on }
+  if @game() is not none { fail refusals.game_is_on }
   if @members.size >= max_voices { fail refusals.room_is_full }
   if @seat_named(member.name) is not none { fail refusals.name_is_taken }
 
@@ -172,7 +207,7 @@ fn Room.admit(edit self, take member: Member) -> List<Message> fails Refusal {
 }
 
 fn Room.free_seat(edit self, seat: Voice) -> List<Message> {
-  proved require @game is none
+  proved require @game() is none
 
   member = @members.remove(seat)
   @to_everyone("{member.name} leaves. {@roll_call()}", is_notice: true)
@@ -194,34 +229,36 @@ pub fn Room.leave(
   claim if not (old self).awaits_the_server() { not @awaits_the_server() }
 
   // While the game goes on, the client's own seat is empty, and nobody else has lost theirs.
-  claim if @game is not none {
+  claim if @game() is not none {
     (old @members).find_where(member => member.client() == client) is some(own)
       and @differs_only_in_presence(old self, own, :away(departure))
   }
 
   // The last to go leaves the game as it stands. Otherwise, only a new turn restarts the clock.
-  claim if @is_deserted() { identical(@game, old @game) }
-  claim if @game is not none and old @game is some(state) {
-    @waiting_since
-      == if @is_deserted() or (old self).seat_of(client) == state.turn {
-        now
-      } else {
-        old @waiting_since
-      }
+  claim if old @phase is :playing(state, _) {
+    if @is_deserted() {
+      identical(@phase, :kept(state, now))
+    } else if (old self).seat_of(client) == state.turn {
+      @has_a_full_turn(now)
+    } else {
+      identical(@phase, old @phase)
+    }
+  } else {
+    identical(@phase, old @phase)
   }
 
   seat = @seat_of(client)
-  if @game is none { return @free_seat(seat) }
+  if @game() is none { return @free_seat(seat) }
 
   name = @members[seat].name
   @members[seat].set_presence(:away(departure))
-  if @is_deserted() {
-    @waiting_since = now
+  if @members.all(member => member.client() is none) {
+    @phase.keep(now)
     return []
   }
 
   notice = @to_everyone("{name} leaves, and the server will play their cards.\n", is_notice: true)
-  if @game?.turn == seat { notice + @carry_on(now) } else { notice }
+  if @game()?.turn == seat { notice + @carry_on(now) } else { notice }
 }
 
 // Whether the members are as they were earlier, except that one person now has this presence.
@@ -253,16 +290,16 @@ pub fn Room.rejoin(
 
   // A kept game resumes with a full turn. Any other game's clock runs on.
   claim if succeeds and (old self).is_deserted() {
-    @waiting_since == now and not @awaits_the_server()
+    @has_a_full_turn(now) and not @awaits_the_server()
   } else {
-    @waiting_since == old @waiting_since
+    identical(@phase, old @phase)
   }
 
   // No move is made, and the welcome is all that's said, unless a kept game is waiting for another.
   claim if succeeds
       and (old self).seat_opened_by(key) is some(own)
       and not (old self).is_kept_on_another_turn(own) {
-    identical(@game, old @game)
+    identical(@game(), (old self).game())
       and @welcome_back(own, client) returns _
       and result.0 == @welcome_back(own, client)
   }
@@ -275,12 +312,12 @@ pub fn Room.rejoin(
 
   seat = @members.find_where(
     member => member.key() is some(own) and sha256.constant_time_eq(own, key)
-  ) else fail if @finale is none { refusals.no_such_seat } else { refusals.missed_the_end }
+  ) else fail if @finale() is none { refusals.no_such_seat } else { refusals.missed_the_end }
 
-  has_moves_to_make = @is_deserted() and @game?.turn != seat
+  has_moves_to_make = @phase is :kept(state, _) and state.turn != seat
   displaced = @members[seat].client()
-  if @is_deserted() { @waiting_since = now }
   @members[seat].set_presence(:connected(client))
+  @phase.resume(now)
   welcome = @welcome_back(seat, client)
   (if has_moves_to_make { welcome + @carry_on(now) } else { welcome }, displaced)
 }
@@ -290,16 +327,16 @@ spec fn Room.seat_opened_by(self, key: Str) -> Int? {
 }
 
 spec fn Room.has_ended_a_game_since(self, earlier: Room) -> Bool {
-  earlier.game is not none and @game is none
+  earlier.game() is not none and @game() is none
 }
 
 spec fn Room.is_kept_on_another_turn(self, seat: Int) -> Bool {
-  @game is some(state) and @is_deserted() and state.turn != seat
+  @game() is some(state) and @is_deserted() and state.turn != seat
 }
 
 fn Room.welcome_back(self, seat: Voice, client: ClientId) -> List<Message> {
   name = @members[seat].name
-  state = @game else return @to_everyone("{name} is back. {@roll_call()}", is_notice: true)
+  state = @game() else return @to_everyone("{name} is back. {@roll_call()}", is_notice: true)
   view = commentary.scores(state, @names()) + commentary.view(state, @names(), seat)
   @to_everyone("{name} is back.\n", is_notice: true) + [Message { to: client, text: view }]
 }
@@ -322,8 +359,8 @@ pub fn Room.act(edit self, client: ClientId, action: Action, now: MonotonicTime)
   claim if action is :swap { Room.make never called }
   claim if succeeds and action is :swap {
     Game.swap returned _
-      and old @game is some(earlier)
-      and @game is some(later)
+      and (old self).game() is some(earlier)
+      and @game() is some(later)
       and later.has_same_table(earlier)
   }
 
@@ -333,15 +370,15 @@ pub fn Room.act(edit self, client: ClientId, action: Action, now: MonotonicTime)
   claim if succeeds and not (old self).awaits_the_server() { not @awaits_the_server() }
 
   // After a deal or a move, it's never a computer's turn.
-  claim if succeeds and action is :start | :make(_) and @game is some(state) {
+  claim if succeeds and action is :start | :make(_) and @game() is some(state) {
     not @members[state.turn].is_computer()
   }
 
   // A deal or a move begins a full turn. A swap, a question or a refusal doesn't touch the clock.
   claim if succeeds and action is :start | :make(_) {
-    @waiting_since == now
+    @has_a_full_turn(now)
   } else if succeeds and action is :swap {
-    identical(self, Room { ..old self, game: @game })
+    @differs_only_in_game(old self)
   } else {
     identical(self, old self)
   }
@@ -364,7 +401,7 @@ pub fn Room.act(edit self, client: ClientId, action: Action, now: MonotonicTime)
       commentary.preview(outcome, @names())
     }
     :hand => commentary.view(@current_game(), @names(), seat)
-    :sheet if @finale is some(text) => text
+    :sheet if @finale() is some(text) => text
     :sheet => {
       state = @current_game()
       sheet.voices(state.round, @names()) + commentary.scores(state, @names())
@@ -376,34 +413,37 @@ pub fn Room.act(edit self, client: ClientId, action: Action, now: MonotonicTime)
 
 // Makes one move for a connected player whose time is up.
 pub fn Room.time_out(edit self, now: MonotonicTime) -> List<Message> {
-  proved require not @is_deserted(), @turn_time() is some(limit) and now - @waiting_since >= limit
+  proved require @phase is :playing(_, turn_began)
+    and @turn_time() is some(limit)
+    and now - turn_began >= limit
+
   claim never uses Game.make except [Room.make]
   claim never uses Game.swap
   claim before Room.make(room, seat, move) { room.is_best_for_a_person(seat, move) }
   claim before Room.make(room, seat, move) { room.is_own_choice_for_a_computer(seat, move) }
 
   // The turn that ran out gets its move, and any other move is for a seat with no client.
-  claim old @game is some(state) and Room.make(seat: state.turn) returned _
+  claim (old self).game() is some(state) and Room.make(seat: state.turn) returned _
   claim before Room.make(room, seat, _) {
-    room.members[seat].client() is none or identical(room.game, old @game)
+    room.members[seat].client() is none or identical(room.game(), (old self).game())
   }
 
   // Everyone keeps their seat, and the next turn has its full time.
   claim not @awaits_the_server()
-  claim if @game is not none { @members == old @members and @waiting_since == now }
+  claim if @game() is not none { @members == old @members and @has_a_full_turn(now) }
 
-  state = @game else panic("only a game can be overdue")
+  state = @game() else panic("only a game can be overdue")
   name = @members[state.turn].name
   news = @to_everyone("{name} is out of time, and the server plays for them.\n")
   news + @make_server_move() + @carry_on(now)
 }
 
 fn Room.start(edit self, now: MonotonicTime) -> List<Message> fails Refusal {
-  claim if succeeds and not (old self).is_deserted() and @game is some(state) {
+  claim if succeeds and not (old self).is_deserted() and @game() is some(state) {
     not @members[state.turn].is_computer()
   }
 
-  if @game is not none { fail refusals.already_started }
+  if @game() is not none { fail refusals.already_started }
   voice_count = VoiceCount.of(@members.size) else fail refusals.too_few_players
 
   // The cards are secret, so they can't come from a seeded generator.
@@ -414,6 +454,7 @@ fn Room.start(edit self, now: MonotonicTime) -> List<Message> fails Refusal {
 // Announces a game that has just been dealt, and reminds each player of their key.
 fn Room.begin(edit self, take state: Game, now: MonotonicTime) -> List<Message> {
   require state.round.voice_count == @members.size
+  proved require not @is_deserted()
 
   // People have their keys before a computer opens.
   claim result.starts_with(
@@ -422,10 +463,10 @@ fn Room.begin(edit self, take state: Game, now: MonotonicTime) -> List<Message> 
     ) + (old self).key_messages()
   )
 
-  claim if old @game is none
+  claim if (old self).game() is none
       and not state.is_over()
       and not (old @members)[state.turn].is_computer() {
-    identical(self, Room { ..old self, game: state, finale: none, waiting_since: now })
+    identical(self, Room { ..old self, phase: :playing(state, now) })
       and @views(state) returns _
       and result
         == @to_everyone(commentary.opening(state.round, @names(), @turn_time()))
@@ -434,8 +475,7 @@ fn Room.begin(edit self, take state: Game, now: MonotonicTime) -> List<Message> 
   }
 
   opening = commentary.opening(state.round, @names(), @turn_time())
-  @finale = none
-  @game = state
+  @phase = :playing(state, now)
   @to_everyone(opening) + @key_messages() + @carry_on(now)
 }
 
@@ -458,7 +498,7 @@ fn Room.make(edit self, seat: Voice, move: Move) -> List<Message> fails Refusal 
   claim if succeeds { Game.make returned _ }
 
   names = @names()
-  edit state = @game else fail refusals.no_game
+  edit state = @game() else fail refusals.no_game
   outcome = state.make(seat, move) catch reason { fail refusals.illegal(reason) }
 
   has_scores = not outcome.rulings.is_empty() and not state.is_over()
@@ -468,16 +508,25 @@ fn Room.make(edit self, seat: Voice, move: Move) -> List<Message> fails Refusal 
 
 // Gives a player a new hand. Everyone is told that it happened, and only they are shown the cards.
 fn Room.swap(edit self, seat: Voice, client: ClientId) -> List<Message> fails Refusal {
-  claim identical(self, if succeeds { Room { ..old self, game: @game } } else { old self })
+  proved require not @is_deserted()
+
+  claim if succeeds { @differs_only_in_game(old self) } else { identical(self, old self) }
   claim if succeeds {
-    @game is some(later)
+    @game() is some(later)
       and @announce_swap(later, seat, client) returns _
       and result == @announce_swap(later, seat, client)
   }
 
-  edit state = @game else fail refusals.no_game
+  edit state = @game() else fail refusals.no_game
   state.swap(seat, n => Random.below(n)) catch reason { fail refusals.illegal(reason) }
   @announce_swap(@current_game(), seat, client)
+}
+
+// Whether all but the game is as it was earlier, including the turn's clock.
+spec fn Room.differs_only_in_game(self, earlier: Room) -> Bool {
+  earlier.phase is :playing(_, turn_began)
+    and @phase is :playing(state, _)
+    and identical(self, Room { ..earlier, phase: :playing(state, turn_began) })
 }
 
 fn Room.announce_swap(self, state: Game, seat: Voice, client: ClientId) -> List<Message> {
@@ -488,24 +537,24 @@ fn Room.announce_swap(self, state: Game, seat: Voice, client: ClientId) -> List<
 // Plays for computers and whoever is away, and then begins a person's turn or ends the game.
 fn Room.carry_on(edit self, now: MonotonicTime) -> List<Message> {
   claim not @awaits_the_server()
-  claim if @game is some(state) and not (old self).is_deserted() {
+  claim if @game() is some(state) and not (old self).is_deserted() {
     not @members[state.turn].is_computer()
   }
 
-  claim if not (old self).awaits_the_server() and old @game is some(state) {
+  claim if not (old self).awaits_the_server() and (old self).game() is some(state) {
     if state.is_over() {
       result == (old self).announce_end(commentary.finale(state, (old self).names()))
-        and @finale == commentary.finale(state, (old self).names())
+        and @finale() == commentary.finale(state, (old self).names())
     } else {
-      identical(self, Room { ..old self, waiting_since: now })
+      (@is_deserted() or identical(self, Room { ..old self, phase: :playing(state, now) }))
         and @views(state) returns _
         and result == @views(state)
     }
   }
 
   moves = @make_server_moves()
-  @waiting_since = now
-  state = @game else panic("there's a game to carry on")
+  @phase.restart_turn(now)
+  state = @game() else panic("there's a game to carry on")
   moves + if state.is_over() { @finish(state) } else { @views(state) }
 }
 
@@ -526,7 +575,7 @@ fn Room.make_server_move(edit self) -> List<Message> {
 
   claim before computer.choose(_, _, luck) { Random.below returned luck }
 
-  state = @game else panic("there's a game to carry on")
+  state = @game() else panic("there's a game to carry on")
   move = if @members[state.turn].level() is some(level) {
     computer.choose(level, state, Random.below(Int.max_value()))
   } else {
@@ -538,14 +587,14 @@ fn Room.make_server_move(edit self) -> List<Message> {
 
 // Whether a move is what its level chose in this game, if it's made for a computer.
 spec fn Room.is_own_choice_for_a_computer(self, seat: Voice, move: Move) -> Bool {
-  if @members.get(seat)?.level() is some(level) and @game is some(state) {
+  if @members.get(seat)?.level() is some(level) and @game() is some(state) {
     computer.choose(level, state, _) returned move
   }
 }
 
 // Whether a move that the server makes scores most, if it's made for a person.
 spec fn Room.is_best_for_a_person(self, seat: Voice, move: Move) -> Bool {
-  @game is some(state)
+  @game() is some(state)
     and not state.is_over()
     and seat == state.turn
     and (@members[seat].is_computer() or move == state.best_move())
@@ -553,7 +602,7 @@ spec fn Room.is_best_for_a_person(self, seat: Voice, move: Move) -> Bool {
 
 // Whether anyone who's connected is waiting for a computer, or for a person who has left.
 fn Room.awaits_the_server(self) -> Bool {
-  @game is some(state)
+  @game() is some(state)
     and not state.is_over()
     and @members[state.turn].client() is none
     and not @is_deserted()
@@ -567,8 +616,7 @@ fn Room.finish(edit self, state: Game) -> List<Message> {
 
   finale = commentary.finale(state, @names())
   messages = @announce_end(finale)
-  @game = none
-  @finale = finale
+  @phase = :finished(finale)
   @members.retain(member => not member.is_away())
   messages
 }
@@ -596,7 +644,7 @@ fn Room.views(self, state: Game) -> List<Message> {
   messages
 }
 
-fn Room.current_game(self) -> read Game fails Refusal { @game else fail refusals.no_game }
+fn Room.current_game(self) -> read Game fails Refusal { @game() else fail refusals.no_game }
 
 fn Room.seat_of(self, client: ClientId) -> Voice {
   @members.find_where(member => member.client() == client)

@@ -6,7 +6,7 @@ import ./fixtures { card, dealt, limits, noon, play, seeded_deck }
 
 // Helpers that lobby.tests shares. They're here because a room's fields are private.
 
-pub fn game_in(attic: Room) -> Game? { attic.game }
+pub fn game_in(attic: Room) -> Game? { attic.game() }
 
 pub fn keys_in(attic: Room) -> List<Text> { attic.members.filter_map(member => member.key()) }
 
@@ -25,13 +25,13 @@ pub fn key_of(attic: Room, client: ClientId) -> Text? {
 // The client whose turn it is. A game mustn't be left waiting for a seat that has none.
 pub fn next_mover(attic: Room) -> ClientId? {
   if attic.is_deserted() { return none }
-  state = try attic.game
+  state = try attic.game()
   attic.members[state.turn].client() else panic("the room is waiting for someone who has left")
 }
 
 // That client, and a move that they may make.
 pub fn next_move(attic: Room, edit rng: random.Rng) -> (ClientId, Move)? {
-  state = try attic.game
+  state = try attic.game()
   (try next_mover(attic), try rng.choice(state.legal_moves()))
 }
 
@@ -57,7 +57,7 @@ pub fn disguise(edit attic: Room, own_key: Text?, draws: Size, heard: Str, edit 
     }
   })
 
-  if edit attic.game is some(state) {
+  if edit attic.game() is some(state) {
     game.change_hidden_cards(edit state, shown, seat => hands[seat], draws, edit rng)
   }
 }
@@ -72,7 +72,7 @@ pub fn disguised_key(key: Str, own_key: Text?) -> Text {
 fn room_with(take state: Game) -> Room {
   var attic = Room("attic", limits)
   for seat in 0..state.round.voice_count { _ = attic.join(seat, "p{seat}") }
-  attic.game = state
+  attic.phase = :playing(state, noon)
   attic
 }
 
@@ -81,6 +81,12 @@ fn started(voice_count: VoiceCount) -> Room {
   for seat in 0..voice_count { _ = attic.join(seat, "p{seat}") }
   _ = attic.act(0, :start, noon)
   attic
+}
+
+// Takes a room's game away, so that it can be dealt again.
+fn Room.undeal(edit self) -> Game {
+  :playing(state, _) = replace(edit @phase, :gathering) else panic("there's a game")
+  state
 }
 
 fn told(messages: [Message], client: ClientId) -> Text {
@@ -129,9 +135,9 @@ test "a computer that opens does so after the keys, and shows only the card that
   heard = told(one.begin(deal, noon), 0)
   expect heard.cut_text("\nbot1 plays ").0.ends_with("rejoin attic {keys_in(one)[0]}\n")
 
-  other.game = deal
+  other.phase = :playing(deal, noon)
   disguise(edit other, key_of(one, 0), 0, heard, edit rng)
-  other_deal = other.game.take() else panic("there's a game")
+  other_deal = other.undeal()
   expect told(other.begin(other_deal, noon), 0) == heard
 }
 
@@ -146,7 +152,7 @@ test "what a player is told at the deal doesn't depend on another's cards or key
 
   var other = copy one
   disguise(edit other, key_of(one, viewer), 0, "", edit rng)
-  other_state = other.game.take() else panic("there's a game")
+  other_state = other.undeal()
   expect told(messages, viewer) == told(other.begin(other_state, noon), viewer)
 }
 
@@ -172,7 +178,7 @@ test "a note that's too long for the bar is refused, and the sheet is that of th
     reason: "That note would cross the bar line.",
   }
 
-  state = attic.game else panic("there's a game")
+  state = attic.game() else panic("there's a game")
   expect told(attic.act(1, :sheet, noon), 1)
     == sheet.voices(state.round, ["p0", "p1"]) + "Scores: p0 0, p1 0.\n"
 }
@@ -189,7 +195,7 @@ test "the server plays an absent player's best card, whether they go on their tu
   if goes_on_own_turn { messages += attic.leave(0, :cut_off, noon) }
 
   expect told(messages, 1).contains("\np0 plays E3 at bar 3, beat 1, for +12.\n")
-  expect attic.game?.scores == [12, 0]
+  expect attic.game()?.scores == [12, 0]
 }
 
 test "no card in an absent player's hand would have scored more than the one that's played" (
@@ -206,7 +212,7 @@ test "no card in an absent player's hand would have scored more than the one tha
     move = rng.choice(expected.legal_moves()) else panic("the game is over")
     _ = attic.act(0, :make(move), noon)
     _ = expected.make(0, move)
-    state = attic.game else return
+    state = attic.game() else return
     for note in state.round.tune.notes[expected.round.tune.notes.size..] {
       best = expected.legal_moves().map(legal => expected.score_after(legal)).max()
       played: Move = if note.pitch is some(pitch) {
@@ -229,17 +235,17 @@ test "the server's moves may finish a game that resumes, which frees the empty s
   var attic = room_with(state)
   _ = attic.leave(0, :cut_off, noon)
   _ = attic.leave(1, :cut_off, noon)
-  expect attic.game == state
+  expect attic.game() == state
 
   (messages, _) = attic.rejoin(7, keys_in(attic)[0], noon)
   expect told(messages, 7).contains("\n\nThe round is complete.")
-  expect attic.game is none and attic.names() == ["p0"] and clients_in(attic) == [7]
+  expect attic.game() is none and attic.names() == ["p0"] and clients_in(attic) == [7]
 }
 
 test "each game has its own deal and keys, and any seat is as likely to open" {
   voice_count: VoiceCount = each(2..=5)
   rooms = List.filled_by(200 * voice_count, _ => started(voice_count))
-  games = rooms.filter_map(attic => attic.game)
+  games = rooms.filter_map(attic => attic.game())
 
   deals = games.map(state => (state.hand(0) + state.hand(1)).map(held => held.label()).join(" "))
   expect Set.of(deals).size == rooms.size
@@ -255,10 +261,10 @@ test "each game has its own deal and keys, and any seat is as likely to open" {
 test "a room's next game has a new deal and a new draw for who opens" {
   var attic = started(2), hands = Set<Text>(), openers = Set<Voice>()
   for _ in 0..30 {
-    state = attic.game else panic("the game didn't start")
+    state = attic.game() else panic("the game didn't start")
     hands.add((state.hand(0) + state.hand(1)).map(held => held.label()).join(" "))
     openers.add(state.turn)
-    while attic.game is some(now) { _ = attic.act(now.turn, :make(now.legal_moves()[0]), noon) }
+    while attic.game() is some(now) { _ = attic.act(now.turn, :make(now.legal_moves()[0]), noon) }
     _ = attic.act(0, :start, noon)
   }
 
@@ -291,7 +297,7 @@ test "each computer plays at its own level, with new luck for each move" {
     _ = attic.join(0, "ann")
     _ = attic.add_computer(level)
     play(edit state, "C4 ".repeat(10))
-    attic.game = state
+    attic.phase = :playing(state, noon)
     heard = told(attic.act(0, :make(:play(card("C4"))), noon), 0)
     chosen.add((heard.cut_text("bot1 plays ").1 else panic("bot1 didn't play"))[..2])
   }
@@ -320,7 +326,7 @@ test "a swap is told to everyone, and the new hand only to its player" {
 
   var heard = attic.act(0, :make(:play(card("A2"))), noon)
   expect told(heard, 0).contains("Your hand: E1 F1 F3 A1 B2\n")
-  while attic.game is some(state) {
+  while attic.game() is some(state) {
     heard += attic.act(state.turn, :make(state.legal_moves()[0]), noon)
   }
 

@@ -43,7 +43,7 @@ proof fn views_are_alike(one: Room, other: Room, viewer: ClientId, a: Game, b: G
 
 proof fn prompts_are_alike(one: Room, other: Room, viewer: ClientId) {
   require look_alike(one, other, viewer)
-  claim if one.game is some(first) and other.game is some(second) {
+  claim if one.game() is some(first) and other.game() is some(second) {
     if first.is_over() {
       if commentary.finale(first, one.names()) returns text
           and commentary.finale(second, other.names()) returns other_text {
@@ -56,7 +56,7 @@ proof fn prompts_are_alike(one: Room, other: Room, viewer: ClientId) {
     }
   }
 
-  if one.game is some(first) and other.game is some(second) {
+  if one.game() is some(first) and other.game() is some(second) {
     finale_is_alike(first, second, one.names())
     if one.views(first) returns _ and other.views(second) returns _ {
       views_are_alike(one, other, viewer, first, second)
@@ -72,18 +72,18 @@ proof fn welcomes_are_alike(
   client: ClientId,
 ) {
   require have_same_people(one, other, viewer), seat < one.members.size
-  require (one.game is none) == (other.game is none)
-  require if one.game is some(a) and other.game is some(b) {
+  require (one.game() is none) == (other.game() is none)
+  require if one.game() is some(a) and other.game() is some(b) {
     a.has_same_table(b) and (client != viewer or a.has_same_hand(b, seat))
   }
 
   require one.welcome_back(seat, client) returns _, other.welcome_back(seat, client) returns _
   claim sound_alike(one.welcome_back(seat, client), other.welcome_back(seat, client), viewer)
-  claim if one.game is none {
+  claim if one.game() is none {
     one.welcome_back(seat, client) == other.welcome_back(seat, client)
   }
 
-  if client == viewer and one.game is some(a) and other.game is some(b) {
+  if client == viewer and one.game() is some(a) and other.game() is some(b) {
     view_is_alike(a, b, one.names(), seat)
   }
 }
