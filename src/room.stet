@@ -1,5 +1,5 @@
 // One room and the players in it. Each change returns what the players should be told.
-part privacy, proofs/privacy
+part room/messages, room/clocks, privacy, proofs/privacy
 
 import codec
 import sha256
@@ -14,9 +14,6 @@ import ./sheet
 import ./tune { Voice, max_voices }
 
 pub type ClientId = Int
-
-// A notice says that a player joins, leaves or is back.
-pub data Message { to: ClientId, text: Text, is_notice: Bool = false }
 
 // A player goes by choice if they type leave or quit, and is cut off if they go in any other way.
 pub type Departure = by_choice | cut_off
@@ -56,9 +53,6 @@ fn Member.set_presence(edit self, presence: Presence) {
   if edit @player is :person(_, own) { own = presence }
 }
 
-// How long a turn lasts, and how long a game is kept with nobody connected.
-pub data TimeLimits { turn: Duration, keep: Duration }
-
 type Phase =
   | gathering  // No game has been dealt yet.
   | playing(game: Game, turn_began: MonotonicTime)
@@ -94,50 +88,11 @@ fn Room.finale(self) -> Str? {
   if @phase is :finished(text) { text } else { none }
 }
 
-fn Phase.restart_turn(edit self, now: MonotonicTime) {
-  if edit self is :playing(_, turn_began) { turn_began = now }
-}
-
-fn Phase.keep(edit self, now: MonotonicTime) {
-  if self is :playing(state, _) { self = :kept(state, now) }
-}
-
-fn Phase.resume(edit self, now: MonotonicTime) {
-  if self is :kept(state, _) { self = :playing(state, now) }
-}
-
-// Whether a turn has just begun with all of its time, unless the game has ended.
-spec fn Room.has_a_full_turn(self, now: MonotonicTime) -> Bool {
-  @phase is :finished(_) or (@phase is :playing(_, turn_began) and turn_began == now)
-}
-
 pub fn Room.is_deserted(self) -> Bool { @members.all(member => member.client() is none) }
 
 // Nobody is connected, and nobody is expected back.
 pub fn Room.is_abandoned(self) -> Bool {
   @members.all(member => member.player is :computer(_) | :person(_, :away(:by_choice)))
-}
-
-// Whether the turn has had all of its time, or the game has been kept for all of its.
-pub fn Room.is_overdue(self, now: MonotonicTime) -> Bool {
-  // Someone who has the only key is never hurried. With two keys or more, the clock runs.
-  claim if @phase is :playing(_, turn_began) {
-    result
-      == (@members.count(member => member.key() is not none) >= 2
-        and now - turn_began >= @limits.turn)
-  }
-
-  match @phase {
-    :playing(_, turn_began) => @turn_time() is some(limit) and now - turn_began >= limit
-    :kept(_, emptied_at) => now - emptied_at >= @limits.keep
-    :gathering | :finished(_) => false
-  }
-}
-
-// A game that's dealt to one person keeps nobody waiting, so it has no clock. People who leave are
-// members until the game ends, so this doesn't change during one.
-fn Room.turn_time(self) -> Duration? {
-  if @members.count(member => not member.is_computer()) > 1 { @limits.turn } else { none }
 }
 
 pub fn Room.join(edit self, client: ClientId, take name: Name) -> List<Message> fails Refusal {
@@ -203,14 +158,14 @@ fn Room.admit(edit self, take member: Member) -> List<Message> fails Refusal {
   if @seat_named(member.name) is not none { fail refusals.name_is_taken }
 
   @members.push(member)
-  @to_everyone("{member.name} joins. {@roll_call()}", is_notice: true)
+  @announce_arrival(member.name)
 }
 
 fn Room.free_seat(edit self, seat: Voice) -> List<Message> {
   proved require @game() is none
 
   member = @members.remove(seat)
-  @to_everyone("{member.name} leaves. {@roll_call()}", is_notice: true)
+  @announce_free_seat(member.name)
 }
 
 // A voice can't drop out of a round, so during a game the seat is kept, and the server plays it
@@ -250,14 +205,13 @@ pub fn Room.leave(
   seat = @seat_of(client)
   if @game() is none { return @free_seat(seat) }
 
-  name = @members[seat].name
   @members[seat].set_presence(:away(departure))
   if @members.all(member => member.client() is none) {
     @phase.keep(now)
     return []
   }
 
-  notice = @to_everyone("{name} leaves, and the server will play their cards.\n", is_notice: true)
+  notice = @announce_absence(@members[seat].name)
   if @game()?.turn == seat { notice + @carry_on(now) } else { notice }
 }
 
@@ -334,13 +288,6 @@ spec fn Room.is_kept_on_another_turn(self, seat: Int) -> Bool {
   @game() is some(state) and @is_deserted() and state.turn != seat
 }
 
-fn Room.welcome_back(self, seat: Voice, client: ClientId) -> List<Message> {
-  name = @members[seat].name
-  state = @game() else return @to_everyone("{name} is back. {@roll_call()}", is_notice: true)
-  view = commentary.scores(state, @names()) + commentary.view(state, @names(), seat)
-  @to_everyone("{name} is back.\n", is_notice: true) + [Message { to: client, text: view }]
-}
-
 pub fn Room.act(edit self, client: ClientId, action: Action, now: MonotonicTime) -> List<Message>
     fails Refusal {
   claim never uses Game.make except [Room.make]
@@ -411,33 +358,6 @@ pub fn Room.act(edit self, client: ClientId, action: Action, now: MonotonicTime)
   [Message { to: client, text: reply }]
 }
 
-// Makes one move for a connected player whose time is up.
-pub fn Room.time_out(edit self, now: MonotonicTime) -> List<Message> {
-  proved require @phase is :playing(_, turn_began)
-    and @turn_time() is some(limit)
-    and now - turn_began >= limit
-
-  claim never uses Game.make except [Room.make]
-  claim never uses Game.swap
-  claim before Room.make(room, seat, move) { room.is_best_for_a_person(seat, move) }
-  claim before Room.make(room, seat, move) { room.is_own_choice_for_a_computer(seat, move) }
-
-  // The turn that ran out gets its move, and any other move is for a seat with no client.
-  claim (old self).game() is some(state) and Room.make(seat: state.turn) returned _
-  claim before Room.make(room, seat, _) {
-    room.members[seat].client() is none or identical(room.game(), (old self).game())
-  }
-
-  // Everyone keeps their seat, and the next turn has its full time.
-  claim not @awaits_the_server()
-  claim if @game() is not none { @members == old @members and @has_a_full_turn(now) }
-
-  state = @game() else panic("only a game can be overdue")
-  name = @members[state.turn].name
-  news = @to_everyone("{name} is out of time, and the server plays for them.\n")
-  news + @make_server_move() + @carry_on(now)
-}
-
 fn Room.start(edit self, now: MonotonicTime) -> List<Message> fails Refusal {
   claim if succeeds and not (old self).is_deserted() and @game() is some(state) {
     not @members[state.turn].is_computer()
@@ -479,16 +399,6 @@ fn Room.begin(edit self, take state: Game, now: MonotonicTime) -> List<Message> 
   @to_everyone(opening) + @key_messages() + @carry_on(now)
 }
 
-fn Room.key_messages(self) -> List<Message> {
-  claim result.map(message => message.to) == @members.filter_map(member => member.client())
-
-  @members.filter_map(member => @key_message(try member.client(), try member.key()))
-}
-
-fn Room.key_message(self, client: ClientId, key: Str) -> Message {
-  Message { to: client, text: "If you're cut off, come back with: rejoin {@name} {key}\n" }
-}
-
 // Makes a move, and tells everyone how it was judged.
 fn Room.make(edit self, seat: Voice, move: Move) -> List<Message> fails Refusal {
   // No move is made while nobody is connected.
@@ -527,11 +437,6 @@ spec fn Room.differs_only_in_game(self, earlier: Room) -> Bool {
   earlier.phase is :playing(_, turn_began)
     and @phase is :playing(state, _)
     and identical(self, Room { ..earlier, phase: :playing(state, turn_began) })
-}
-
-fn Room.announce_swap(self, state: Game, seat: Voice, client: ClientId) -> List<Message> {
-  news = @to_everyone(commentary.swap(@members[seat].name, state.swaps_left[seat]))
-  news + [Message { to: client, text: commentary.view(state, @names(), seat) }]
 }
 
 // Plays for computers and whoever is away, and then begins a person's turn or ends the game.
@@ -621,29 +526,6 @@ fn Room.finish(edit self, state: Game) -> List<Message> {
   messages
 }
 
-// A blank line sets the finale apart from the last move.
-fn Room.announce_end(self, finale: Str) -> List<Message> { @to_everyone("\n{finale}") }
-
-// Shows each player their own hand, and whose turn it is.
-fn Room.views(self, state: Game) -> List<Message> {
-  claim result.map(message => message.to) == @members.filter_map(member => member.client())
-  claim every message in result {
-    any seat, member in @members {
-      member.client() == message.to and message.text == commentary.view(state, @names(), seat)
-    }
-  }
-
-  claim every message in result { not message.is_notice }
-
-  var messages = List<Message>()
-  for seat, member in @members {
-    client = member.client() else continue
-    messages.push(Message { to: client, text: commentary.view(state, @names(), seat) })
-  }
-
-  messages
-}
-
 fn Room.current_game(self) -> read Game fails Refusal { @game() else fail refusals.no_game }
 
 fn Room.seat_of(self, client: ClientId) -> Voice {
@@ -656,15 +538,3 @@ fn Room.seat_named(self, name: Str) -> Int? {
 }
 
 fn Room.names(self) -> List<Text> { @members.map(member => "{member.name}") }
-
-fn Room.roll_call(self) -> Text {
-  "In {@name}: {@members.map(member => member.listing()).join(", ")}.\n"
-}
-
-fn Member.listing(self) -> Text {
-  if @player is :computer(level) { "{@name} ({level.name} computer)" } else { "{@name}" }
-}
-
-fn Room.to_everyone(self, text: Str, is_notice: Bool = false) -> List<Message> {
-  @members.filter_map(member => Message { to: try member.client(), text, is_notice })
-}
