@@ -46,6 +46,7 @@ pub fn handle_connection(edit connection: listener.Connection) {
     connection.send(outbox.text)
     if outbox.is_last { return }
 
+    connection.mark_idle()
     request = read_request(edit connection, visit.id) else continue
 
     // Others may act during any send or read. If they did so between a leave and a rejoin that
@@ -59,7 +60,6 @@ pub fn handle_connection(edit connection: listener.Connection) {
 
 // Waits for the client's next line. Returns none if there's something to send them first.
 fn read_request(edit connection: listener.Connection, id: ClientId) -> Request? {
-  connection.mark_idle()
   line = try connection.read_line_or(
     max_line_size,
     lobby.output_added.derive(id),
