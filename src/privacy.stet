@@ -173,8 +173,12 @@ pub fn carrying_on_keeps_secrets(
   claim result
 
   proof prompts_are_alike(one, other, viewer)
+  prove one.is_deserted() == other.is_deserted()
+  prove not other.awaits_the_server()
   first = one.carry_on(now)
   second = other.carry_on(now)
+  prove sound_alike(first, second, viewer)
+  prove one.finale() == other.finale()
   proof_only(sound_alike(first, second, viewer) and one.finale() == other.finale())
 }
 
@@ -243,10 +247,14 @@ pub fn rejoining_keeps_secrets(
   prove if one.is_deserted() and one.game() is some(state) and seat is some(at) { state.turn == at }
   first = reply_to(() => one.rejoin(client, key, now).0)
   second = reply_to(() => other.rejoin(client, other_key, now).0)
+  prove (first is :accepted(_)) == (second is :accepted(_))
+  prove if first is :refused(_) { first == second }
   if first is :accepted(_) {
     spec at = seat else 0
     prove one.members[at].client() == client and other.members[at].client() == client
     proof welcomes_are_alike(one, other, viewer, at, client)
+    prove first is :accepted(news) and news == one.welcome_back(at, client)
+    prove second is :accepted(news) and news == other.welcome_back(at, client)
   }
 
   proof_only(replies_sound_alike(first, second, client, viewer))
@@ -326,8 +334,12 @@ pub fn dealing_keeps_secrets(
   // Both games have the same clock, or none.
   prove one.turn_time() == other.turn_time()
   spec opening = commentary.opening(deal.round, one.names(), one.turn_time())
+  prove opening == commentary.opening(other_deal.round, other.names(), other.turn_time())
+  prove not other.members[other_deal.turn].is_computer()
   first = one.begin(deal, now)
   second = other.begin(other_deal, now)
+  prove first == one.to_everyone(opening) + one.key_messages() + one.views(deal)
+  prove second == other.to_everyone(opening) + other.key_messages() + other.views(other_deal)
   proof keys_are_alike(one, other, viewer)
   proof prompts_are_alike(one, other, viewer)
   proof joined_sound_alike(

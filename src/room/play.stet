@@ -74,9 +74,8 @@ pub fn Room.act(edit self, client: ClientId, action: Action, now: MonotonicTime)
 fn Room.current_game(self) -> read Game fails Refusal { @game() else fail refusals.no_game }
 
 fn Room.start(edit self, now: MonotonicTime) -> List<Message> fails Refusal {
-  claim if succeeds and not (old self).is_deserted() and @game() is some(state) {
-    not @members[state.turn].is_computer()
-  }
+  proved require not @is_deserted()
+  claim if succeeds and @game() is some(state) { not @members[state.turn].is_computer() }
 
   if @game() is not none { fail refusals.already_started }
   voice_count = VoiceCount.of(@members.size) else fail refusals.too_few_players
@@ -158,8 +157,10 @@ fn Room.carry_on(edit self, now: MonotonicTime) -> List<Message> {
     if state.is_over() {
       result == (old self).announce_end(commentary.finale(state, (old self).names()))
         and @finale() == commentary.finale(state, (old self).names())
+    } else if (old self).is_deserted() {
+      identical(self, old self) and result.is_empty()
     } else {
-      (@is_deserted() or identical(self, Room { ..old self, phase: :playing(state, now) }))
+      identical(self, Room { ..old self, phase: :playing(state, now) })
         and @views(state) returns _
         and result == @views(state)
     }

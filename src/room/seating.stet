@@ -131,7 +131,9 @@ pub fn Room.rejoin(
 ) -> (List<Message>, ClientId?) fails Refusal {
   // While I have a seat, its key opens it. Any other key changes nothing.
   claim succeeds == (old @members).any(member => member.key() == key)
-  claim if fails { identical(self, old self) }
+  claim if fails Refusal(refusal) {
+    identical(self, old self) and refusal == @wrong_key_refusal()
+  }
 
   // The client gets that seat, and no other changes hands, unless a game's end frees some.
   claim if succeeds and not @has_ended_a_game_since(old self) {
@@ -164,7 +166,7 @@ pub fn Room.rejoin(
 
   seat = @members.find_where(
     member => member.key() is some(own) and sha256.constant_time_eq(own, key)
-  ) else fail if @finale() is none { refusals.no_such_seat } else { refusals.missed_the_end }
+  ) else fail @wrong_key_refusal()
 
   has_moves_to_make = @phase is :kept(state, _) and state.turn != seat
   displaced = @members[seat].client()
@@ -172,6 +174,10 @@ pub fn Room.rejoin(
   @phase.resume(now)
   welcome = @welcome_back(seat, client)
   (if has_moves_to_make { welcome + @carry_on(now) } else { welcome }, displaced)
+}
+
+fn Room.wrong_key_refusal(self) -> Refusal {
+  if @phase is :finished(_) { refusals.missed_the_end } else { refusals.no_such_seat }
 }
 
 // Whether the members are as they were earlier, except that one person now has this presence.
