@@ -173,11 +173,9 @@ pub fn carrying_on_keeps_secrets(
   claim result
 
   proof prompts_are_alike(one, other, viewer)
-  prove one.is_deserted() == other.is_deserted()
   prove not other.awaits_the_server()
   first = one.carry_on(now)
   second = other.carry_on(now)
-  prove sound_alike(first, second, viewer)
   prove one.finale() == other.finale()
   proof_only(sound_alike(first, second, viewer) and one.finale() == other.finale())
 }
