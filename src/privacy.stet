@@ -86,6 +86,9 @@ pub fn questions_keep_secrets(
 
     // The sheet ends with the scores.
     proof scores_are_alike(a, b, one.names())
+
+    // Whether a card may be tried depends on the viewer's own hand.
+    prove a.hand(seat) == b.hand(seat)
   }
 
   first = reply_to(() => one.act(viewer, action, now))
@@ -201,6 +204,8 @@ pub fn leaving_keeps_secrets(
     one.to_everyone(text, is_notice: true) == other.to_everyone(text, is_notice: true)
   }
 
+  // Between games, the notice lists those who are left.
+  prove if one.game() is none { one.roll_call() == other.roll_call() }
   prove if one.game() is not none { first == second }
   proof_only(first == second)
 }

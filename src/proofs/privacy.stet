@@ -37,6 +37,17 @@ proof fn views_are_alike(one: Room, other: Room, viewer: ClientId, a: Game, b: G
   require one.views(a) returns _, other.views(b) returns _
   claim sound_alike(one.views(a), other.views(b), viewer)
 
+  // In either room, the viewer is only sent the view from their own seat.
+  if one.members.find_where(member => member.client() == viewer) is some(seat) {
+    prove every message in one.views(a) {
+      message.to != viewer or message.text == commentary.view(a, one.names(), seat)
+    }
+
+    prove every message in other.views(b) {
+      message.to != viewer or message.text == commentary.view(b, other.names(), seat)
+    }
+  }
+
   prove one.members.filter_map(member => member.client())
     == other.members.filter_map(member => member.client())
 }

@@ -149,6 +149,7 @@ fn Room.swap(edit self, seat: Voice, client: ClientId) -> List<Message> fails Re
 // Plays for computers and whoever is away, and then begins a person's turn or ends the game.
 fn Room.carry_on(edit self, now: MonotonicTime) -> List<Message> {
   claim not @awaits_the_server()
+  claim if not (old self).is_deserted() { @has_a_full_turn(now) }
   claim if @game() is some(state) and not (old self).is_deserted() {
     not @members[state.turn].is_computer()
   }
