@@ -7,7 +7,8 @@
 3. Notes fill each bar exactly, and none crosses a bar line.
 4. The sheet lists every chord and clash that the voices sing.
 5. I'm never stuck: on my turn I can play a note, or else I can rest.
-6. Nobody plays out of turn or plays a card that they don't hold, and a refused move changes nothing.
+6. Nobody plays out of turn or plays a card that they don't hold, and a refused move changes
+   nothing.
 7. The card that I play is the one that leaves my hand. There's always a card to draw, and no card
    is in two places.
 8. I have two swaps in a game, and no more. On my turn, one that I have left is never refused.
@@ -30,8 +31,6 @@
 ## Other rules
 ### The game
 - A note that clashes is legal, and only costs points.
-- Who plays first is drawn at random, and turns then go in the order that players joined. Players
-  who tie share the win.
 - The deck has 77 cards. Each of the seven pitches of C major has four of one beat, four of two, two
   of three and one of four. Pitches have no octave.
 - The sheet shows the second time around, when every voice has entered, and leaves out bars in which
@@ -54,7 +53,6 @@
   has, ignoring case. Only the "In attic:" lists mark it as a computer.
 
 ### Refusals
-- A refusal begins with `!`, and keeps the connection open.
 - A swap's refusals come in this order: anything after the word, then no room, no game or another's
   turn, and last no swaps left.
 - A malformed `add` or `remove` is refused as such, even during a game or outside a room. During a
