@@ -112,6 +112,8 @@ pub fn Room.leave(
   if @game() is none { return @free_seat(seat) }
 
   @members[seat].set_presence(:away(departure))
+
+  // `is_deserted` can't be asked until the phase agrees with the members again.
   if @members.all(member => member.client() is none) {
     @phase.keep(now)
     return []
